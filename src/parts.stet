@@ -1,0 +1,37 @@
+// The price list.
+import error
+import json { Json }
+import sql { Row }
+import server/db { Page, Tx }
+import server/http { Created, SignedIn }
+import server/owned
+import server/row_ids { Id }
+import server/verbs { Verbs }
+import ./access { Office, Parts }
+import ./money { Prices }
+
+pub fn add_routes(edit router: http.Router<Text>) {
+  router.read("GET /parts", list_parts)
+  router.change("POST /parts", add_part)
+}
+
+pub data Part is Json, Row { id: Id<Parts>, name: Text, prices: Prices }
+
+fn list_parts(_: SignedIn<Text>, paging: owned.Wanted<500>) -> Page<Part> {
+  db.page<Part>(access.parts(), "id", paging.page())
+}
+
+type PartName = Text where 1 <= it.char_count() <= 100
+data NewPart is Json { name: PartName, prices: Prices }
+
+fn add_part(office: Office, edit tx: Tx, new: NewPart) -> Created<Part> {
+  Prices { daily, weekly, monthly, replacement } = new.prices
+  Created(
+    tx.execute_one<Part>("""
+      insert into {access.editable_parts(office)} (name, daily, weekly, monthly, replacement)
+      values ({new.name}, {daily}, {weekly}, {monthly}, {replacement})
+      on conflict (name) do nothing returning *
+      """)
+      else fail error.conflict("Another part has that name.", code: "name_taken")
+  )
+}
