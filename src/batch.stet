@@ -1,0 +1,91 @@
+// A batch is the pieces of one part that came in one delivery. As they're given notice on, returned
+// and lost in dribs and drabs, it splits into lots, whose pieces all have the same history.
+import ./calendar { Day }
+import ./money { Prices }
+
+pub type Pieces = Int where 1 <= it <= 1_000_000
+
+pub data Delivery { batch_id: Int, day: Day, pieces: Pieces, prices: Prices }
+
+// The day is when the pieces were picked up or written off, whichever came first.
+pub type Fate = out | returned(Day) | lost(Day)
+
+pub data Lot {
+  pieces: Pieces,
+  fate: Fate = :out,
+  notice_on: Day? = none,
+  was_left_behind: Bool = false,  // It was still out when a pickup cleared the site.
+}
+
+const days_to_come_back = 28
+
+// Whether the lot should have come back by now, and so should be billed as lost.
+pub fn Lot.is_missing(self, day: Day) -> Bool {
+  is_overdue = @notice_on is some(notice) and day >= notice + days_to_come_back
+  @fate is :out and (is_overdue or @was_left_behind)
+}
+
+// Something that happens to pieces.
+pub type Mark = notice | pick_up | find | leave_behind | lose_missing | lose_in_use | lose_any
+
+pub fn Lot.can_take(self, mark: Mark, day: Day) -> Bool {
+  match mark {
+    :pick_up | :leave_behind | :lose_any => @fate is :out
+    :notice | :lose_in_use => @fate is :out and @notice_on is none
+    :lose_missing => @is_missing(day)
+    :find => @fate is :lost(_)
+  }
+}
+
+fn Lot.marked(self, mark: Mark, day: Day) -> Lot {
+  match mark {
+    :notice => Lot { ..self, notice_on: day }
+    :leave_behind => Lot { ..self, was_left_behind: true }
+    :pick_up | :find => Lot {
+      ..self,
+      fate: :returned(if @fate is :lost(written_off) { written_off } else { day }),
+    }
+    :lose_missing | :lose_in_use | :lose_any => Lot { ..self, fate: :lost(day) }
+  }
+}
+
+pub type Batch { pub readonly delivery: Delivery, pub readonly lots: List<Lot> }
+  // Every piece that was delivered is in exactly one lot.
+  claim @lots.sum(lot => lot.pieces) == @delivery.pieces
+
+pub fn Batch.new(delivery: Delivery) -> Batch {
+  Batch { delivery, lots: [Lot { pieces: delivery.pieces }] }
+}
+
+pub fn Batch.pieces_where(self, is_counted: fn(Lot) -> Bool) -> Int {
+  @lots.sum(lot => if is_counted(lot) { lot.pieces } else { 0 })
+}
+
+pub fn Batch.out(self) -> Int { @pieces_where(lot => lot.fate is :out) }
+pub fn Batch.returned(self) -> Int { @pieces_where(lot => lot.fate is :returned(_)) }
+pub fn Batch.lost(self) -> Int { @pieces_where(lot => lot.fate is :lost(_)) }
+
+pub proof fn every_piece_is_accounted_for(batch: Batch) {
+  claim batch.delivery.pieces == batch.returned() + batch.lost() + batch.out()
+}
+
+// Marks the first `wanted` pieces that can take the mark, and returns how many it was short.
+pub fn Batch.mark(edit self, mark: Mark, day: Day, wanted: Size) -> Size {
+  claim @delivery == old @delivery and result <= wanted
+
+  if not @lots.any(lot => lot.can_take(mark, day)) { return wanted }
+
+  var left = wanted, lots = List<Lot>()
+  for at, lot in @lots {
+    invariant left <= wanted
+    invariant lots.sum(each => each.pieces) == @lots[..at].sum(each => each.pieces)
+
+    taken = if lot.can_take(mark, day) { min(left, lot.pieces) } else { 0 }
+    if taken > 0 { lots.push(Lot { ..lot.marked(mark, day), pieces: taken }) }
+    if taken < lot.pieces { lots.push(Lot { ..lot, pieces: lot.pieces - taken }) }
+    left -= taken
+  }
+
+  @lots = lots
+  left
+}

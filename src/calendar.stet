@@ -1,0 +1,13 @@
+// The dates that the service takes.
+import time { Date }
+
+pub type WorkDate = Date where 2000 <= it.year <= 2099
+
+// A WorkDate as a count of days since 1970, which is how the rules see it.
+pub type Day = Int where 10_957 <= it <= 47_481
+
+pub fn day_of(date: WorkDate) -> Day { date.day_number() }
+pub fn date_of(day: Day) -> Date { Date.from_day_number(day) }
+
+expect Date.of(2000, 1, 1).map(date => day_of(date)) == 10_957
+expect Date.of(2099, 12, 31).map(date => day_of(date)) == 47_481
