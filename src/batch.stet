@@ -69,9 +69,20 @@ pub proof fn every_piece_is_accounted_for(batch: Batch) {
   claim batch.delivery.pieces == batch.returned() + batch.lost() + batch.out()
 }
 
+pub spec fn has_out(lots: [Lot]) -> Bool {
+  any lot in lots { lot.fate is :out }
+}
+
+pub spec fn has_returned(lots: [Lot]) -> Bool {
+  any lot in lots { lot.fate is :returned(_) }
+}
+
 // Marks the first `wanted` pieces that can take the mark, and returns how many it was short.
 pub fn Batch.mark(edit self, mark: Mark, day: Day, wanted: Size) -> Size {
   claim @delivery == old @delivery and result <= wanted
+  claim if has_out(@lots) { has_out(old @lots) }
+  claim if mark is :pick_up and result > 0 { not has_out(@lots) }
+  claim if has_returned(@lots) { has_returned(old @lots) or mark is :pick_up | :find }
 
   if not @lots.any(lot => lot.can_take(mark, day)) { return wanted }
 
@@ -79,6 +90,8 @@ pub fn Batch.mark(edit self, mark: Mark, day: Day, wanted: Size) -> Size {
   for at, lot in @lots {
     invariant left <= wanted
     invariant lots.sum(each => each.pieces) == @lots[..at].sum(each => each.pieces)
+    invariant if has_out(lots) { has_out(@lots) and (mark is not :pick_up or left == 0) }
+    invariant if has_returned(lots) { has_returned(@lots) or mark is :pick_up | :find }
 
     taken = if lot.can_take(mark, day) { min(left, lot.pieces) } else { 0 }
     if taken > 0 { lots.push(Lot { ..lot.marked(mark, day), pieces: taken }) }

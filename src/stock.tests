@@ -1,0 +1,146 @@
+import ./batch { Fate, Lot }
+import ./money { Prices }
+
+const prices = Prices { daily: 1, weekly: 4, monthly: 12, replacement: 50 }
+
+fn on(offset: Int) -> Day { 20_000 + offset }
+
+// Each tuple has a day first. Ids and turns follow the order of the lists.
+fn stock_of(loads: [(Int, Int)], changes: [(Int, Change)]) -> Stock {
+  deliveries = List.filled_by(loads.size, i => Delivery {
+    batch_id: i,
+    day: on(loads[i].0),
+    pieces: loads[i].1,
+    prices,
+  })
+
+  replay(deliveries, List.filled_by(changes.size, i => Event {
+    day: on(changes[i].0),
+    turn: i,
+    change: changes[i].1,
+  }))
+}
+
+test "a return goes to the oldest delivery, even one that was entered last" {
+  stock = stock_of([(5, 10), (0, 10)], [(9, :returned(13))])
+  expect stock.batches.map(each => (each.delivery.batch_id, each.returned())) == [(1, 10), (0, 3)]
+}
+
+test "a return isn't matched to a load that came after it" {
+  stock = stock_of([(0, 10), (9, 10)], [(5, :returned(12))])
+  expect stock.tally() == Tally { delivered: 20, returned: 10, lost: 0, out: 10 }
+  expect stock.surplus == 2
+}
+
+test "a notice given after that day's pickup is for the pieces that are left" {
+  stock = stock_of([(0, 10)], [(5, :returned(5)), (5, :notice(5))])
+  expect stock.batches[0].lots[1] == Lot { pieces: 5, notice_on: on(5) }
+}
+
+test "a theft doesn't use up a notice, but writing off overdue pieces does" {
+  stolen = stock_of([(0, 10)], [(5, :notice(4)), (6, :written_off(1)), (9, :returned(4))])
+  expect stolen.batches[0].lots[0] == Lot { pieces: 4, fate: :returned(on(9)), notice_on: on(5) }
+
+  overdue = stock_of([(0, 10)], [(5, :notice(4)), (33, :written_off(4))])
+  expect overdue.batches[0].lots[1] == Lot { pieces: 6 }
+}
+
+// ## A model that follows each piece by itself
+
+data Piece {
+  batch_id: Int,
+  came: Day,
+  notice_on: Day? = none,
+  fate: Fate = :out,
+  is_left: Bool = false,
+}
+
+fn first_piece(pieces: [Piece], day: Day, fits: fn(Piece) -> Bool) -> Int? {
+  pieces.find_where(piece => piece.came <= day and fits(piece))
+}
+
+// Returns how many pieces were surplus.
+fn model_step(edit pieces: List<Piece>, day: Day, change: Change) -> Int {
+  var surplus = 0
+  match change {
+    :notice(count) => for _ in 0..count {
+      at = first_piece(pieces, day, piece => piece.fate is :out and piece.notice_on is none)
+        else break
+      pieces[at].notice_on = day
+    }
+    :returned(count) => for _ in 0..count {
+      if first_piece(pieces, day, piece => piece.fate is :out) is some(at) {
+        pieces[at].fate = :returned(day)
+      } else if first_piece(pieces, day, piece => piece.fate is :lost(_)) is some(at)
+          and pieces[at].fate is :lost(since) {
+        pieces[at].fate = :returned(since)
+      } else {
+        surplus += 1
+      }
+    }
+    :written_off(count) => for _ in 0..count {
+      missing = first_piece(
+        pieces,
+        day,
+        piece => piece.fate is :out
+          and (piece.is_left or (piece.notice_on is some(given) and day - given >= 28)),
+      )
+      in_use = first_piece(pieces, day, piece => piece.fate is :out and piece.notice_on is none)
+      any_out = first_piece(pieces, day, piece => piece.fate is :out)
+      if (missing else in_use else any_out) is some(at) { pieces[at].fate = :lost(day) }
+    }
+    :cleared => for edit piece in pieces {
+      if piece.came < day and piece.fate is :out { piece.is_left = true }
+    }
+  }
+
+  surplus
+}
+
+type Few = Int where 1 <= it <= 6
+type Week = Int where 0 <= it <= 6
+type Step = deliver(Few) | give_notice(Few) | bring_back(Few) | lose(Few) | clear
+
+test "every piece has the history that the model gives it" (steps: List<(Week, Step)>) {
+  var loads = List<(Int, Int)>(), changes = List<(Int, Change)>()
+  for (week, step) in steps {
+    match step {
+      :deliver(count) => loads.push((week * 7, count))
+      :give_notice(count) => changes.push((week * 7, :notice(count)))
+      :bring_back(count) => changes.push((week * 7, :returned(count)))
+      :lose(count) => changes.push((week * 7, :written_off(count)))
+      :clear => changes.push((week * 7, :cleared))
+    }
+  }
+
+  var model = List<Piece>(), surplus = 0
+  for today in 0..=42 {
+    for batch_id, (day, count) in loads {
+      if day == today { model.grow_by(count, Piece { batch_id, came: on(day) }) }
+    }
+
+    for (day, change) in changes {
+      if day == today { surplus += model_step(edit model, on(day), change) }
+    }
+  }
+
+  stock = stock_of(loads, changes)
+  pieces = stock.batches.flat_map(each => each.lots.flat_map(lot => List.filled(lot.pieces, Piece {
+    batch_id: each.delivery.batch_id,
+    came: each.delivery.day,
+    notice_on: lot.notice_on,
+    fate: lot.fate,
+    is_left: lot.was_left_behind,
+  })))
+
+  expect pieces == model and stock.surplus == surplus
+
+  // The harm: a piece that was still in use goes back while one under notice waits.
+  for at, piece in pieces {
+    if piece.fate is :out and piece.notice_on is some(given) {
+      expect not pieces[at..].any(
+        later => later.fate is :returned(day) and day > given and later.notice_on is none
+      )
+    }
+  }
+}
