@@ -1,13 +1,16 @@
 // Who is calling, and which rows they may reach. A statement takes each table from one of these
 // functions, and the library adds the owner's condition, so a handler can't forget it.
 
+import error
 import json { Json }
 import keys
 import sql { Row }
 import server/auth
-import server/http { Staff }
+import server/db { Tx }
+import server/http { SignedIn, Staff }
 import server/row_ids
 import server/tables
+import server/verbs
 
 // ## Callers
 
@@ -39,6 +42,38 @@ pub fn sign_in(request: http.SignInRequest, admin_token: keys.Key) -> auth.SignI
   })
 }
 
+fn account_id(caller: SignedIn<Text>) -> Int {
+  caller.id.to_int() else panic("sign_in gives each caller their account's id")
+}
+
+fn role_of(caller: SignedIn<Text>) -> Role { Role.all[caller.role] }
+
+// Who a route is for. The office may do everything.
+pub trait Duty { const roles: List<Role> }
+
+pub type AnyRole {}
+pub AnyRole is Duty { roles = [:contractor, :driver, :yard, :office] }
+
+// A site that the caller may see. Only this module can make one.
+pub check Site { pub readonly id: Int, pub readonly caller_id: Int, pub readonly role: Role }
+
+// A caller who has the duty D at the site that the path names. Another contractor's site gets 404,
+// as if it didn't exist.
+pub check At<D: Duty> { pub readonly site: Site }
+
+data SitePath { site: Int }
+
+pub At<D: Duty> is verbs.Caller<Text> {
+  checks = Role.all.filter(role => not D.roles.has(role)).map(role => role.name)
+
+  fn admit(take by: SignedIn<Text>, given: SitePath, edit tx: Tx) -> At<D> {
+    role = role_of(by)
+    if not D.roles.has(role) { fail error.forbidden() }
+    id = error.found(tx.one<Int>("select id from {visible_sites(by)} where id = {given.site}"))
+    At { site: Site { id, caller_id: account_id(by), role } }
+  }
+}
+
 // ## Tables
 
 pub type Accounts {}
@@ -62,3 +97,26 @@ pub Parts is row_ids.Table {
 
 pub fn parts() -> sql.Rows<Parts> { Parts.rows().read_only() }
 pub fn editable_parts(_: Office) -> sql.Writable<Parts, sql.Everyone> { Parts.rows() }
+
+pub type Sites {}
+
+Sites is tables.Shared {
+  name = "site"
+  fixed = ["contractor_id"]
+}
+
+pub Sites is row_ids.Table {
+  Key = Int
+  fn column() -> row_ids.Column { Sites.whole().ids_in("id") }
+}
+
+pub fn visible_sites(caller: SignedIn<Text>) -> sql.Rows<Sites> {
+  all = Sites.rows().read_only()
+  match role_of(caller) {
+    :contractor => all.where("contractor_id = {account_id(caller)}")
+    :driver | :yard | :office => all
+  }
+}
+
+pub fn site_row(site: Site) -> sql.Rows<Sites> { Sites.rows().read_only().where("id = {site.id}") }
+pub fn editable_sites(_: Office) -> sql.Writable<Sites, sql.Everyone> { Sites.rows() }

@@ -33,5 +33,15 @@ pub Migrations is db.Schema {
           replacement numeric(8, 2) not null)
         """,
     ),
+    db.step(
+      "create_site",
+      """
+        create table site (
+          id bigserial primary key,
+          name text not null,
+          contractor_id bigint not null references account);
+        create index site_by_contractor on site (contractor_id, id)
+        """,
+    ),
   ]
 }

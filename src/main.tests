@@ -66,3 +66,28 @@ test "the office keeps the price list, and everyone reads it" {
     }
   })
 }
+
+// ## Sites
+
+fn site_body(name: Str, contractor_id: Int) -> Text {
+  json.object().put("name", name).put("contractor_id", contractor_id).finish()
+}
+
+// Returns the site's path.
+fn add_site(name: Str, contractor: Person) -> Text {
+  "/sites/{office().post("/sites", site_body(name, contractor.id)).int_at("id")}"
+}
+
+test "a contractor sees only their own sites, and staff see them all" {
+  with_server(() => {
+    (ann, bo, dev) =
+      (add_person("ann", :contractor), add_person("bo", :contractor), add_person("dev", :driver))
+    site = add_site("Mill Lane", ann)
+    expect ann.client.get(site).text_at("name") == "Mill Lane"
+    expect bo.client.get(site).status() == 404 and bo.client.get("/sites").int_at("items.size") == 0
+    expect dev.client.get("/sites").int_at("items.size") == 1
+    expect ann.client.post("/sites", site_body("Mine", ann.id)).status() == 403
+    expect office().post("/sites", site_body("Depot", dev.id)).text_at("code")
+      == "unknown_contractor"
+  })
+}
