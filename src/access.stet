@@ -54,6 +54,9 @@ pub trait Duty { const roles: List<Role> }
 pub type AnyRole {}
 pub AnyRole is Duty { roles = [:contractor, :driver, :yard, :office] }
 
+pub type Driver {}
+pub Driver is Duty { roles = [:driver, :office] }
+
 // A site that the caller may see. Only this module can make one.
 pub check Site { pub readonly id: Int, pub readonly caller_id: Int, pub readonly role: Role }
 
@@ -120,3 +123,28 @@ pub fn visible_sites(caller: SignedIn<Text>) -> sql.Rows<Sites> {
 
 pub fn site_row(site: Site) -> sql.Rows<Sites> { Sites.rows().read_only().where("id = {site.id}") }
 pub fn editable_sites(_: Office) -> sql.Writable<Sites, sql.Everyone> { Sites.rows() }
+
+pub type Tickets {}
+
+Tickets is tables.Shared {
+  name = "ticket"
+  fixed = ["site_id", "kind", "date", "recorded_by"]
+}
+
+pub fn tickets(site: Site) -> sql.Writable<Tickets, sql.Everyone> {
+  Tickets.rows().restrict_to("site_id = {site.id}")
+}
+
+pub type TicketLines {}
+TicketLines is tables.Shared { name = "ticket_line" }
+
+pub fn ticket_lines(site: Site) -> sql.Writable<TicketLines, sql.Everyone> {
+  TicketLines.rows().restrict_to("site_id = {site.id}")
+}
+
+pub type Batches {}
+Batches is tables.Shared { name = "batch" }
+
+pub fn batches(site: Site) -> sql.Writable<Batches, sql.Everyone> {
+  Batches.rows().restrict_to("site_id = {site.id}")
+}

@@ -43,5 +43,34 @@ pub Migrations is db.Schema {
         create index site_by_contractor on site (contractor_id, id)
         """,
     ),
+    db.step(
+      "create_ticket",
+      """
+        create table ticket (
+          id bigserial primary key,
+          site_id bigint not null references site,
+          kind text not null,
+          date date not null,
+          recorded_by bigint not null references account,
+          recorded_at timestamptz not null default now(),
+          unique (site_id, id));
+        create table ticket_line (
+          id bigserial primary key,
+          site_id bigint not null,
+          ticket_id bigint not null,
+          part_id bigint not null references part,
+          pieces bigint not null check (pieces > 0),
+          foreign key (site_id, ticket_id) references ticket (site_id, id),
+          unique (site_id, ticket_id, part_id));
+        create table batch (
+          id bigint primary key references ticket_line,
+          site_id bigint not null references site,
+          daily numeric(8, 2) not null,
+          weekly numeric(8, 2) not null,
+          monthly numeric(8, 2) not null,
+          replacement numeric(8, 2) not null,
+          unique (site_id, id))
+        """,
+    ),
   ]
 }

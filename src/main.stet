@@ -5,6 +5,7 @@ import cores
 import keys
 import settings
 import system
+import tzdata
 import server/config
 import server/db { Db, Tx }
 import server/http
@@ -13,11 +14,15 @@ import ./accounts
 import ./database
 import ./parts
 import ./sites
+import ./tickets
+import ./deliveries
 
 fn add_routes(edit router: http.Router<Text>) {
   accounts.add_routes(edit router)
   parts.add_routes(edit router)
   sites.add_routes(edit router)
+  tickets.add_routes(edit router)
+  deliveries.add_routes(edit router)
   router.health("/healthz", () => true)
 }
 
@@ -30,6 +35,9 @@ fn main() {
   if not keys.has_min_size(admin_token, 16) {
     fail config.invalid("ADMIN_TOKEN", "it's under 16 bytes, so it could be guessed")
   }
+
+  yard_zone = tzdata.load(settings.text("TIME_ZONE") else "UTC")
+    else fail config.invalid("TIME_ZONE", "it isn't a zone's name, such as Europe/London")
 
   http_config = http.Config { max_body: 65_536, staff_role: Int(Role.office) }
 
@@ -44,7 +52,7 @@ fn main() {
   // Up to four cores serve requests. They share what's created above, and the database's
   // connections. Each has its own copy of anything that's created inside this call.
   cores.each(config.core_count(port), _ => {
-    with Db = opened {
+    with Db = opened, settings.Given = settings.give(yard_zone) {
       http.serve(
         host,
         port,

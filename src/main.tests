@@ -2,7 +2,7 @@
 import json
 import keys { FakeKeys }
 import server/db { Schema }
-import server/scenarios { TestClient, anonymous, as_user }
+import server/scenarios { Reply, TestClient, anonymous, as_user }
 import server/test_db
 
 with scenarios
@@ -89,5 +89,82 @@ test "a contractor sees only their own sites, and staff see them all" {
     expect ann.client.post("/sites", site_body("Mine", ann.id)).status() == 403
     expect office().post("/sites", site_body("Depot", dev.id)).text_at("code")
       == "unknown_contractor"
+  })
+}
+
+// ## Deliveries
+
+// A site with one of each kind of person, and two parts at the list prices.
+data Job {
+  site: Text,
+  contractor: TestClient,
+  driver: TestClient,
+  yard: TestClient,
+  tube: Int,
+  board: Int,
+}
+
+fn start_job(name: Str = "ann") -> Job {
+  contractor = add_person(name, :contractor)
+  Job {
+    site: add_site("{name}'s site", contractor),
+    contractor: contractor.client,
+    driver: add_person("{name}'s driver", :driver).client,
+    yard: add_person("{name}'s counter", :yard).client,
+    tube: add_part("{name}'s tube"),
+    board: add_part("{name}'s board"),
+  }
+}
+
+// Each line is a part and its pieces.
+fn ticket_body(date: Str?, lines: [(Int, Int)]) -> Text {
+  listed = lines.map(((part_id, pieces)) => tickets.TicketLine { part_id, pieces })
+  body = json.object().put("lines", listed)
+  if date is some(given) { body.put("date", given).finish() } else { body.finish() }
+}
+
+fn Job.deliver(self, date: Str?, lines: [(Int, Int)]) -> Reply {
+  @driver.post("{@site}/deliveries", ticket_body(date, lines))
+}
+
+test "a driver records a delivery, and the contractor sees its ticket" {
+  with_server(() => {
+    job = start_job()
+    id = job.deliver(none, [(job.tube, 100), (job.board, 20)]).int_at("id")
+    ticket = job.contractor.get("{job.site}/tickets/{id}")
+    expect ticket.text_at("date") == "2027-03-01" and ticket.int_at("lines.1.pieces") == 20
+    expect job.contractor.post("{job.site}/deliveries", ticket_body(none, [(job.tube, 1)])).status()
+      == 403
+  })
+}
+
+test "a delivery that makes no sense is refused, and leaves nothing behind" {
+  with_server(() => {
+    job = start_job()
+    expect job.deliver("2027-03-02", [(job.tube, 1)]).text_at("code") == "future_date"
+    expect job.deliver("0027-03-01", [(job.tube, 1)]).status() == 400
+    expect job.deliver(none, []).text_at("code") == "no_lines"
+    expect job.deliver(none, [(job.tube, 1), (job.tube, 2)]).text_at("code") == "repeated_part"
+    expect job.deliver(none, [(job.tube, 1), (99, 1)]).text_at("code") == "unknown_part"
+    expect job.driver.post("{job.site}/deliveries", `{"lines":[{"part_id":1,"pieces":0}]}`).status()
+      == 400
+    expect office().get("{job.site}/tickets").int_at("items.size") == 0
+  })
+}
+
+test "today is the yard's date, and not UTC's" {
+  test_db.run(main, database.Migrations.steps, settings: ["TIME_ZONE=Pacific/Honolulu"], () => {
+    job = start_job()
+    expect job.deliver(none, [(job.tube, 1)]).text_at("date") == "2027-02-28"
+  })
+}
+
+test "a driver's retry doesn't deliver twice, even if a reply is lost" {
+  with_server(() => {
+    var job = start_job()
+    job.driver = job.driver.with_header("idempotency-key", "docket 1")
+    _ = simulate(only: [:lost_reply], () => job.deliver(none, [(job.tube, 5)]))
+    expect job.deliver(none, [(job.tube, 5)]).status() == 201
+    expect office().get("{job.site}/tickets").int_at("items.size") == 1
   })
 }

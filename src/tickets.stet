@@ -1,0 +1,81 @@
+// A ticket is the record of one thing that happened on a site, with a line for each part.
+import error
+import format
+import json { Json }
+import sql { Row }
+import time { Date }
+import server/db { Page, Tx }
+import server/http
+import server/owned
+import server/row
+import server/verbs { Verbs }
+import ./access { AnyRole, At, Site }
+import ./batch { Pieces }
+import ./calendar { WorkDate }
+
+pub fn add_routes(edit router: http.Router<Text>) {
+  router.query("GET /sites/:site/tickets", list_tickets)
+  router.query("GET /sites/:site/tickets/:id", show_ticket)
+}
+
+pub type Kind = delivery
+pub Kind is Json
+pub Kind is Row
+
+pub data TicketLine is Json, Row { part_id: Int, pieces: Pieces }
+pub type TicketLines = List<TicketLine> where it.size <= 500
+
+pub data Ticket is Json, Row {
+  id: Int,
+  kind: Kind,
+  date: Date,
+  recorded_by: Int,
+  recorded_at: Moment,
+}
+
+pub data FullTicket is Json { ticket: format.Flat<Ticket>, lines: List<TicketLine> }
+
+fn list_tickets(at: At<AnyRole>, edit tx: Tx, paging: owned.Wanted<100>) -> Page<Ticket> {
+  tx.page<Ticket>(access.tickets(at.site), "id", paging.page())
+}
+
+fn show_ticket(at: At<AnyRole>, edit tx: Tx, id: Int) -> FullTicket {
+  ticket = error.found(tx.find<Ticket>(access.tickets(at.site), id))
+  lines = tx.all<TicketLine>(
+    "select * from {access.ticket_lines(at.site)} where ticket_id = {id} order by id"
+  )
+  FullTicket { ticket: format.Flat(ticket), lines }
+}
+
+pub data Draft { kind: Kind, date: WorkDate, lines: List<TicketLine> }
+
+data StoredLine is Row { site_id: Int, ticket_id: Int, line: TicketLine }
+
+pub fn record(edit tx: Tx, site: Site, draft: Draft) -> FullTicket {
+  check_lines(edit tx, draft)
+
+  ticket = row.required(tx.execute_one<Ticket>("""
+    insert into {access.tickets(site)} (site_id, kind, date, recorded_by)
+    values ({site.id}, {draft.kind}, {draft.date}, {site.caller_id}) returning *
+    """))
+  stored = draft.lines.map(line => StoredLine { site_id: site.id, ticket_id: ticket.id, line })
+  _ = tx.insert_all(access.ticket_lines(site), stored)
+
+  FullTicket { ticket: format.Flat(ticket), lines: draft.lines }
+}
+
+fn check_lines(edit tx: Tx, draft: Draft) {
+  if draft.lines.is_empty() {
+    fail error.new(422, "List at least one part.", code: "no_lines")
+  }
+
+  part_ids = draft.lines.map(line => line.part_id)
+  if Set.of(part_ids).size < part_ids.size {
+    fail error.new(422, "List each part only once.", code: "repeated_part")
+  }
+
+  known = Set.of(tx.all<Int>("select id from {access.parts()} where id = any({part_ids})"))
+  if part_ids.first_where(id => not known.has(id)) is some(id) {
+    fail error.new(422, "There's no part {id}.", code: "unknown_part")
+  }
+}
