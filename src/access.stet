@@ -57,6 +57,9 @@ pub AnyRole is Duty { roles = [:contractor, :driver, :yard, :office] }
 pub type Driver {}
 pub Driver is Duty { roles = [:driver, :office] }
 
+pub type Yard {}
+pub Yard is Duty { roles = [:yard, :office] }
+
 // A site that the caller may see. Only this module can make one.
 pub check Site { pub readonly id: Int, pub readonly caller_id: Int, pub readonly role: Role }
 
@@ -133,6 +136,15 @@ Tickets is tables.Shared {
 
 pub fn tickets(site: Site) -> sql.Writable<Tickets, sql.Everyone> {
   Tickets.rows().restrict_to("site_id = {site.id}")
+}
+
+// Every site's, for those who work through them.
+pub fn uncounted_pickups(caller: SignedIn<Text>) -> sql.Rows<Tickets> {
+  if role_of(caller) is :contractor { fail error.forbidden() }
+  counted = Tickets.rows().read_only()
+  Tickets.rows().read_only().where("""
+    kind = 'pickup' and not exists (select 1 from {counted} counted where counted.pickup_id = ticket.id)
+    """)
 }
 
 pub type TicketLines {}

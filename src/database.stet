@@ -72,5 +72,16 @@ pub Migrations is db.Schema {
           unique (site_id, id))
         """,
     ),
+    db.step(
+      "add_pickups",
+      """
+        alter table ticket
+          add column clears_site boolean not null default false,
+          add column pickup_id bigint,
+          add foreign key (site_id, pickup_id) references ticket (site_id, id),
+          add check ((kind = 'count') = (pickup_id is not null));
+        create unique index counted_once on ticket (pickup_id)
+        """,
+    ),
   ]
 }

@@ -16,6 +16,7 @@ import ./parts
 import ./sites
 import ./tickets
 import ./deliveries
+import ./pickups
 
 fn add_routes(edit router: http.Router<Text>) {
   accounts.add_routes(edit router)
@@ -23,6 +24,7 @@ fn add_routes(edit router: http.Router<Text>) {
   sites.add_routes(edit router)
   tickets.add_routes(edit router)
   deliveries.add_routes(edit router)
+  pickups.add_routes(edit router)
   router.health("/healthz", () => true)
 }
 

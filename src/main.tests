@@ -1,6 +1,7 @@
 // These tests run the real server beside an empty database, on a simulated network and clock.
 import json
 import keys { FakeKeys }
+import tasks
 import server/db { Schema }
 import server/scenarios { Reply, TestClient, anonymous, as_user }
 import server/test_db
@@ -166,5 +167,42 @@ test "a driver's retry doesn't deliver twice, even if a reply is lost" {
     _ = simulate(only: [:lost_reply], () => job.deliver(none, [(job.tube, 5)]))
     expect job.deliver(none, [(job.tube, 5)]).status() == 201
     expect office().get("{job.site}/tickets").int_at("items.size") == 1
+  })
+}
+
+// ## Pickups and counts
+
+// Returns the pickup's id.
+fn Job.pick_up(self, date: Str?, lines: [(Int, Int)]) -> Int {
+  @driver.post("{@site}/pickups", ticket_body(date, lines)).int_at("id")
+}
+
+fn Job.count(self, pickup_id: Int, lines: [(Int, Int)]) -> Reply {
+  @yard.post("{@site}/pickups/{pickup_id}/count", ticket_body(none, lines))
+}
+
+test "a pickup waits for the yard, whose count takes the pickup's date" {
+  with_server(() => {
+    job = start_job()
+    delivery_id = job.deliver("2027-02-01", [(job.tube, 10)]).int_at("id")
+    pickup_id = job.pick_up("2027-02-10", [(job.tube, 10)])
+    expect job.yard.get("/uncounted-pickups").int_at("items.0.id") == pickup_id
+    expect job.contractor.get("/uncounted-pickups").status() == 403
+
+    expect job.count(delivery_id, []).status() == 404
+    expect job.driver.post("{job.site}/pickups/{pickup_id}/count", ticket_body(none, [])).status()
+      == 403
+    expect job.count(pickup_id, [(job.tube, 9)]).text_at("date") == "2027-02-10"
+    expect job.count(pickup_id, [(job.tube, 9)]).text_at("code") == "already_counted"
+    expect job.yard.get("/uncounted-pickups").int_at("items.size") == 0
+  })
+}
+
+test "when two people count a pickup at once, only one count is kept" {
+  with_server(() => {
+    job = start_job()
+    pickup_id = job.pick_up(none, [(job.tube, 10)])
+    statuses = tasks.map_index(2, _ => job.count(pickup_id, [(job.tube, 10)]).status())
+    expect statuses.sorted() == [201, 409]
   })
 }

@@ -3,7 +3,6 @@ import error
 import format
 import json { Json }
 import sql { Row }
-import time { Date }
 import server/db { Page, Tx }
 import server/http
 import server/owned
@@ -18,7 +17,7 @@ pub fn add_routes(edit router: http.Router<Text>) {
   router.query("GET /sites/:site/tickets/:id", show_ticket)
 }
 
-pub type Kind = delivery
+pub type Kind = delivery | pickup | count
 pub Kind is Json
 pub Kind is Row
 
@@ -28,7 +27,9 @@ pub type TicketLines = List<TicketLine> where it.size <= 500
 pub data Ticket is Json, Row {
   id: Int,
   kind: Kind,
-  date: Date,
+  date: WorkDate,
+  clears_site: Bool,
+  pickup_id: Int?,  // The pickup that a count is of.
   recorded_by: Int,
   recorded_at: Moment,
 }
@@ -47,7 +48,17 @@ fn show_ticket(at: At<AnyRole>, edit tx: Tx, id: Int) -> FullTicket {
   FullTicket { ticket: format.Flat(ticket), lines }
 }
 
-pub data Draft { kind: Kind, date: WorkDate, lines: List<TicketLine> }
+pub fn is_counted(edit tx: Tx, site: Site, pickup_id: Int) -> Bool {
+  tx.one<Int>("select id from {access.tickets(site)} where pickup_id = {pickup_id}") is not none
+}
+
+pub data Draft {
+  kind: Kind,
+  date: WorkDate,
+  lines: List<TicketLine>,
+  clears_site: Bool = false,
+  pickup_id: Int? = none,
+}
 
 data StoredLine is Row { site_id: Int, ticket_id: Int, line: TicketLine }
 
@@ -55,8 +66,9 @@ pub fn record(edit tx: Tx, site: Site, draft: Draft) -> FullTicket {
   check_lines(edit tx, draft)
 
   ticket = row.required(tx.execute_one<Ticket>("""
-    insert into {access.tickets(site)} (site_id, kind, date, recorded_by)
-    values ({site.id}, {draft.kind}, {draft.date}, {site.caller_id}) returning *
+    insert into {access.tickets(site)} (site_id, kind, date, clears_site, pickup_id, recorded_by)
+    values ({site.id}, {draft.kind}, {draft.date}, {draft.clears_site}, {draft.pickup_id}, {site.caller_id})
+    returning *
     """))
   stored = draft.lines.map(line => StoredLine { site_id: site.id, ticket_id: ticket.id, line })
   _ = tx.insert_all(access.ticket_lines(site), stored)
@@ -65,7 +77,9 @@ pub fn record(edit tx: Tx, site: Site, draft: Draft) -> FullTicket {
 }
 
 fn check_lines(edit tx: Tx, draft: Draft) {
-  if draft.lines.is_empty() {
+  // A driver may find nothing left on a site, and the yard nothing of ours on a truck.
+  may_be_empty = draft.clears_site or draft.kind is :count
+  if draft.lines.is_empty() and not may_be_empty {
     fail error.new(422, "List at least one part.", code: "no_lines")
   }
 
