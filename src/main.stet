@@ -17,6 +17,7 @@ import ./sites
 import ./tickets
 import ./deliveries
 import ./pickups
+import ./reports
 
 fn add_routes(edit router: http.Router<Text>) {
   accounts.add_routes(edit router)
@@ -25,6 +26,7 @@ fn add_routes(edit router: http.Router<Text>) {
   tickets.add_routes(edit router)
   deliveries.add_routes(edit router)
   pickups.add_routes(edit router)
+  reports.add_routes(edit router)
   router.health("/healthz", () => true)
 }
 

@@ -206,3 +206,44 @@ test "when two people count a pickup at once, only one count is kept" {
     expect statuses.sorted() == [201, 409]
   })
 }
+
+// ## Stock
+
+fn Job.bring_back(self, date: Str?, lines: [(Int, Int)]) {
+  expect @count(@pick_up(date, lines), lines).status() == 201
+}
+
+// The named numbers for the site's first part.
+fn Job.stock(self, fields: [Str]) -> List<Int> {
+  reply = @contractor.get("{@site}/stock")
+  fields.map(field => reply.int_at("parts.0.{field}"))
+}
+
+test "pieces are out until the yard counts them, and its number is the one that's used" {
+  with_server(() => {
+    job = start_job()
+    _ = job.deliver("2027-02-01", [(job.tube, 100)])
+    pickup_id = job.pick_up("2027-02-10", [(job.tube, 40)])
+    expect job.stock(["delivered", "returned", "out", "awaiting_count"]) == [100, 0, 100, 40]
+
+    _ = job.count(pickup_id, [(job.tube, 38), (job.board, 2)])
+    expect job.stock(["delivered", "returned", "out", "awaiting_count"]) == [100, 38, 62, 0]
+    expect office().get("{job.site}/stock").int_at("parts.1.surplus") == 2
+  })
+}
+
+test "a return is matched again when an older delivery is entered late" {
+  with_server(() => {
+    job = start_job()
+    _ = job.deliver("2027-02-05", [(job.tube, 10)])
+    job.bring_back("2027-02-10", [(job.tube, 12)])
+    expect job.stock(["returned", "out", "surplus"]) == [10, 0, 2]
+
+    _ = job.deliver("2027-02-01", [(job.tube, 8)])
+    expect job.stock(["returned", "out", "surplus"]) == [12, 6, 0]
+    reply = job.contractor.get("{job.site}/batches")
+    expect reply.text_at("batches.0.delivered_on") == "2027-02-01"
+    expect reply.json_at("batches.1.lots")
+      == `[{"pieces":4,"status":"returned","rent_stopped_on":"2027-02-10"},{"pieces":6,"status":"out"}]`
+  })
+}

@@ -35,3 +35,10 @@ fn add_part(office: Office, edit tx: Tx, new: NewPart) -> Created<Part> {
       else fail error.conflict("Another part has that name.", code: "name_taken")
   )
 }
+
+data Named is Row { id: Int, name: Text }
+
+pub fn names(edit tx: Tx, ids: [Int]) -> Map<Int, Text> {
+  found = tx.all<Named>("select id, name from {access.parts()} where id = any({ids})")
+  Map.of(found, part => (part.id, copy part.name))
+}

@@ -1,0 +1,64 @@
+// Reads a site's tickets, and turns them into the stock of each part.
+import sql { Row }
+import server/db { Tx }
+import ./access { Site }
+import ./batch { Delivery }
+import ./calendar
+import ./money { Prices }
+import ./stock { Event, Stock }
+import ./tickets { Ticket, TicketLine }
+
+pub data PartStock {
+  part_id: Int,
+  stock: Stock,
+  uncounted: Int,  // By the drivers' word, picked up and waiting for the yard.
+}
+
+data History { deliveries: List<Delivery> = [], events: List<Event> = [], uncounted: Int = 0 }
+data StoredLine is Row { id: Int, ticket_id: Int, line: TicketLine }
+data StoredBatch is Row { id: Int, prices: Prices }
+
+// Has each part that's on any of the site's tickets, in the order of their ids.
+pub fn load(edit tx: Tx, site: Site) -> List<PartStock> {
+  all_tickets = tx.all<Ticket>("select * from {access.tickets(site)}")
+  lines = tx.all<StoredLine>("select * from {access.ticket_lines(site)}")
+  batches = tx.all<StoredBatch>("select * from {access.batches(site)}")
+  replay(all_tickets, lines, Map.of(batches, stored => (stored.id, stored.prices)))
+}
+
+fn replay(all_tickets: [Ticket], lines: [StoredLine], prices: Map<Int, Prices>) -> List<PartStock> {
+  by_id = Map.of(all_tickets, ticket => (ticket.id, ticket))
+  counted = Set.of(all_tickets.filter_map(ticket => ticket.pickup_id))
+
+  var histories = Map<Int, History>()
+  for stored in lines {
+    ticket = by_id.get(stored.ticket_id) else panic("a line's ticket is on the same site")
+    (day, pieces) = (calendar.day_of(ticket.date), stored.line.pieces)
+    edit history = histories.get_or_insert(stored.line.part_id, History {})
+
+    // A count takes its pickup's place in the day, since that's when the pieces left.
+    turn = ticket.pickup_id else ticket.id
+    match ticket.kind {
+      :delivery => {
+        agreed = prices.get(stored.id) else panic("each line of a delivery is a batch")
+        history.deliveries.push(Delivery { batch_id: stored.id, day, pieces, prices: agreed })
+      }
+      :pickup => if not counted.has(ticket.id) { history.uncounted += pieces }
+      :count => history.events.push(Event { day, turn, change: :returned(pieces) })
+    }
+  }
+
+  // Nobody knows what a clearing left behind until it's counted.
+  clearings = all_tickets
+    .filter(ticket => ticket.clears_site and counted.has(ticket.id))
+    .map(ticket => Event { day: calendar.day_of(ticket.date), turn: ticket.id, change: :cleared })
+
+  var parts = histories.map((part_id, history) => PartStock {
+    part_id,
+    stock: stock.replay(history.deliveries, history.events + copy clearings),
+    uncounted: history.uncounted,
+  })
+
+  parts.sort_by(part => part.part_id)
+  parts
+}

@@ -1,0 +1,99 @@
+// What's on each site, and what became of each batch.
+import format
+import json { Json }
+import time { Date }
+import server/db { Tx }
+import server/http
+import server/verbs { Verbs }
+import ./access { AnyRole, At, Site }
+import ./batch { Batch, Lot }
+import ./billing
+import ./calendar
+import ./history { PartStock }
+import ./money { Prices }
+import ./parts
+import ./stock { Tally }
+
+pub fn add_routes(edit router: http.Router<Text>) {
+  router.query("GET /sites/:site/stock", show_stock)
+  router.query("GET /sites/:site/batches", list_batches)
+}
+
+data PartView is Json {
+  part_id: Int,
+  name: Text,
+  tally: format.Flat<Tally>,
+  awaiting_count: Int,
+  surplus: Int,
+}
+
+data StockView is Json { site_id: Int, parts: List<PartView> }
+
+fn show_stock(at: At<AnyRole>, edit tx: Tx) -> StockView { stock_view(edit tx, at.site) }
+
+fn stock_view(edit tx: Tx, site: Site) -> StockView {
+  stocks = history.load(edit tx, site)
+  names = parts.names(edit tx, stocks.map(part => part.part_id))
+  views = stocks.map(part => {
+    part_view(part, names.get(part.part_id) else panic("a part is never deleted"))
+  })
+
+  StockView { site_id: site.id, parts: views }
+}
+
+fn part_view(part: PartStock, name: Str) -> PartView {
+  PartView {
+    part_id: part.part_id,
+    name,
+    tally: format.Flat(part.stock.tally()),
+    awaiting_count: part.uncounted,
+    surplus: part.stock.surplus,
+  }
+}
+
+type Status = out | returned | lost
+data LotView { pieces: Int, status: Status, notice_on: Date?, rent_stopped_on: Date? }
+
+data BatchView {
+  id: Int,
+  part_id: Int,
+  delivered_on: Date,
+  pieces: Int,
+  prices: Prices,
+  lots: List<LotView>,
+}
+
+data BatchList is Json { batches: List<BatchView> }
+
+fn list_batches(at: At<AnyRole>, edit tx: Tx) -> BatchList {
+  stocks = history.load(edit tx, at.site)
+  BatchList {
+    batches: stocks.flat_map(
+      part => part.stock.batches.map(each => batch_view(part.part_id, each))
+    ),
+  }
+}
+
+fn batch_view(part_id: Int, batch: Batch) -> BatchView {
+  BatchView {
+    id: batch.delivery.batch_id,
+    part_id,
+    delivered_on: calendar.date_of(batch.delivery.day),
+    pieces: batch.delivery.pieces,
+    prices: batch.delivery.prices,
+    lots: batch.lots.map(lot_view),
+  }
+}
+
+fn lot_view(lot: Lot) -> LotView {
+  LotView {
+    pieces: lot.pieces,
+    status: match lot.fate {
+      :out => :out
+      :returned(_) => :returned
+      :lost(_) => :lost
+    },
+    notice_on: lot.notice_on.map(calendar.date_of),
+    rent_stopped_on: billing.rent_stopped_on(lot).map(calendar.date_of),
+  }
+}
