@@ -60,8 +60,14 @@ pub Driver is Duty { roles = [:driver, :office] }
 pub type Yard {}
 pub Yard is Duty { roles = [:yard, :office] }
 
+pub type Customer {}
+pub Customer is Duty { roles = [:contractor, :office] }
+
 // A site that the caller may see. Only this module can make one.
-pub check Site { pub readonly id: Int, pub readonly caller_id: Int, pub readonly role: Role }
+pub check Site { pub readonly id: Int, pub readonly caller_id: Int, role: Role }
+
+// A notice stops rent, so a contractor can't choose its date.
+pub fn Site.may_backdate_notice(self) -> Bool { @role is :office }
 
 // A caller who has the duty D at the site that the path names. Another contractor's site gets 404,
 // as if it didn't exist.

@@ -43,6 +43,7 @@ fn replay(all_tickets: [Ticket], lines: [StoredLine], prices: Map<Int, Prices>) 
         agreed = prices.get(stored.id) else panic("each line of a delivery is a batch")
         history.deliveries.push(Delivery { batch_id: stored.id, day, pieces, prices: agreed })
       }
+      :notice => history.events.push(Event { day, turn, change: :notice(pieces) })
       :pickup => if not counted.has(ticket.id) { history.uncounted += pieces }
       :count => history.events.push(Event { day, turn, change: :returned(pieces) })
     }

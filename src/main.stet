@@ -18,6 +18,7 @@ import ./tickets
 import ./deliveries
 import ./pickups
 import ./reports
+import ./notices
 
 fn add_routes(edit router: http.Router<Text>) {
   accounts.add_routes(edit router)
@@ -27,6 +28,7 @@ fn add_routes(edit router: http.Router<Text>) {
   deliveries.add_routes(edit router)
   pickups.add_routes(edit router)
   reports.add_routes(edit router)
+  notices.add_routes(edit router)
   router.health("/healthz", () => true)
 }
 

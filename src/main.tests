@@ -247,3 +247,44 @@ test "a return is matched again when an older delivery is entered late" {
       == `[{"pieces":4,"status":"returned","rent_stopped_on":"2027-02-10"},{"pieces":6,"status":"out"}]`
   })
 }
+
+// ## Notices
+
+fn Job.give_notice(self, lines: [(Int, Int)]) -> Reply {
+  @contractor.post("{@site}/notices", ticket_body(none, lines))
+}
+
+fn Job.backdate_notice(self, date: Str, lines: [(Int, Int)]) -> Reply {
+  office().post("{@site}/notices", ticket_body(date, lines))
+}
+
+test "a notice covers only pieces that are out, and each only once" {
+  with_server(() => {
+    job = start_job()
+    _ = job.deliver("2027-02-01", [(job.tube, 10)])
+    expect job.give_notice([(job.tube, 6)]).status() == 201
+    expect job.give_notice([(job.tube, 5)]).contains("Only 4 of part {job.tube}")
+    expect job.give_notice([(job.tube, 4), (job.board, 1)]).text_at("code") == "too_many"
+    expect job.backdate_notice("2027-02-20", [(job.tube, 5)]).text_at("code") == "too_many"
+    expect job.backdate_notice("2027-01-31", [(job.tube, 1)]).text_at("code") == "too_many"
+    expect job.stock(["out", "under_notice"]) == [10, 6]
+  })
+}
+
+test "only the office backdates a notice" {
+  with_server(() => {
+    job = start_job()
+    _ = job.deliver("2027-02-01", [(job.tube, 10)])
+    body = ticket_body("2027-02-28", [(job.tube, 10)])
+    expect job.contractor.post("{job.site}/notices", body).text_at("code") == "backdated"
+    expect office().post("{job.site}/notices", body).status() == 201
+  })
+}
+
+test "two notices at once can't both have the same pieces" {
+  with_server(() => {
+    job = start_job()
+    _ = job.deliver(none, [(job.tube, 10)])
+    expect tasks.map_index(2, _ => job.give_notice([(job.tube, 7)]).status()).sorted() == [201, 409]
+  })
+}

@@ -23,6 +23,7 @@ data PartView is Json {
   part_id: Int,
   name: Text,
   tally: format.Flat<Tally>,
+  under_notice: Int,  // These are some of the pieces that are out.
   awaiting_count: Int,
   surplus: Int,
 }
@@ -46,6 +47,7 @@ fn part_view(part: PartStock, name: Str) -> PartView {
     part_id: part.part_id,
     name,
     tally: format.Flat(part.stock.tally()),
+    under_notice: part.stock.pieces_where(lot => lot.fate is :out and lot.notice_on is not none),
     awaiting_count: part.uncounted,
     surplus: part.stock.surplus,
   }

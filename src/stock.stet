@@ -1,6 +1,6 @@
 // Matches what happens on a site to the deliveries of one part. The stock is always worked out
 // afresh from the history, so a ticket that's entered late or voided needs no repair.
-import ./batch { Batch, Delivery, Mark, Pieces, has_out, has_returned }
+import ./batch { Batch, Delivery, Lot, Mark, Pieces, has_out, has_returned }
 import ./calendar { Day }
 
 pub type Change = notice(Pieces) | returned(Pieces) | written_off(Pieces) | cleared
@@ -108,6 +108,10 @@ spec fn took_oldest(before: [Batch], after: [Batch]) -> Bool {
       every i in 0..j { not has_out(after[i].lots) }
     }
   }
+}
+
+pub fn Stock.pieces_where(self, is_counted: fn(Lot) -> Bool) -> Int {
+  @batches.sum(each => each.pieces_where(is_counted))
 }
 
 pub data Tally { delivered: Int, returned: Int, lost: Int, out: Int }

@@ -1,4 +1,4 @@
-import ./batch { Fate, Lot }
+import ./batch { Fate }
 import ./money { Prices }
 
 const prices = Prices { daily: 1, weekly: 4, monthly: 12, replacement: 50 }

@@ -1,0 +1,45 @@
+// Contractors give notice that they've finished with some pieces.
+import error
+import json { Json }
+import server/db { Tx }
+import server/http { Created }
+import server/verbs { Verbs }
+import ./access { At, Customer }
+import ./calendar { WorkDate }
+import ./history { PartStock }
+import ./tickets { Draft, FullTicket, TicketLines }
+
+pub fn add_routes(edit router: http.Router<Text>) {
+  router.change("POST /sites/:site/notices", give_notice)
+}
+
+data NewNotice is Json { date: WorkDate? = none, lines: TicketLines }
+
+fn give_notice(at: At<Customer>, edit tx: Tx, new: NewNotice) -> Created<FullTicket> {
+  date = calendar.today_or_earlier(new.date)
+  if date < calendar.today() and not at.site.may_backdate_notice() {
+    fail error.new(403, "Only the office can give a notice an earlier date.", code: "backdated")
+  }
+
+  // Its effect is measured on the whole history, so a backdated notice can't take a later one's
+  // pieces. A refusal rolls the ticket back.
+  before = history.load(edit tx, at.site)
+  recorded = tickets.record(edit tx, at.site, Draft { kind: :notice, date, lines: new.lines })
+  after = history.load(edit tx, at.site)
+  for line in new.lines {
+    covered = ever_noticed(after, line.part_id) - ever_noticed(before, line.part_id)
+    if covered < line.pieces {
+      fail error.conflict(
+        "Only {covered} of part {line.part_id} are out and not yet under notice.",
+        code: "too_many",
+      )
+    }
+  }
+
+  Created(recorded)
+}
+
+fn ever_noticed(parts: [PartStock], part_id: Int) -> Int {
+  part = parts.first_where(each => each.part_id == part_id) else return 0
+  part.stock.pieces_where(lot => lot.notice_on is not none)
+}
