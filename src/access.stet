@@ -42,8 +42,8 @@ pub fn sign_in(request: http.SignInRequest, admin_token: keys.Key) -> auth.SignI
   })
 }
 
-fn account_id(caller: SignedIn<Text>) -> Int {
-  caller.id.to_int() else panic("sign_in gives each caller their account's id")
+fn account_id(caller_id: Str) -> Int {
+  caller_id.to_int() else panic("sign_in gives each caller their account's id")
 }
 
 fn role_of(caller: SignedIn<Text>) -> Role { Role.all[caller.role] }
@@ -63,8 +63,15 @@ pub Yard is Duty { roles = [:yard, :office] }
 pub type Customer {}
 pub Customer is Duty { roles = [:contractor, :office] }
 
+pub type OfficeOnly {}
+pub OfficeOnly is Duty { roles = [:office] }
+
 // A site that the caller may see. Only this module can make one.
 pub check Site { pub readonly id: Int, pub readonly caller_id: Int, role: Role }
+
+pub fn any_site(office: Office, id: Int) -> Site {
+  Site { id, caller_id: account_id(office.id), role: :office }
+}
 
 // A notice stops rent, so a contractor can't choose its date.
 pub fn Site.may_backdate_notice(self) -> Bool { @role is :office }
@@ -82,7 +89,7 @@ pub At<D: Duty> is verbs.Caller<Text> {
     role = role_of(by)
     if not D.roles.has(role) { fail error.forbidden() }
     id = error.found(tx.one<Int>("select id from {visible_sites(by)} where id = {given.site}"))
-    At { site: Site { id, caller_id: account_id(by), role } }
+    At { site: Site { id, caller_id: account_id(by.id), role } }
   }
 }
 
@@ -125,7 +132,7 @@ pub Sites is row_ids.Table {
 pub fn visible_sites(caller: SignedIn<Text>) -> sql.Rows<Sites> {
   all = Sites.rows().read_only()
   match role_of(caller) {
-    :contractor => all.where("contractor_id = {account_id(caller)}")
+    :contractor => all.where("contractor_id = {account_id(caller.id)}")
     :driver | :yard | :office => all
   }
 }

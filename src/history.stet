@@ -46,6 +46,7 @@ fn replay(all_tickets: [Ticket], lines: [StoredLine], prices: Map<Int, Prices>) 
       :notice => history.events.push(Event { day, turn, change: :notice(pieces) })
       :pickup => if not counted.has(ticket.id) { history.uncounted += pieces }
       :count => history.events.push(Event { day, turn, change: :returned(pieces) })
+      :write_off => history.events.push(Event { day, turn, change: :written_off(pieces) })
     }
   }
 

@@ -19,6 +19,7 @@ import ./deliveries
 import ./pickups
 import ./reports
 import ./notices
+import ./losses
 
 fn add_routes(edit router: http.Router<Text>) {
   accounts.add_routes(edit router)
@@ -29,6 +30,7 @@ fn add_routes(edit router: http.Router<Text>) {
   pickups.add_routes(edit router)
   reports.add_routes(edit router)
   notices.add_routes(edit router)
+  losses.add_routes(edit router)
   router.health("/healthz", () => true)
 }
 

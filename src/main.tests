@@ -3,7 +3,7 @@ import json
 import keys { FakeKeys }
 import tasks
 import server/db { Schema }
-import server/scenarios { Reply, TestClient, anonymous, as_user }
+import server/scenarios { Reply, TestClient, anonymous, as_user, day, move_clock }
 import server/test_db
 
 with scenarios
@@ -286,5 +286,60 @@ test "two notices at once can't both have the same pieces" {
     job = start_job()
     _ = job.deliver(none, [(job.tube, 10)])
     expect tasks.map_index(2, _ => job.give_notice([(job.tube, 7)]).status()).sorted() == [201, 409]
+  })
+}
+
+// ## Losses
+
+fn Job.write_off(self, date: Str?, lines: [(Int, Int)]) -> Reply {
+  office().post("{@site}/write-offs", ticket_body(date, lines))
+}
+
+test "pieces are due as lost 28 days after their notice, unless they're waiting at the yard" {
+  with_server(() => {
+    job = start_job()
+    _ = job.deliver("2027-02-01", [(job.tube, 100), (job.board, 5)])
+    job.bring_back(none, [(job.board, 5)])
+    _ = job.give_notice([(job.tube, 30)])
+    move_clock(day * 27)
+    expect job.stock(["due_as_lost.pieces"]) == [0]
+    move_clock(day)
+    expect job.stock(["due_as_lost.pieces"]) == [30]
+
+    _ = job.pick_up(none, [(job.tube, 26)])
+    overview = office().get("/stock")
+    expect overview.int_at("items.0.parts.size") == 1
+    expect overview.json_at("items.0.parts.0.due_as_lost") == `{"pieces":4,"value":200.00}`
+  })
+}
+
+test "what a clearing leaves behind is due as lost, once it's counted" {
+  with_server(() => {
+    job = start_job()
+    _ = job.deliver("2027-02-01", [(job.tube, 3), (job.board, 5)])
+    body = `{"date":"2027-02-20","clears_site":true,"lines":[]}`
+    pickup_id = job.driver.post("{job.site}/pickups", body).int_at("id")
+    _ = job.deliver("2027-02-20", [(job.tube, 50)])
+    expect job.stock(["due_as_lost.pieces"]) == [0]
+    _ = job.count(pickup_id, [(job.board, 5)])
+    expect job.stock(["out", "due_as_lost.pieces"]) == [53, 3]
+
+    expect job.write_off(none, [(job.tube, 3)]).status() == 201
+    expect job.stock(["out", "lost", "due_as_lost.pieces"]) == [50, 3, 0]
+  })
+}
+
+test "pieces that came back, or are waiting for their count, can't be written off" {
+  with_server(() => {
+    job = start_job()
+    _ = job.deliver("2027-02-01", [(job.tube, 10)])
+    job.bring_back("2027-02-10", [(job.tube, 5)])
+    _ = job.pick_up("2027-02-20", [(job.tube, 3)])
+    expect job.write_off(none, [(job.tube, 3)]).contains("Only 2 of part {job.tube}")
+    expect job.write_off("2027-02-05", [(job.tube, 3)]).text_at("code") == "too_many"
+    expect job.write_off("2027-01-05", [(job.tube, 1)]).text_at("code") == "too_many"
+    expect tasks.map_index(2, _ => job.write_off(none, [(job.tube, 2)]).status()).sorted()
+      == [201, 409]
+    expect job.stock(["delivered", "returned", "lost", "out"]) == [10, 5, 2, 3]
   })
 }

@@ -1,22 +1,25 @@
 // What's on each site, and what became of each batch.
 import format
 import json { Json }
+import sql { Row }
 import time { Date }
-import server/db { Tx }
+import server/db { Page, Tx }
 import server/http
+import server/owned
 import server/verbs { Verbs }
-import ./access { AnyRole, At, Site }
+import ./access { AnyRole, At, Office, Site }
 import ./batch { Batch, Lot }
 import ./billing
 import ./calendar
 import ./history { PartStock }
 import ./money { Prices }
 import ./parts
-import ./stock { Tally }
+import ./stock { Loss, Tally }
 
 pub fn add_routes(edit router: http.Router<Text>) {
   router.query("GET /sites/:site/stock", show_stock)
   router.query("GET /sites/:site/batches", list_batches)
+  router.query("GET /stock", list_stock)
 }
 
 data PartView is Json {
@@ -26,11 +29,29 @@ data PartView is Json {
   under_notice: Int,  // These are some of the pieces that are out.
   awaiting_count: Int,
   surplus: Int,
+  due_as_lost: Loss,
 }
 
 data StockView is Json { site_id: Int, parts: List<PartView> }
 
 fn show_stock(at: At<AnyRole>, edit tx: Tx) -> StockView { stock_view(edit tx, at.site) }
+
+data SiteId is Row { id: Int }
+
+// Every site, with just the parts that are still to be settled.
+fn list_stock(office: Office, edit tx: Tx, paging: owned.Wanted<20>) -> Page<StockView> {
+  sites = tx.page<SiteId>(access.editable_sites(office), "id", paging.page())
+  var items = List<StockView>()
+  for site in sites.items {
+    var view = stock_view(edit tx, access.any_site(office, site.id))
+    view.parts.retain(
+      part => part.tally.value.out > 0 or part.awaiting_count > 0 or part.surplus > 0
+    )
+    items.push(view)
+  }
+
+  Page { items, next: sites.next }
+}
 
 fn stock_view(edit tx: Tx, site: Site) -> StockView {
   stocks = history.load(edit tx, site)
@@ -50,6 +71,7 @@ fn part_view(part: PartStock, name: Str) -> PartView {
     under_notice: part.stock.pieces_where(lot => lot.fate is :out and lot.notice_on is not none),
     awaiting_count: part.uncounted,
     surplus: part.stock.surplus,
+    due_as_lost: part.stock.due_as_lost(calendar.day_of(calendar.today()), part.uncounted),
   }
 }
 

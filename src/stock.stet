@@ -2,6 +2,7 @@
 // afresh from the history, so a ticket that's entered late or voided needs no repair.
 import ./batch { Batch, Delivery, Lot, Mark, Pieces, has_out, has_returned }
 import ./calendar { Day }
+import ./money { Money }
 
 pub type Change = notice(Pieces) | returned(Pieces) | written_off(Pieces) | cleared
 
@@ -133,4 +134,25 @@ pub fn Stock.tally(self) -> Tally {
   }
 
   tally
+}
+
+pub data Loss { pieces: Int = 0, value: Money = 0 }
+
+// What should be billed as lost. The `uncounted` pieces that are waiting at the yard will be
+// matched to the oldest that are out, so those are left out.
+pub fn Stock.due_as_lost(self, today: Day, uncounted: Int) -> Loss {
+  var loss = Loss {}, at_yard = uncounted
+  for each in @batches {
+    for lot in each.lots {
+      if lot.fate is not :out { continue }
+      collected = min(at_yard, lot.pieces)
+      at_yard -= collected
+      if lot.is_missing(today) {
+        loss.pieces += lot.pieces - collected
+        loss.value += each.delivery.prices.replacement * (lot.pieces - collected)
+      }
+    }
+  }
+
+  loss
 }

@@ -17,7 +17,7 @@ pub fn add_routes(edit router: http.Router<Text>) {
   router.query("GET /sites/:site/tickets/:id", show_ticket)
 }
 
-pub type Kind = delivery | notice | pickup | count
+pub type Kind = delivery | notice | pickup | count | write_off
 pub Kind is Json
 pub Kind is Row
 

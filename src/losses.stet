@@ -1,0 +1,43 @@
+// The office writes pieces off as lost, and the next invoice bills them.
+import error
+import json { Json }
+import server/db { Tx }
+import server/http { Created }
+import server/verbs { Verbs }
+import ./access { At, OfficeOnly }
+import ./calendar { WorkDate }
+import ./history { PartStock }
+import ./tickets { Draft, FullTicket, TicketLines }
+
+pub fn add_routes(edit router: http.Router<Text>) {
+  router.change("POST /sites/:site/write-offs", write_off)
+}
+
+data NewWriteOff is Json { date: WorkDate? = none, lines: TicketLines }
+
+fn write_off(at: At<OfficeOnly>, edit tx: Tx, new: NewWriteOff) -> Created<FullTicket> {
+  draft = Draft { kind: :write_off, date: calendar.today_or_earlier(new.date), lines: new.lines }
+
+  // Its effect is measured on the whole history, so a backdated write-off can't take pieces that
+  // came back later. A refusal rolls the ticket back.
+  before = history.load(edit tx, at.site)
+  recorded = tickets.record(edit tx, at.site, draft)
+  after = history.load(edit tx, at.site)
+  for line in new.lines {
+    covered = left_on_site(before, line.part_id) - left_on_site(after, line.part_id)
+    if covered < line.pieces {
+      fail error.conflict(
+        "Only {covered} of part {line.part_id} are out and not waiting for the yard's count.",
+        code: "too_many",
+      )
+    }
+  }
+
+  Created(recorded)
+}
+
+// A driver may have listed more pieces than were out.
+fn left_on_site(parts: [PartStock], part_id: Int) -> Int {
+  part = parts.first_where(each => each.part_id == part_id) else return 0
+  max(part.stock.tally().out - part.uncounted, 0)
+}
