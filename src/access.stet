@@ -173,3 +173,17 @@ Batches is tables.Shared { name = "batch" }
 pub fn batches(site: Site) -> sql.Writable<Batches, sql.Everyone> {
   Batches.rows().restrict_to("site_id = {site.id}")
 }
+
+pub type Invoices {}
+Invoices is tables.Shared { name = "invoice" }
+
+pub fn invoices(site: Site) -> sql.Writable<Invoices, sql.Everyone> {
+  Invoices.rows().restrict_to("site_id = {site.id}")
+}
+
+pub type InvoiceLines {}
+InvoiceLines is tables.Shared { name = "invoice_line" }
+
+pub fn invoice_lines(site: Site) -> sql.Writable<InvoiceLines, sql.Everyone> {
+  InvoiceLines.rows().restrict_to("site_id = {site.id}")
+}

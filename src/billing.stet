@@ -74,6 +74,12 @@ pub spec fn total(lines: [Line]) -> Int {
   lines.sum(line => line.item.unit_price.units * line.quantity)
 }
 
+pub fn sum(lines: [Line]) -> Money {
+  claim result.units == total(lines)
+
+  lines.sum(line => line.amount())
+}
+
 // All that a batch has cost since its delivery, with a line for each kind of charge.
 pub fn charges(batch: Batch, through: Day) -> List<Line> {
   claim total(result) == owed(batch, through)

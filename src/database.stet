@@ -83,5 +83,29 @@ pub Migrations is db.Schema {
         create unique index counted_once on ticket (pickup_id)
         """,
     ),
+    db.step(
+      "create_invoice",
+      """
+        create table invoice (
+          site_id bigint not null references site,
+          number bigint not null,
+          through date not null,
+          total numeric(19, 2) not null,
+          issued_by bigint not null references account,
+          issued_at timestamptz not null default now(),
+          primary key (site_id, number));
+        create table invoice_line (
+          id bigserial primary key,
+          site_id bigint not null,
+          invoice_number bigint not null,
+          batch_id bigint not null,
+          charge text not null,
+          unit_price numeric(8, 2) not null,
+          quantity bigint not null check (quantity <> 0),
+          foreign key (site_id, invoice_number) references invoice,
+          foreign key (site_id, batch_id) references batch (site_id, id),
+          unique (site_id, invoice_number, batch_id, charge))
+        """,
+    ),
   ]
 }

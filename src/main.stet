@@ -20,6 +20,7 @@ import ./pickups
 import ./reports
 import ./notices
 import ./losses
+import ./invoices
 
 fn add_routes(edit router: http.Router<Text>) {
   accounts.add_routes(edit router)
@@ -31,6 +32,7 @@ fn add_routes(edit router: http.Router<Text>) {
   reports.add_routes(edit router)
   notices.add_routes(edit router)
   losses.add_routes(edit router)
+  invoices.add_routes(edit router)
   router.health("/healthz", () => true)
 }
 
