@@ -151,12 +151,18 @@ pub fn tickets(site: Site) -> sql.Writable<Tickets, sql.Everyone> {
   Tickets.rows().restrict_to("site_id = {site.id}")
 }
 
+// Those that haven't been voided.
+pub fn live_tickets(site: Site) -> sql.Rows<Tickets> {
+  tickets(site).read_only().where("voided_at is null")
+}
+
 // Every site's, for those who work through them.
 pub fn uncounted_pickups(caller: SignedIn<Text>) -> sql.Rows<Tickets> {
   if role_of(caller) is :contractor { fail error.forbidden() }
-  counted = Tickets.rows().read_only()
+  live = Tickets.rows().read_only().where("voided_at is null")
   Tickets.rows().read_only().where("""
-    kind = 'pickup' and not exists (select 1 from {counted} counted where counted.pickup_id = ticket.id)
+    kind = 'pickup' and voided_at is null
+    and not exists (select 1 from {live} counted where counted.pickup_id = ticket.id)
     """)
 }
 

@@ -107,5 +107,15 @@ pub Migrations is db.Schema {
           unique (site_id, invoice_number, batch_id, charge))
         """,
     ),
+    db.step(
+      "add_voiding",
+      """
+        alter table ticket
+          add column voided_by bigint references account,
+          add column voided_at timestamptz;
+        drop index counted_once;
+        create unique index counted_once on ticket (pickup_id) where voided_at is null
+        """,
+    ),
   ]
 }

@@ -18,21 +18,21 @@ data History { deliveries: List<Delivery> = [], events: List<Event> = [], uncoun
 data StoredLine is Row { id: Int, ticket_id: Int, line: TicketLine }
 data StoredBatch is Row { id: Int, prices: Prices }
 
-// Has each part that's on any of the site's tickets, in the order of their ids.
+// Has each part that's on any of the site's live tickets, in the order of their ids.
 pub fn load(edit tx: Tx, site: Site) -> List<PartStock> {
-  all_tickets = tx.all<Ticket>("select * from {access.tickets(site)}")
+  live = tx.all<Ticket>("select * from {access.live_tickets(site)}")
   lines = tx.all<StoredLine>("select * from {access.ticket_lines(site)}")
   batches = tx.all<StoredBatch>("select * from {access.batches(site)}")
-  replay(all_tickets, lines, Map.of(batches, stored => (stored.id, stored.prices)))
+  replay(live, lines, Map.of(batches, stored => (stored.id, stored.prices)))
 }
 
-fn replay(all_tickets: [Ticket], lines: [StoredLine], prices: Map<Int, Prices>) -> List<PartStock> {
-  by_id = Map.of(all_tickets, ticket => (ticket.id, ticket))
-  counted = Set.of(all_tickets.filter_map(ticket => ticket.pickup_id))
+fn replay(live: [Ticket], lines: [StoredLine], prices: Map<Int, Prices>) -> List<PartStock> {
+  by_id = Map.of(live, ticket => (ticket.id, ticket))
+  counted = Set.of(live.filter_map(ticket => ticket.pickup_id))
 
   var histories = Map<Int, History>()
   for stored in lines {
-    ticket = by_id.get(stored.ticket_id) else panic("a line's ticket is on the same site")
+    ticket = by_id.get(stored.ticket_id) else continue  // It was voided.
     (day, pieces) = (calendar.day_of(ticket.date), stored.line.pieces)
     edit history = histories.get_or_insert(stored.line.part_id, History {})
 
@@ -51,7 +51,7 @@ fn replay(all_tickets: [Ticket], lines: [StoredLine], prices: Map<Int, Prices>) 
   }
 
   // Nobody knows what a clearing left behind until it's counted.
-  clearings = all_tickets
+  clearings = live
     .filter(ticket => ticket.clears_site and counted.has(ticket.id))
     .map(ticket => Event { day: calendar.day_of(ticket.date), turn: ticket.id, change: :cleared })
 

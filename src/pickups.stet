@@ -31,7 +31,7 @@ data NewCount is Json { lines: TicketLines }
 
 // The yard reports what's on the truck, so a count isn't refused for being more than was expected.
 fn count(at: At<Yard>, edit tx: Tx, id: Int, new: NewCount) -> Created<FullTicket> {
-  pickup = error.found(tx.find<Ticket>(access.tickets(at.site).where("kind = 'pickup'"), id))
+  pickup = error.found(tx.find<Ticket>(access.live_tickets(at.site).where("kind = 'pickup'"), id))
   if tickets.is_counted(edit tx, at.site, id) {
     fail error.conflict("That pickup has been counted.", code: "already_counted")
   }

@@ -8,13 +8,14 @@ import server/http
 import server/owned
 import server/row
 import server/verbs { Verbs }
-import ./access { AnyRole, At, Site }
+import ./access { AnyRole, At, OfficeOnly, Site }
 import ./batch { Pieces }
 import ./calendar { WorkDate }
 
 pub fn add_routes(edit router: http.Router<Text>) {
   router.query("GET /sites/:site/tickets", list_tickets)
   router.query("GET /sites/:site/tickets/:id", show_ticket)
+  router.change("POST /sites/:site/tickets/:id/void", void)
 }
 
 pub type Kind = delivery | notice | pickup | count | write_off
@@ -32,6 +33,8 @@ pub data Ticket is Json, Row {
   pickup_id: Int?,  // The pickup that a count is of.
   recorded_by: Int,
   recorded_at: Moment,
+  voided_by: Int?,
+  voided_at: Moment?,
 }
 
 pub data FullTicket is Json { ticket: format.Flat<Ticket>, lines: List<TicketLine> }
@@ -48,8 +51,23 @@ fn show_ticket(at: At<AnyRole>, edit tx: Tx, id: Int) -> FullTicket {
   FullTicket { ticket: format.Flat(ticket), lines }
 }
 
+// A mistake is put right by voiding its ticket and entering another. The ticket stays on record.
+fn void(at: At<OfficeOnly>, edit tx: Tx, id: Int) -> Ticket {
+  ticket = error.found(tx.find<Ticket>(access.tickets(at.site), id))
+  if ticket.voided_at is not none { return ticket }
+  if is_counted(edit tx, at.site, id) {
+    fail error.conflict("Void this pickup's count first.", code: "already_counted")
+  }
+
+  row.required(tx.execute_one<Ticket>("""
+    update {access.tickets(at.site)} set voided_by = {at.site.caller_id}, voided_at = now()
+    where id = {id} returning *
+    """))
+}
+
 pub fn is_counted(edit tx: Tx, site: Site, pickup_id: Int) -> Bool {
-  tx.one<Int>("select id from {access.tickets(site)} where pickup_id = {pickup_id}") is not none
+  tx.one<Int>("select id from {access.live_tickets(site)} where pickup_id = {pickup_id}")
+    is not none
 }
 
 pub data Draft {
