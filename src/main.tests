@@ -465,3 +465,19 @@ test "a pickup that's voided as it's counted is either void or counted" {
     expect statuses == [200, 404] or statuses == [409, 201]
   })
 }
+
+// ## Price changes
+
+test "a new price applies only to deliveries that are recorded after it" {
+  with_server(() => {
+    job = start_job()
+    _ = job.deliver("2027-02-01", [(job.tube, 1)])
+    dearer = list_prices.replace("1.00", "1.25")
+    expect job.contractor.put("/parts/{job.tube}/prices", dearer).status() == 403
+    expect office().put("/parts/99/prices", dearer).status() == 404
+    expect office().put("/parts/{job.tube}/prices", dearer).json_at("prices") == dearer
+
+    _ = job.deliver("2027-02-02", [(job.tube, 1)])
+    expect summary(job.bill("2027-02-02")) == "2 daily, 1 daily = 3.25"
+  })
+}

@@ -13,6 +13,7 @@ import ./money { Prices }
 pub fn add_routes(edit router: http.Router<Text>) {
   router.read("GET /parts", list_parts)
   router.change("POST /parts", add_part)
+  router.change("PUT /parts/:id/prices", set_prices)
 }
 
 pub data Part is Json, Row { id: Id<Parts>, name: Text, prices: Prices }
@@ -34,6 +35,16 @@ fn add_part(office: Office, edit tx: Tx, new: NewPart) -> Created<Part> {
       """)
       else fail error.conflict("Another part has that name.", code: "name_taken")
   )
+}
+
+// Batches that have already been delivered keep the prices that they went out at.
+fn set_prices(office: Office, edit tx: Tx, id: Int, prices: Prices) -> Part {
+  error.found(tx.execute_one<Part>("""
+    update {access.editable_parts(office)}
+    set daily = {prices.daily}, weekly = {prices.weekly}, monthly = {prices.monthly},
+      replacement = {prices.replacement}
+    where id = {id} returning *
+    """))
 }
 
 data Named is Row { id: Int, name: Text }
