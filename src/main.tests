@@ -52,6 +52,16 @@ test "only the office hands out tokens, and a new token ends the last one" {
   })
 }
 
+test "the office lists accounts, and shuts out someone who has left" {
+  with_server(() => {
+    ann = add_person("ann", :driver)
+    expect office().get("/accounts").json_at("items.1") == `{"id":2,"name":"ann","role":"driver"}`
+    expect ann.client.get("/accounts").status() == 403
+    expect office().delete("/accounts/{ann.id}/token").status() == 204
+    expect ann.client.get("/parts").status() == 401
+  })
+}
+
 test "the office keeps the price list, and everyone reads it" {
   with_server(() => {
     ann = add_person("ann", :contractor).client
