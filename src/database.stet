@@ -1,5 +1,6 @@
 // The tables, and the rules that the database itself keeps.
 import server/db
+import server/db_rules
 import server/idempotency_sql
 
 pub type Migrations {}
@@ -117,5 +118,19 @@ pub Migrations is db.Schema {
         create unique index counted_once on ticket (pickup_id) where voided_at is null
         """,
     ),
+    db_rules.always(
+      "invoice_adds_up",
+      "invoice",
+      """
+        total = (
+          select coalesce(sum(unit_price * quantity), 0) from invoice_line
+          where site_id = invoice.site_id and invoice_number = invoice.number)
+        """,
+    ),
+    db_rules.on_update("invoice_is_final", "invoice", "false"),
+    db_rules.on_delete("invoice_is_kept", "invoice", "false"),
+    db_rules.on_update("invoice_line_is_final", "invoice_line", "false"),
+    db_rules.on_delete("invoice_line_is_kept", "invoice_line", "false"),
+    db_rules.on_update("batch_keeps_its_prices", "batch", "false"),
   ]
 }

@@ -2,7 +2,7 @@
 import json
 import keys { FakeKeys }
 import tasks
-import server/db { Schema }
+import server/db { Db, Schema }
 import server/scenarios { Reply, TestClient, anonymous, as_user, becomes_true, day, move_clock }
 import server/test_db
 
@@ -489,5 +489,36 @@ test "a new price applies only to deliveries that are recorded after it" {
 
     _ = job.deliver("2027-02-02", [(job.tube, 1)])
     expect summary(job.bill("2027-02-02")) == "2 daily, 1 daily = 3.25"
+  })
+}
+
+// ## Rules that the database keeps
+
+fn is_refused(change: fn(edit Tx)) -> Bool {
+  db.transaction(tx => change(edit tx)) catch _ { return true }
+  false
+}
+
+test "the database refuses to change an invoice, or to keep one that doesn't add up" {
+  with_server(() => {
+    job = start_job()
+    _ = job.deliver("2027-02-01", [(job.tube, 10)])
+    first = job.bill("2027-02-03")
+
+    with db.Pool = db.new_pool(), Db = test_db.of_scene() {
+      expect not is_refused(tx => tx.execute("update site set name = 'Renamed'"))
+      expect is_refused(tx => tx.execute("update invoice set through = '2027-02-04'"))
+      expect is_refused(tx => tx.execute("update invoice_line set charge = 'weekly'"))
+      expect is_refused(tx => tx.execute("update batch set daily = 2"))
+      expect is_refused(tx => tx.execute("delete from invoice_line"))
+      expect is_refused(tx => {
+        tx.execute("delete from invoice_line")
+        tx.execute("delete from invoice")
+      })
+
+      expect is_refused(tx => tx.execute("insert into invoice values (1, 2, '2027-02-04', 5, 1)"))
+    }
+
+    expect office().get("{job.site}/invoices/1").body == first.body
   })
 }
