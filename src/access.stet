@@ -73,8 +73,7 @@ pub fn any_site(office: Office, id: Int) -> Site {
   Site { id, caller_id: account_id(office.id), role: :office }
 }
 
-// A notice stops rent, so a contractor can't choose its date.
-pub fn Site.may_backdate_notice(self) -> Bool { @role is :office }
+pub fn Site.is_office(self) -> Bool { @role is :office }
 
 // A caller who has the duty D at the site that the path names. Another contractor's site gets 404,
 // as if it didn't exist.

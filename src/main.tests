@@ -522,3 +522,20 @@ test "the database refuses to change an invoice, or to keep one that doesn't add
     expect office().get("{job.site}/invoices/1").body == first.body
   })
 }
+
+// ## Limits
+
+test "the dearest site that's allowed can be billed for a century, and credited" {
+  with_server(() => {
+    job = start_job()
+    dearest = `{"daily":100000,"weekly":100000,"monthly":100000,"replacement":100000}`
+    _ = office().put("/parts/{job.tube}/prices", dearest)
+    ids = List.filled_by(10, _ => job.deliver("2000-01-01", [(job.tube, 1_000_000)]).int_at("id"))
+    expect job.deliver(none, [(job.board, 1)]).text_at("code") == "site_full"
+
+    move_clock(day * 26_603)
+    expect job.bill("2099-12-31").json_at("total") == "1305000000000000.00"
+    for id in ids { _ = job.void(id) }
+    expect job.bill("2099-12-31").json_at("total") == "-1305000000000000.00"
+  })
+}

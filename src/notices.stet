@@ -17,7 +17,9 @@ data NewNotice is Json { date: WorkDate? = none, lines: TicketLines }
 
 fn give_notice(at: At<Customer>, edit tx: Tx, new: NewNotice) -> Created<FullTicket> {
   date = calendar.today_or_earlier(new.date)
-  if date < calendar.today() and not at.site.may_backdate_notice() {
+
+  // A notice stops rent, so a contractor can't choose its date.
+  if date < calendar.today() and not at.site.is_office() {
     fail error.new(403, "Only the office can give a notice an earlier date.", code: "backdated")
   }
 
@@ -25,6 +27,7 @@ fn give_notice(at: At<Customer>, edit tx: Tx, new: NewNotice) -> Created<FullTic
   // pieces. A refusal rolls the ticket back.
   before = history.load(edit tx, at.site)
   recorded = tickets.record(edit tx, at.site, Draft { kind: :notice, date, lines: new.lines })
+  if not at.site.is_office() { tickets.check_quota(edit tx, at.site) }
   after = history.load(edit tx, at.site)
   for line in new.lines {
     covered = ever_noticed(after, line.part_id) - ever_noticed(before, line.part_id)

@@ -111,3 +111,32 @@ fn check_lines(edit tx: Tx, draft: Draft) {
     fail error.new(422, "There's no part {id}.", code: "unknown_part")
   }
 }
+
+// These keep a site's history quick to replay. The last also keeps its total within a Money, at the
+// highest price for a century. Voided tickets count, since their batches may still be credited.
+const max_tickets = 5_000
+const max_lines = 50_000
+const max_delivered = 10_000_000
+
+data Usage is Row { tickets: Int, lines: Int, delivered: Int }
+
+// Fails if the site is now over its quota. Only call it for tickets that aren't needed to wind a
+// site up.
+pub fn check_quota(edit tx: Tx, site: Site) {
+  used = row.required(tx.one<Usage>("""
+    select
+      (select count(*) from {access.tickets(site)}) as tickets,
+      count(*) as lines,
+      coalesce(sum(pieces) filter (
+        where ticket_id in (select id from {access.tickets(site)} where kind = 'delivery')
+      ), 0)::bigint as delivered
+    from {access.ticket_lines(site)}
+    """))
+
+  if used.tickets > max_tickets or used.lines > max_lines or used.delivered > max_delivered {
+    fail error.conflict(
+      "This site is full. Ask the office to carry on under a new one.",
+      code: "site_full",
+    )
+  }
+}
