@@ -2,6 +2,7 @@
 import json
 import keys { FakeKeys }
 import tasks
+import server/access_test { Customer }
 import server/db { Db, Schema }
 import server/scenarios { Reply, TestClient, anonymous, as_user, becomes_true, day, move_clock }
 import server/test_db
@@ -538,4 +539,78 @@ test "the dearest site that's allowed can be billed for a century, and credited"
     for id in ids { _ = job.void(id) }
     expect job.bill("2099-12-31").json_at("total") == "-1305000000000000.00"
   })
+}
+
+// ## Who may do what
+
+test "each role is refused the site's routes that aren't its own" {
+  with_server(() => {
+    job = start_job()
+    routes: List<(Text, Text, List<Role>)> = [
+      ("POST", "deliveries", [:driver]),
+      ("POST", "pickups", [:driver]),
+      ("POST", "pickups/1/count", [:yard]),
+      ("POST", "notices", [:contractor]),
+      ("POST", "write-offs", []),
+      ("POST", "tickets/1/void", []),
+      ("POST", "invoices", []),
+      ("GET", "invoices", [:contractor]),
+      ("GET", "invoices/1", [:contractor]),
+      ("GET", "unbilled", [:contractor]),
+    ]
+
+    for (role, client) in [
+      (Role.contractor, job.contractor),
+      (Role.driver, job.driver),
+      (Role.yard, job.yard),
+    ] {
+      expect client.get("/stock").status() == 403
+      for (method, path, allowed) in routes {
+        url = "{job.site}/{path}"
+        reply = if method == "GET" { client.get(url) } else { client.post(url, "\{}") }
+        expect (reply.status() == 403) == not allowed.has(role)
+      }
+    }
+  })
+}
+
+fn set_up_contractor(name: Str) -> Customer {
+  job = start_job(name)
+  _ = job.deliver("2027-02-01", [(job.tube, 1000)])
+  _ = job.give_notice([(job.tube, 1)])
+  job.bring_back(none, [(job.tube, 2)])
+  _ = job.write_off(none, [(job.tube, 1)])
+  _ = job.bill("2027-02-03")
+  _ = job.bill("2027-02-10")
+  for list in ["tickets", "invoices"] {
+    first_page = job.contractor.get("{job.site}/{list}?limit=1")
+    _ = job.contractor.get("{job.site}/{list}?after={first_page.text_at("next")}")
+  }
+
+  Customer {
+    people: [job.contractor],
+    staff: [office(), job.driver, job.yard],
+    staff_only: [
+      "/accounts/*",
+      "POST /parts",
+      "/parts/:id/prices",
+      "POST /sites",
+      "/stock",
+      "/uncounted-pickups",
+      "/sites/:site/deliveries",
+      "/sites/:site/pickups/*",
+      "/sites/:site/write-offs",
+      "/sites/:site/tickets/:id/void",
+      "POST /sites/:site/invoices",
+    ],
+  }
+}
+
+// This finds each route by itself, and fails if one contractor can see or change another's data.
+test "each route keeps contractors apart" {
+  set_time_limit(10m)
+  access_test.run(with_server, set_up_contractor, [
+    :shared("GET /parts"),
+    :shared_input("POST /sites/:site/notices", "lines.part_id"),
+  ])
 }
