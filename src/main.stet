@@ -29,10 +29,15 @@ fn add_routes(edit router: http.Router<Text>) {
   tickets.add_routes(edit router)
   deliveries.add_routes(edit router)
   pickups.add_routes(edit router)
-  reports.add_routes(edit router)
-  notices.add_routes(edit router)
-  losses.add_routes(edit router)
-  invoices.add_routes(edit router)
+
+  // These read a site's whole history, which can take a second or two for one that's at its quota.
+  router.with(http.Options { cpu: 30s }, group => {
+    notices.add_routes(edit group)
+    losses.add_routes(edit group)
+    reports.add_routes(edit group)
+    invoices.add_routes(edit group)
+  })
+
   router.health("/healthz", () => true)
 }
 

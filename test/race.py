@@ -1,0 +1,34 @@
+#!/usr/bin/env python3
+"""Two copies of the server take returns and issue invoices for one site, all at once. The invoices
+still add up to what a search through every mix of periods says is owed."""
+from concurrent.futures import ThreadPoolExecutor
+
+from service import cheapest, days_ago, serve, ticket
+
+with serve(0) as first, serve(1) as second:
+    site, _ = first.add_site()
+    tube = first.add_part("Tube")
+    loads = [90, 80, 75]  # Days ago, with 50 pieces in each.
+    returns = list(range(60, 0, -2))  # Days ago, with 5 pieces in each.
+    for days in loads:
+        first.ok(f"{site}/deliveries", ticket(days, [(tube, 50)]))
+
+    def bill(server):
+        status, reply = server.call(f"{site}/invoices", {"through": days_ago(0)})
+        assert status == 201 or reply["code"] == "nothing_to_bill", (status, reply)
+
+    def work(turn):
+        server = [first, second][turn % 2]
+        server.bring_back(site, returns[turn * 7 % len(returns)], [(tube, 5)])
+        bill(server)
+
+    with ThreadPoolExecutor(6) as pool:
+        list(pool.map(work, range(len(returns))))
+
+    came = [days for days in loads for _ in range(50)]
+    went = [days for days in returns for _ in range(5)]
+    owed = sum(cheapest(out - back) for out, back in zip(came, went))
+    invoices = second.ok(f"{site}/invoices")["items"]
+    assert [each["number"] for each in invoices] == list(range(1, len(invoices) + 1))
+    assert sum(each["total"] for each in invoices) == owed, (invoices, owed)
+    assert first.ok(f"{site}/unbilled")["lines"] == []
