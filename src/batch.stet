@@ -77,9 +77,18 @@ pub spec fn has_returned(lots: [Lot]) -> Bool {
   any lot in lots { lot.fate is :returned(_) }
 }
 
+pub spec fn returned_in(lots: [Lot]) -> Int {
+  lots.sum(lot => if lot.fate is :returned(_) { lot.pieces } else { 0 })
+}
+
+pub spec fn brought_back(mark: Mark, marked: Int) -> Int {
+  if mark is :pick_up | :find { marked } else { 0 }
+}
+
 // Marks the first `wanted` pieces that can take the mark, and returns how many it was short.
 pub fn Batch.mark(edit self, mark: Mark, day: Day, wanted: Size) -> Size {
   claim @delivery == old @delivery and result <= wanted
+  claim returned_in(@lots) == returned_in(old @lots) + brought_back(mark, wanted - result)
   claim if has_out(@lots) { has_out(old @lots) }
   claim if mark is :pick_up and result > 0 { not has_out(@lots) }
   claim if has_returned(@lots) { has_returned(old @lots) or mark is :pick_up | :find }
@@ -90,6 +99,7 @@ pub fn Batch.mark(edit self, mark: Mark, day: Day, wanted: Size) -> Size {
   for at, lot in @lots {
     invariant left <= wanted
     invariant lots.sum(each => each.pieces) == @lots[..at].sum(each => each.pieces)
+    invariant returned_in(lots) == returned_in(@lots[..at]) + brought_back(mark, wanted - left)
     invariant if has_out(lots) { has_out(@lots) and (mark is not :pick_up or left == 0) }
     invariant if has_returned(lots) { has_returned(@lots) or mark is :pick_up | :find }
 

@@ -28,12 +28,24 @@ spec fn is_oldest_first(batches: [Batch]) -> Bool {
   }
 }
 
+spec fn all_returned(batches: [Batch]) -> Int { batches.sum(each => batch.returned_in(each.lots)) }
+
+spec fn counted(change: Change) -> Int {
+  if change is :returned(pieces) { pieces } else { 0 }
+}
+
 pub fn replay(deliveries: [Delivery], events: [Event]) -> Stock {
   claim is_permutation(result.batches.map(each => each.delivery), deliveries)
 
+  // Every piece that the yard counted is matched or reported as surplus, and no other is returned.
+  claim all_returned(result.batches) + result.surplus == events.sum(event => counted(event.change))
+
   oldest_first = deliveries.sorted_by(delivery => (delivery.day, delivery.batch_id))
   var stock = Stock { batches: oldest_first.map(delivery => Batch(delivery)) }
-  for event in events.sorted_by(event => (event.day, event.turn)) {
+  in_order = events.sorted_by(event => (event.day, event.turn))
+  for at, event in in_order {
+    invariant all_returned(stock.batches) + stock.surplus
+      == in_order[..at].sum(each => counted(each.change))
     invariant stock.batches.map(each => each.delivery) == oldest_first
 
     stock.apply(event.change, event.day)
@@ -43,6 +55,10 @@ pub fn replay(deliveries: [Delivery], events: [Event]) -> Stock {
 }
 
 fn Stock.apply(edit self, change: Change, day: Day) {
+  claim @batches.map(each => each.delivery) == (old @batches).map(each => each.delivery)
+  claim all_returned(@batches) + @surplus
+    == all_returned(old @batches) + old @surplus + counted(change)
+
   match change {
     :notice(pieces) => _ = mark_oldest(edit @batches, :notice, day, pieces)
     :returned(pieces) => {
@@ -65,6 +81,8 @@ fn Stock.apply(edit self, change: Change, day: Day) {
 // Marks the oldest `wanted` pieces that had come by `day` and can take the mark. Returns how many
 // it was short.
 fn mark_oldest(edit batches: List<Batch>, mark: Mark, day: Day, wanted: Size) -> Size {
+  claim all_returned(batches)
+    == all_returned(old batches) + batch.brought_back(mark, wanted - result)
   claim only_marked(old batches, batches, mark, day)
   claim if mark is :pick_up { took_oldest(old batches, batches) }
   claim if mark is :pick_up and result > 0 {
@@ -77,6 +95,8 @@ fn mark_oldest(edit batches: List<Batch>, mark: Mark, day: Day, wanted: Size) ->
 
   var left = wanted
   for at in 0..batches.size {
+    invariant all_returned(batches)
+      == all_returned(old batches) + batch.brought_back(mark, wanted - left)
     invariant only_marked(old batches, batches, mark, day)
     invariant every j in at..batches.size { batches[j] == (old batches)[j] }
     invariant if mark is :pick_up { took_oldest(old batches, batches) }
@@ -119,11 +139,13 @@ pub data Tally { delivered: Int, returned: Int, lost: Int, out: Int }
 
 pub fn Stock.tally(self) -> Tally {
   claim result.delivered == @batches.sum(each => each.delivery.pieces)
+  claim result.returned == all_returned(@batches)
   claim result.delivered == result.returned + result.lost + result.out
 
   var tally = Tally { delivered: 0, returned: 0, lost: 0, out: 0 }
   for at, each in @batches {
     invariant tally.delivered == @batches[..at].sum(earlier => earlier.delivery.pieces)
+    invariant tally.returned == all_returned(@batches[..at])
     invariant tally.delivered == tally.returned + tally.lost + tally.out
 
     proof batch.every_piece_is_accounted_for(each)
