@@ -137,7 +137,7 @@ pub fn visible_sites(caller: SignedIn<Text>) -> sql.Rows<Sites> {
 }
 
 pub fn site_row(site: Site) -> sql.Rows<Sites> { Sites.rows().read_only().where("id = {site.id}") }
-pub fn editable_sites(_: Office) -> sql.Writable<Sites, sql.Everyone> { Sites.rows() }
+pub fn all_sites(_: Office) -> sql.Writable<Sites, sql.Everyone> { Sites.rows() }
 
 pub type Tickets {}
 

@@ -40,7 +40,7 @@ data SiteId is Row { id: Int }
 
 // Every site, with just the parts that are still to be settled.
 fn list_stock(office: Office, edit tx: Tx, paging: owned.Wanted<20>) -> Page<StockView> {
-  sites = tx.page<SiteId>(access.editable_sites(office), "id", paging.page())
+  sites = tx.page<SiteId>(access.all_sites(office), "id", paging.page())
   var items = List<StockView>()
   for site in sites.items {
     var view = stock_view(edit tx, access.any_site(office, site.id))

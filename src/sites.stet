@@ -36,7 +36,7 @@ fn add_site(office: Office, edit tx: Tx, new: NewSite) -> Created<SiteView> {
   }
 
   Created(row.required(tx.execute_one<SiteView>("""
-    insert into {access.editable_sites(office)} (name, contractor_id)
+    insert into {access.all_sites(office)} (name, contractor_id)
     values ({new.name}, {new.contractor_id}) returning *
     """)))
 }
