@@ -25,3 +25,30 @@ SPEC.md is silent on these. Each says what the program does today.
 5. My invoices add up to what I owe, however often I'm billed. Nothing is charged twice, and an
    invoice never changes once it's issued.
 6. No other contractor sees my sites or gives notice on them, and only the office bills me.
+
+## Other rules
+- Nothing is recorded or billed for a future date. Dates run from 2000 to 2099.
+- A ticket that's entered late or voided is treated as if the record had always been so, and the next
+  invoice has the difference. So voiding a delivery moves its returns, notices and write-offs on to
+  the part's other batches, unless those tickets are voided too.
+- On one day, deliveries come first, and other tickets follow in the order they were entered. A count
+  takes its pickup's date and place.
+- A batch keeps the prices that its part had when the delivery was entered.
+- If two mixes cost the same, the one with shorter periods is billed.
+- A contractor's notice is dated today. Only the office can backdate one, as for a phone call.
+- A notice covers the oldest pieces that are out and not yet under notice, and is refused if there
+  aren't enough. Pieces that come back with no notice stop their rent on the pickup's date.
+- Only the yard's count returns pieces. If it's short of the driver's, the difference stays out.
+- A count of more than is out first takes back pieces that were written off. Their replacement price
+  is credited, and their rent stops at their notice, or else at the write-off. The rest is shown as
+  surplus, and isn't billed or credited.
+- A write-off takes the pieces that are due as lost, then those with no notice, and then the rest,
+  each oldest first. Pieces that a driver has listed and the yard hasn't counted can't be written
+  off, and aren't due as lost.
+- A pickup that clears a site says nothing about loads that came on the same day.
+- A pickup can't be voided until its count has been.
+- An invoice can't end before the site's last one did, and isn't issued if it would have no lines.
+  Invoices are numbered within each site.
+- A price is at most 100,000.00. A ticket has at most 500 lines, of up to 1,000,000 pieces each.
+- A site's quota is 5,000 tickets, 50,000 lines and 10,000,000 pieces delivered, counting voided ones.
+  A full site takes no more deliveries, and notices only from the office.
