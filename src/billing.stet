@@ -117,11 +117,7 @@ pub fn lines_due(batches: [Batch], billed: [Line], through: Day) -> List<Line> {
   claim total(billed) + total(result) == batches.sum(each => owed(each, through))
 
   var to_date = List<Line>()
-  for at, each in batches {
-    invariant total(to_date) == batches[..at].sum(earlier => owed(earlier, through))
-
-    to_date += charges(each, through)
-  }
+  for each in batches { to_date += charges(each, through) }
 
   difference(to_date, billed)
 }

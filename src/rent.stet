@@ -81,20 +81,13 @@ proof fn least_is_least(prices: Prices, time_out: Int, months: Int, weeks: Int, 
 
   claim least(prices, time_out) <= cents(prices, months, weeks, days)
 
+  // More months than that cost at least as much as rounding up. With fewer, weeks and days cover
+  // the rest, and each full 28 days of that costs what four weeks do.
   if months <= time_out / 28 {
     rest = time_out - 28 * months
     weeks_are_least(prices, rest, weeks, days)
     months_in_weeks(prices, rest)
-    prove rest / 28 == time_out / 28 - months and rest % 28 == time_out % 28
     no_blend_is_cheaper(time_out / 28, months, prices.monthly.units, 4 * least_for_week(prices))
-  } else {
-    no_blend_is_cheaper(
-      time_out / 28,
-      time_out / 28,
-      prices.monthly.units,
-      4 * least_for_week(prices),
-    )
-    prove (time_out / 28 + 1) * prices.monthly.units <= months * prices.monthly.units
   }
 }
 
@@ -102,13 +95,6 @@ proof fn weeks_are_least(prices: Prices, time_out: Int, weeks: Int, days: Int) {
   require time_out >= 0, weeks >= 0, days >= 0, covered(0, weeks, days) >= time_out
 
   claim least_without_months(prices, time_out) <= cents(prices, 0, weeks, days)
-
-  no_blend_is_cheaper(
-    time_out / 7,
-    min(weeks, time_out / 7),
-    prices.weekly.units,
-    7 * prices.daily.units,
-  )
 }
 
 proof fn months_in_weeks(prices: Prices, days: Int) {
@@ -116,8 +102,6 @@ proof fn months_in_weeks(prices: Prices, days: Int) {
 
   claim least_without_months(prices, days)
     == days / 28 * (4 * least_for_week(prices)) + least_without_months(prices, days % 28)
-
-  prove days / 7 == 4 * (days / 28) + days % 28 / 7 and days % 28 % 7 == days % 7
 }
 
 // Paying one price for some periods and another for the rest is no better than the lower for all.

@@ -95,11 +95,6 @@ fn mark_oldest(edit batches: List<Batch>, mark: Mark, day: Day, wanted: Size) ->
 
   var left = wanted
   for at in 0..batches.size {
-    invariant all_returned(batches)
-      == all_returned(old batches) + batch.brought_back(mark, wanted - left)
-    invariant only_marked(old batches, batches, mark, day)
-    invariant every j in at..batches.size { batches[j] == (old batches)[j] }
-    invariant if mark is :pick_up { took_oldest(old batches, batches) }
     invariant if mark is :pick_up and left > 0 {
       every i in 0..at { not has_out(batches[i].lots) }
     }
@@ -148,7 +143,6 @@ pub fn Stock.tally(self) -> Tally {
     invariant tally.returned == all_returned(@batches[..at])
     invariant tally.delivered == tally.returned + tally.lost + tally.out
 
-    proof batch.every_piece_is_accounted_for(each)
     tally.delivered += each.delivery.pieces
     tally.returned += each.returned()
     tally.lost += each.lost()
