@@ -6,6 +6,10 @@ import server/access_test { Customer }
 import server/db { Db, Schema }
 import server/scenarios { Reply, TestClient, anonymous, as_user, becomes_true, day, move_clock }
 import server/test_db
+import ./calendar { Day }
+import ./model
+import ./money { Money, Prices }
+import ./tickets { Kind }
 
 with scenarios
 
@@ -490,6 +494,248 @@ test "a new price applies only to deliveries that are recorded after it" {
 
     _ = job.deliver("2027-02-02", [(job.tube, 1)])
     expect summary(job.bill("2027-02-02")) == "2 daily, 1 daily = 3.25"
+  })
+}
+
+// ## Drawn histories, against the model
+
+// With so few dates, tickets often share one, or are exactly a week or a month apart.
+table Age | days: Int {
+  today   | 0
+  one_day | 1
+  week    | 7
+  nearly  | 27
+  month   | 28
+  older   | 35
+}
+
+type Few = Int where 1 <= it <= 6
+type Load = tubes(Few) | more_tubes(Few) | boards(Few) | both(Few, Few)
+type Rate = Int where 0 <= it <= 9
+type Back = Int where 0 <= it <= 12  // How far back a ticket is among the latest.
+
+type Action =
+  | deliver(Age, Load)
+  | give_notice(Age, Load)
+  | pick_up(Age, Load, Bool)
+  | bring_back(Age, Load)
+  | count(Back, Load?)  // With no load, the yard agrees with the driver.
+  | write_off(Age, Load)
+  | void(Back)
+  | set_prices(Rate, Rate, Rate, Rate)
+  | bill(Age)
+  | let_pass(Age)
+
+// A job on the server, beside what the model says of it.
+data Trial {
+  job: Job,
+  today: Day = 20_878,  // 2027-03-01
+  prices: Map<Int, Prices>,
+  site: model.Site = model.Site {},
+  invoices: List<Text> = [],  // As they were first sent.
+  billed_through: Day? = none,
+  billed: Money = 0,
+}
+
+fn date_text(on: Day) -> Text { "{calendar.date_of(on)}" }
+fn money_at(reply: Reply, path: Str) -> Money { json.decode<Money>(reply.json_at(path)) }
+
+fn Trial.lines(self, load: Load) -> List<(Int, Int)> {
+  match load {
+    :tubes(pieces) => [(@job.tube, pieces)]
+    :more_tubes(pieces) => [(@job.tube, pieces + 3)]
+    :boards(pieces) => [(@job.board, pieces)]
+    :both(tubes, boards) => [(@job.board, boards), (@job.tube, tubes)]
+  }
+}
+
+fn Trial.draft(self, kind: Kind, age: Age, load: Load) -> model.Ticket {
+  model.Ticket { kind, day: @today - age.days, lines: @lines(load), prices: @prices }
+}
+
+// Sends a ticket, which has to be accepted just if the model has the pieces for it.
+fn Trial.enter(edit self, take ticket: model.Ticket) {
+  (date, lines) = (date_text(ticket.day), copy ticket.lines)
+  reply = match ticket.kind {
+    :delivery => @job.deliver(date, lines)
+    :notice if ticket.day == @today => @job.give_notice(lines)
+    :notice => @job.backdate_notice(date, lines)
+    :pickup => {
+      body =
+        ticket_body(date, lines).replace(`"date"`, "\"clears_site\":{ticket.clears_site},\"date\"")
+      @job.driver.post("{@job.site}/pickups", body)
+    }
+    :count => @job.count(ticket.pickup_id else panic("a count is of a pickup"), lines)
+    :write_off => @job.write_off(date, lines)
+  }
+
+  expect reply.status() == if @site.accepts(ticket) { 201 } else { 409 }
+  if reply.status() == 201 {
+    @site.tickets.push(model.Ticket { ..ticket, id: reply.int_at("id") })
+  }
+}
+
+fn Trial.count(edit self, back: Back, load: Load?) {
+  pickups = @site.tickets.filter(ticket => ticket.kind is :pickup)
+  waiting = pickups.filter(ticket => @site.count_of(ticket.id) is none)
+  if waiting.is_empty() { return }
+  pickup = waiting.reversed()[back % waiting.size]
+  lines = if load is some(found) { @lines(found) } else { copy pickup.lines }
+  @enter(model.Ticket { ..pickup, kind: :count, lines, pickup_id: pickup.id })
+}
+
+fn Trial.void(edit self, back: Back) {
+  id = (@site.tickets.reversed().get(back) else return).id
+  is_counted = @site.count_of(id) is not none
+  expect @job.void(id).status() == if is_counted { 409 } else { 200 }
+  if not is_counted { @site.tickets.retain(ticket => ticket.id != id) }
+}
+
+fn Trial.owed(self, through: Day) -> Money {
+  @site.owed(@job.tube, through) + @site.owed(@job.board, through)
+}
+
+fn Trial.bill(edit self, through: Day) {
+  reply = @job.bill(date_text(through))
+  if @billed_through is some(last) and through < last {
+    expect reply.text_at("code") == "already_billed"
+    return
+  }
+
+  if reply.status() == 201 {
+    @invoices.push(reply.body)
+    @billed_through = through
+    @billed += money_at(reply, "total")
+    expect @job.bill(date_text(through)).text_at("code") == "nothing_to_bill"
+  } else {
+    expect reply.text_at("code") == "nothing_to_bill"
+  }
+
+  expect @billed == @owed(through)
+}
+
+fn Trial.act(edit self, action: Action) {
+  match action {
+    :deliver(age, load) => @enter(@draft(:delivery, age, load))
+    :give_notice(age, load) => @enter(@draft(:notice, age, load))
+    :pick_up(age, load, clears_site) =>
+      @enter(model.Ticket { ..@draft(:pickup, age, load), clears_site })
+    :bring_back(age, load) => {
+      @enter(@draft(:pickup, age, load))
+      @count(0, none)
+    }
+    :count(back, load) => @count(back, load)
+    :write_off(age, load) => @enter(@draft(:write_off, age, load))
+    :void(back) => @void(back)
+    :set_prices(daily, weekly, monthly, replacement) => {
+      prices = Prices {
+        daily: Money.units(daily * 25),
+        weekly: Money.units(weekly * 110),
+        monthly: Money.units(monthly * 333),
+        replacement: Money.units(replacement * 1001),
+      }
+
+      expect office().put("/parts/{@job.tube}/prices", json.encode(prices)).status() == 200
+      @prices[@job.tube] = prices
+    }
+    :bill(age) => @bill(@today - age.days)
+    :let_pass(age) => {
+      move_clock(day * age.days)
+      @today += age.days
+    }
+  }
+}
+
+fn Trial.check_stock(self) {
+  views = @job.contractor.get("{@job.site}/stock")
+  listed = [@job.tube, @job.board].filter(part_id => @site.lists(part_id))
+  expect views.int_at("parts.size") == listed.size
+  for at, part_id in listed {
+    part = @site.part(part_id)
+    out = part.pieces.filter(piece => piece.fate is :out)
+    due = part.due_as_lost(@today)
+    for (field, expected) in [
+      ("part_id", part_id),
+      ("delivered", part.pieces.size),
+      ("returned", part.pieces.count(piece => piece.fate is :returned(_))),
+      ("lost", part.pieces.count(piece => piece.fate is :lost(_))),
+      ("out", out.size),
+      ("under_notice", out.count(piece => piece.notice_on is not none)),
+      ("awaiting_count", part.uncounted),
+      ("surplus", part.surplus),
+      ("due_as_lost.pieces", due.size),
+    ] {
+      expect (field, views.int_at("parts.{at}.{field}")) == (field, expected)
+    }
+
+    expect money_at(views, "parts.{at}.due_as_lost.value")
+      == due.sum(piece => @site.prices(part_id, piece).replacement)
+  }
+}
+
+// What the batches report says of one piece.
+data PieceView { part_id: Int, came: Text, prices: Prices, lot: LotSeen }
+data LotSeen { pieces: Int, status: Text, notice_on: Text? = none, rent_stopped_on: Text? = none }
+
+data BatchSeen is json.Json {
+  part_id: Int,
+  delivered_on: Text,
+  prices: Prices,
+  lots: List<LotSeen>,
+}
+
+fn Trial.check_batches(self) {
+  reply = @job.contractor.get("{@job.site}/batches")
+  seen = json.decode<List<BatchSeen>>(reply.json_at("batches")).flat_map(each => {
+    each.lots.flat_map(lot => List.filled(lot.pieces, PieceView {
+      part_id: each.part_id,
+      came: each.delivered_on,
+      prices: each.prices,
+      lot: LotSeen { ..lot, pieces: 1 },
+    }))
+  })
+
+  expected = [@job.tube, @job.board].flat_map(part_id => {
+    @site.part(part_id).pieces.map(piece => PieceView {
+      part_id,
+      came: date_text(piece.came),
+      prices: @site.prices(part_id, piece),
+      lot: LotSeen {
+        pieces: 1,
+        status: match piece.fate {
+          :out => "out"
+          :returned(_) => "returned"
+          :lost(_) => "lost"
+        },
+        notice_on: piece.notice_on.map(date_text),
+        rent_stopped_on: piece.rent_stopped_on().map(date_text),
+      },
+    })
+  })
+
+  expect seen == expected
+}
+
+test "the stock and the invoices follow the model through any history" (actions: [Action; 40]) {
+  set_time_limit(10m)
+  with_server(() => {
+    job = start_job()
+    prices = json.decode<Prices>(list_prices)
+    var trial = Trial { job, prices: Map.of_pairs([(job.tube, prices), (job.board, prices)]) }
+    trial.act(:deliver(:older, :both(6, 6)))
+    trial.act(:deliver(:month, :more_tubes(6)))
+    for action in actions {
+      trial.act(action)
+      trial.check_stock()
+      trial.check_batches()
+      unbilled = money_at(job.contractor.get("{job.site}/unbilled"), "total")
+      expect trial.billed + unbilled == trial.owed(trial.today)
+    }
+
+    trial.bill(trial.today)
+    for at, first_sent in trial.invoices {
+      expect job.contractor.get("{job.site}/invoices/{at + 1}").body == first_sent
+    }
   })
 }
 

@@ -1,4 +1,4 @@
-import ./batch { Fate }
+import ./model { Piece }
 import ./money { Prices }
 
 const prices = Prices { daily: 1, weekly: 4, monthly: 12, replacement: 50 }
@@ -45,57 +45,7 @@ test "a theft doesn't use up a notice, but writing off overdue pieces does" {
   expect overdue.batches[0].lots[1] == Lot { pieces: 6 }
 }
 
-// ## A model that follows each piece by itself
-
-data Piece {
-  batch_id: Int,
-  came: Day,
-  notice_on: Day? = none,
-  fate: Fate = :out,
-  is_left: Bool = false,
-}
-
-fn first_piece(pieces: [Piece], day: Day, fits: fn(Piece) -> Bool) -> Int? {
-  pieces.find_where(piece => piece.came <= day and fits(piece))
-}
-
-// Returns how many pieces were surplus.
-fn model_step(edit pieces: List<Piece>, day: Day, change: Change) -> Int {
-  var surplus = 0
-  match change {
-    :notice(count) => for _ in 0..count {
-      at = first_piece(pieces, day, piece => piece.fate is :out and piece.notice_on is none)
-        else break
-      pieces[at].notice_on = day
-    }
-    :returned(count) => for _ in 0..count {
-      if first_piece(pieces, day, piece => piece.fate is :out) is some(at) {
-        pieces[at].fate = :returned(day)
-      } else if first_piece(pieces, day, piece => piece.fate is :lost(_)) is some(at)
-          and pieces[at].fate is :lost(since) {
-        pieces[at].fate = :returned(since)
-      } else {
-        surplus += 1
-      }
-    }
-    :written_off(count) => for _ in 0..count {
-      missing = first_piece(
-        pieces,
-        day,
-        piece => piece.fate is :out
-          and (piece.is_left or (piece.notice_on is some(given) and day - given >= 28)),
-      )
-      in_use = first_piece(pieces, day, piece => piece.fate is :out and piece.notice_on is none)
-      any_out = first_piece(pieces, day, piece => piece.fate is :out)
-      if (missing else in_use else any_out) is some(at) { pieces[at].fate = :lost(day) }
-    }
-    :cleared => for edit piece in pieces {
-      if piece.came < day and piece.fate is :out { piece.is_left = true }
-    }
-  }
-
-  surplus
-}
+// ## Against a model that follows each piece by itself
 
 type Few = Int where 1 <= it <= 6
 type Week = Int where 0 <= it <= 6
@@ -113,14 +63,14 @@ test "every piece has the history that the model gives it" (steps: List<(Week, S
     }
   }
 
-  var model = List<Piece>(), surplus = 0
+  var expected = List<Piece>(), surplus = 0
   for today in 0..=42 {
     for batch_id, (day, count) in loads {
-      if day == today { model.grow_by(count, Piece { batch_id, came: on(day) }) }
+      if day == today { expected.grow_by(count, Piece { batch_id, came: on(day) }) }
     }
 
     for (day, change) in changes {
-      if day == today { surplus += model_step(edit model, on(day), change) }
+      if day == today { surplus += model.step(edit expected, on(day), change) }
     }
   }
 
@@ -133,7 +83,7 @@ test "every piece has the history that the model gives it" (steps: List<(Week, S
     is_left: lot.was_left_behind,
   })))
 
-  expect pieces == model and stock.surplus == surplus
+  expect pieces == expected and stock.surplus == surplus
 
   // The harm: a piece that was still in use goes back while one under notice waits.
   for at, piece in pieces {

@@ -1,0 +1,180 @@
+// A slow, plain model of NOTES.md, for tests to compare the program with. It follows each piece by
+// itself, and uses the program's types but none of its code.
+import ./batch { Fate }
+import ./calendar { Day }
+import ./money { Money, Prices }
+import ./stock { Change }
+import ./tickets { Kind }
+
+// ## One part's pieces
+
+pub data Piece {
+  batch_id: Int,
+  came: Day,
+  notice_on: Day? = none,
+  fate: Fate = :out,
+  is_left: Bool = false,
+}
+
+fn Piece.is_missing(self, day: Day) -> Bool {
+  @fate is :out and (@is_left or (@notice_on is some(given) and day - given >= 28))
+}
+
+fn first_piece(pieces: [Piece], day: Day, fits: fn(Piece) -> Bool) -> Int? {
+  pieces.find_where(piece => piece.came <= day and fits(piece))
+}
+
+// Returns how many pieces were surplus.
+pub fn step(edit pieces: List<Piece>, day: Day, change: Change) -> Int {
+  var surplus = 0
+  match change {
+    :notice(count) => for _ in 0..count {
+      at = first_piece(pieces, day, piece => piece.fate is :out and piece.notice_on is none)
+        else break
+      pieces[at].notice_on = day
+    }
+    :returned(count) => for _ in 0..count {
+      if first_piece(pieces, day, piece => piece.fate is :out) is some(at) {
+        pieces[at].fate = :returned(day)
+      } else if first_piece(pieces, day, piece => piece.fate is :lost(_)) is some(at)
+          and pieces[at].fate is :lost(since) {
+        pieces[at].fate = :returned(since)
+      } else {
+        surplus += 1
+      }
+    }
+    :written_off(count) => for _ in 0..count {
+      missing = first_piece(pieces, day, piece => piece.is_missing(day))
+      in_use = first_piece(pieces, day, piece => piece.fate is :out and piece.notice_on is none)
+      any_out = first_piece(pieces, day, piece => piece.fate is :out)
+      if (missing else in_use else any_out) is some(at) { pieces[at].fate = :lost(day) }
+    }
+    :cleared => for edit piece in pieces {
+      if piece.came < day and piece.fate is :out { piece.is_left = true }
+    }
+  }
+
+  surplus
+}
+
+// The first day that isn't charged, unless it's the day that the piece came.
+pub fn Piece.rent_stopped_on(self) -> Day? {
+  match @fate {
+    :out => none
+    :returned(day) => if @notice_on is some(given) and given < day { given } else { day }
+    :lost(day) => day
+  }
+}
+
+// Tries every mix of periods.
+fn cheapest(prices: Prices, days: Int) -> Money {
+  var best: List<Money> = [0]
+  for n in 1..=days {
+    by_day = best[n - 1] + prices.daily
+    by_week = best[max(n - 7, 0)] + prices.weekly
+    by_month = best[max(n - 28, 0)] + prices.monthly
+    best.push(min(by_day, min(by_week, by_month)))
+  }
+
+  best[days]
+}
+
+fn Piece.owed(self, prices: Prices, through: Day) -> Money {
+  var days = 0
+  for day in @came..=through {
+    if day == @came or day < (@rent_stopped_on() else day + 1) { days += 1 }
+  }
+
+  is_lost = @fate is :lost(day) and day <= through
+  cheapest(prices, days) + if is_lost { prices.replacement } else { 0 }
+}
+
+// ## A site's tickets
+
+pub data Ticket {
+  id: Int = 0,
+  kind: Kind,
+  day: Day,
+  lines: List<(Int, Int)>,   // Each is a part and its pieces.
+  prices: Map<Int, Prices>,  // The price list when it was entered.
+  clears_site: Bool = false,
+  pickup_id: Int? = none,
+}
+
+fn Ticket.pieces(self, part_id: Int) -> Int {
+  @lines.sum(((listed, pieces)) => if listed == part_id { pieces } else { 0 })
+}
+
+// What's on record for a site, in the order that it was entered. A voided ticket is just removed.
+pub data Site { tickets: List<Ticket> = [] }
+
+pub fn Site.count_of(self, pickup_id: Int) -> read Ticket? {
+  @tickets.first_where(ticket => ticket.pickup_id == pickup_id)
+}
+
+pub fn Site.lists(self, part_id: Int) -> Bool { @tickets.any(ticket => ticket.pieces(part_id) > 0) }
+
+pub data Part { pieces: List<Piece> = [], surplus: Int = 0, uncounted: Int = 0 }
+
+pub fn Site.part(self, part_id: Int) -> Part {
+  var part = Part {}
+  for ticket in @tickets.sorted_by(each => (each.day, each.kind is not :delivery)) {
+    (day, listed) = (ticket.day, ticket.pieces(part_id))
+    match ticket.kind {
+      :delivery => part.pieces.grow_by(listed, Piece { batch_id: ticket.id, came: day })
+      :notice => if listed > 0 { _ = step(edit part.pieces, day, :notice(listed)) }
+      :write_off => if listed > 0 { _ = step(edit part.pieces, day, :written_off(listed)) }
+      :pickup => if @count_of(ticket.id) is some(count) {
+        counted = count.pieces(part_id)
+        if counted > 0 {
+          part.surplus += step(edit part.pieces, day, :returned(counted))
+        }
+
+        if ticket.clears_site { _ = step(edit part.pieces, day, :cleared) }
+      } else {
+        part.uncounted += listed
+      }
+      :count => {}  // It's taken with its pickup.
+    }
+  }
+
+  part
+}
+
+// The pieces that are out, less the oldest of them if some are waiting at the yard.
+pub fn Part.on_site(self) -> List<Piece> {
+  out = @pieces.filter(piece => piece.fate is :out)
+  copy out[min(@uncounted, out.size)..]
+}
+
+pub fn Part.due_as_lost(self, today: Day) -> List<Piece> {
+  @on_site().filter(piece => piece.is_missing(today))
+}
+
+fn gain(before: Part, after: Part, fits: fn(Piece) -> Bool) -> Int {
+  after.pieces.count(fits) - before.pieces.count(fits)
+}
+
+// A notice or a write-off is accepted only if that many more pieces end up under notice, or lost.
+pub fn Site.accepts(self, ticket: Ticket) -> Bool {
+  with_ticket = Site { tickets: @tickets + [ticket] }
+  ticket.lines.all(((part_id, pieces)) => {
+    (before, after) = (@part(part_id), with_ticket.part(part_id))
+    match ticket.kind {
+      :notice => gain(before, after, piece => piece.notice_on == ticket.day) == pieces
+        and gain(before, after, piece => piece.notice_on is not none) == pieces
+      :write_off => gain(before, after, piece => piece.fate is :lost(_)) == pieces
+        and before.on_site().size >= pieces
+      :delivery | :pickup | :count => true
+    }
+  })
+}
+
+pub fn Site.prices(self, part_id: Int, piece: Piece) -> Prices {
+  delivery = @tickets.first_where(ticket => ticket.id == piece.batch_id) else panic("it came")
+  delivery.prices.get(part_id) else panic("each part has prices")
+}
+
+pub fn Site.owed(self, part_id: Int, through: Day) -> Money {
+  @part(part_id).pieces.sum(piece => piece.owed(@prices(part_id, piece), through))
+}
