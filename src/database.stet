@@ -132,5 +132,52 @@ pub Migrations is db.Schema {
     db_rules.on_update("invoice_line_is_final", "invoice_line", "false"),
     db_rules.on_delete("invoice_line_is_kept", "invoice_line", "false"),
     db_rules.on_update("batch_keeps_its_prices", "batch", "false"),
+
+    // Every bill is worked out from the tickets, so all that can happen to one is to be voided,
+    // once.
+    db_rules.on_update(
+      "ticket_is_only_voided",
+      "ticket",
+      """
+        old.voided_at is null and new.voided_at is not null and new.voided_by is not null
+        and new.id = old.id and new.site_id = old.site_id and new.kind = old.kind
+        and new.date = old.date and new.clears_site = old.clears_site
+        and new.pickup_id is not distinct from old.pickup_id
+        and new.recorded_by = old.recorded_by and new.recorded_at = old.recorded_at
+        """,
+    ),
+    db_rules.on_delete("ticket_is_kept", "ticket", "false"),
+    db_rules.on_update("ticket_line_is_final", "ticket_line", "false"),
+    db_rules.on_delete("ticket_line_is_kept", "ticket_line", "false"),
+    db_rules.on_delete("batch_is_kept", "batch", "false"),
+
+    // `now()` is when the transaction began, so a line can't be added by a later one.
+    db_rules.on_insert(
+      "ticket_line_comes_with_its_ticket",
+      "ticket_line",
+      "exists (select 1 from ticket where id = new.ticket_id and recorded_at = now())",
+    ),
+    db_rules.on_insert(
+      "invoice_line_comes_with_its_invoice",
+      "invoice_line",
+      """
+        exists (
+          select 1 from invoice
+          where site_id = new.site_id and number = new.invoice_number and issued_at = now())
+        """,
+    ),
+    db_rules.on_insert(
+      "delivered_line_is_a_batch",
+      "ticket_line",
+      """
+        exists (select 1 from ticket where id = new.ticket_id and kind = 'delivery')
+        = exists (select 1 from batch where id = new.id and site_id = new.site_id)
+        """,
+    ),
+    db_rules.on_update(
+      "site_keeps_its_contractor",
+      "site",
+      "new.contractor_id = old.contractor_id",
+    ),
   ]
 }

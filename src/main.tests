@@ -770,6 +770,72 @@ test "the database refuses to change an invoice, or to keep one that doesn't add
   })
 }
 
+test "the database refuses to add lines to an old invoice, even if they cancel out" {
+  with_server(() => {
+    job = start_job()
+    _ = job.deliver("2027-02-01", [(job.tube, 10)])
+    _ = job.bill("2027-02-03")
+    move_clock(1s)
+
+    with db.Pool = db.new_pool(), Db = test_db.of_scene() {
+      expect is_refused(tx => tx.execute("""
+        insert into invoice_line (site_id, invoice_number, batch_id, charge, unit_price, quantity)
+        values (1, 1, 1, 'weekly', 4, 3), (1, 1, 1, 'monthly', 12, -1)
+        """))
+    }
+  })
+}
+
+test "the database refuses any change to a ticket but voiding it once" {
+  with_server(() => {
+    job = start_job()
+    _ = job.deliver("2027-02-01", [(job.tube, 10)])
+    _ = job.pick_up("2027-02-08", [(job.tube, 4)])
+    _ = job.void(job.count(2, []).int_at("id"))
+    move_clock(1s)
+
+    with db.Pool = db.new_pool(), Db = test_db.of_scene() {
+      expect is_refused(tx => tx.execute("update ticket_line set pieces = 9 where id = 1"))
+      expect is_refused(tx => tx.execute("delete from ticket_line where ticket_id = 2"))
+      expect is_refused(tx => tx.execute("""
+        insert into ticket_line (site_id, ticket_id, part_id, pieces) values (1, 2, 2, 1)
+        """))
+      expect is_refused(tx => tx.execute("delete from batch"))
+      expect is_refused(tx => tx.execute("delete from ticket where id = 3"))
+      expect is_refused(tx => tx.execute("update ticket set date = '2027-02-02' where id = 1"))
+      expect is_refused(tx => tx.execute("update ticket set voided_at = now() where id = 2"))
+      expect is_refused(tx => tx.execute("update ticket set voided_by = 2 where id = 3"))
+      expect is_refused(tx => tx.execute("update ticket set voided_at = null where id = 3"))
+      expect is_refused(tx => tx.execute("""
+        update ticket set voided_at = now(), voided_by = 1, clears_site = true where id = 2
+        """))
+      expect not is_refused(tx => tx.execute("""
+        update ticket set voided_at = now(), voided_by = 1 where id = 2
+        """))
+    }
+  })
+}
+
+fn add_bare_ticket(edit tx: Tx, kind: Kind) {
+  tx.execute("""
+    with added as (
+      insert into ticket (site_id, kind, date, recorded_by) values (1, {kind}, '2027-02-01', 1)
+      returning id)
+    insert into ticket_line (site_id, ticket_id, part_id, pieces) select 1, id, 1, 5 from added
+    """)
+}
+
+test "the database refuses a delivery that has no prices, and a new contractor for a site" {
+  with_server(() => {
+    _ = start_job()
+    with db.Pool = db.new_pool(), Db = test_db.of_scene() {
+      expect not is_refused(tx => add_bare_ticket(edit tx, :pickup))
+      expect is_refused(tx => add_bare_ticket(edit tx, :delivery))
+      expect is_refused(tx => tx.execute("update site set contractor_id = 1"))
+    }
+  })
+}
+
 // ## Limits
 
 test "the dearest site that's allowed can be billed for a century, and credited" {
