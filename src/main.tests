@@ -6,6 +6,7 @@ import server/access_test { Customer }
 import server/db { Db, Schema }
 import server/scenarios { Reply, TestClient, anonymous, as_user, becomes_true, day, move_clock }
 import server/test_db
+import server/two_worlds
 import ./calendar { Day }
 import ./model
 import ./money { Money, Prices }
@@ -925,4 +926,46 @@ test "each route keeps contractors apart" {
     :shared("GET /parts"),
     :shared_input("POST /sites/:site/notices", "lines.part_id"),
   ])
+}
+
+// Enters one ticket of each kind, leaves a pickup uncounted, and returns the invoice for them.
+fn Job.work(self, since: Str, pieces: Int) -> Reply {
+  _ = @deliver(since, [(@tube, pieces)])
+  notice = ticket_body(none, [(@tube, pieces / 2)])
+  keyed = @contractor.with_header("idempotency-key", "notice for {pieces}")
+  expect keyed.post("{@site}/notices", notice).status() == 201
+  @bring_back("2027-02-20", [(@tube, pieces / 4)])
+  _ = @write_off("2027-02-21", [(@tube, pieces / 8)])
+  _ = @pick_up(none, [(@tube, pieces / 16)])
+  @bill("2027-02-25")
+}
+
+// All sites take their ids from the same counters, so the gaps in a contractor's ids show how much
+// others have entered, as README.md says. This hides that, and nothing else.
+fn skip_ids() {
+  for counter in ["site_id_seq", "ticket_id_seq", "ticket_line_id_seq"] {
+    with db.Pool = db.new_pool(), Db = test_db.of_scene() {
+      _ = db.transaction(tx => tx.one<Int>("select setval({counter}::text::regclass, 20)"))
+    }
+  }
+}
+
+test "but for gaps in ids, a contractor can't tell that another has a site" {
+  set_time_limit(10m)
+  two_worlds.run(with_server, worlds => {
+    bo = start_job("bo")
+    ann = add_person("ann", :contractor)
+    _ = bo.work("2027-02-01", 32)
+
+    // She has the same parts, driver and yard as Bo, and uses a key that he'll use too.
+    _ = worlds.secretly(owner: ann.client, outsiders: [bo.contractor, anonymous()], () => {
+      Job { ..bo, site: add_site("Mill Lane", ann), contractor: ann.client }.work("2027-01-04", 80)
+    })
+
+    skip_ids()
+    expect bo.give_notice([(bo.tube, 20)]).text_at("code") == "too_many"
+    _ = bo.work("2027-02-02", 80)
+    _ = bo.contractor.post("/sites/2/notices", ticket_body(none, [(bo.tube, 1)]))
+    worlds.also_get(["/sites?limit=1"])
+  })
 }
