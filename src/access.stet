@@ -67,7 +67,7 @@ pub type OfficeOnly {}
 pub OfficeOnly is Duty { roles = [:office] }
 
 // A site that the caller may see. Only this module can make one.
-pub check Site { pub readonly id: Int, pub readonly caller_id: Int, role: Role }
+pub check Site { pub readonly id: Int, pub readonly caller_id: Int, pub readonly role: Role }
 
 pub fn any_site(office: Office, id: Int) -> Site {
   Site { id, caller_id: account_id(office.id), role: :office }
@@ -76,8 +76,9 @@ pub fn any_site(office: Office, id: Int) -> Site {
 pub fn Site.is_office(self) -> Bool { @role is :office }
 
 // A caller who has the duty D at the site that the path names. Another contractor's site gets 404,
-// as if it didn't exist.
-pub check At<D: Duty> { pub readonly site: Site }
+// as if it didn't exist. Only this module can make one.
+pub type At<D: Duty> { pub readonly site: Site }
+  claim D.roles.has(@site.role)
 
 data SitePath { site: Int }
 
@@ -182,13 +183,25 @@ pub fn batches(site: Site) -> sql.Writable<Batches, sql.Everyone> {
 pub type Invoices {}
 Invoices is tables.Shared { name = "invoice" }
 
-pub fn invoices(site: Site) -> sql.Writable<Invoices, sql.Everyone> {
+pub fn invoices(site: Site) -> sql.Rows<Invoices> {
+  Invoices.rows().read_only().where("site_id = {site.id}")
+}
+
+pub fn editable_invoices(site: Site) -> sql.Writable<Invoices, sql.Everyone> {
+  proved require site.role is :office
+
   Invoices.rows().restrict_to("site_id = {site.id}")
 }
 
 pub type InvoiceLines {}
 InvoiceLines is tables.Shared { name = "invoice_line" }
 
-pub fn invoice_lines(site: Site) -> sql.Writable<InvoiceLines, sql.Everyone> {
+pub fn invoice_lines(site: Site) -> sql.Rows<InvoiceLines> {
+  InvoiceLines.rows().read_only().where("site_id = {site.id}")
+}
+
+pub fn editable_invoice_lines(site: Site) -> sql.Writable<InvoiceLines, sql.Everyone> {
+  proved require site.role is :office
+
   InvoiceLines.rows().restrict_to("site_id = {site.id}")
 }

@@ -45,11 +45,11 @@ fn issue(at: At<OfficeOnly>, edit tx: Tx, new: NewInvoice) -> Created<FullInvoic
 
   number = (last?.number else 0) + 1
   invoice = row.required(tx.execute_one<Invoice>("""
-    insert into {access.invoices(site)} (site_id, number, through, total, issued_by)
+    insert into {access.editable_invoices(site)} (site_id, number, through, total, issued_by)
     values ({site.id}, {number}, {through}, {billing.sum(lines)}, {site.caller_id}) returning *
     """))
   stored = lines.map(line => StoredLine { site_id: site.id, invoice_number: number, line })
-  _ = tx.insert_all(access.invoice_lines(site), stored)
+  _ = tx.insert_all(access.editable_invoice_lines(site), stored)
 
   Created(FullInvoice { invoice: format.Flat(invoice), lines: describe(edit tx, site, lines) })
 }

@@ -8,7 +8,7 @@ import server/http
 import server/owned
 import server/row
 import server/verbs { Verbs }
-import ./access { AnyRole, At, OfficeOnly, Site }
+import ./access { AnyRole, At, OfficeOnly, Role, Site }
 import ./batch { Pieces }
 import ./calendar { WorkDate }
 
@@ -80,7 +80,19 @@ pub data Draft {
 
 data StoredLine is Row { site_id: Int, ticket_id: Int, line: TicketLine }
 
+// The routes' callers are checked against this, so a new route can't let the wrong role in.
+spec fn may_record(role: Role, kind: Kind) -> Bool {
+  role is :office or match kind {
+    :delivery | :pickup => role is :driver
+    :count => role is :yard
+    :notice => role is :contractor
+    :write_off => false
+  }
+}
+
 pub fn record(edit tx: Tx, site: Site, draft: Draft) -> FullTicket {
+  proved require may_record(site.role, draft.kind)
+
   check_lines(edit tx, draft)
 
   ticket = row.required(tx.execute_one<Ticket>("""
