@@ -2,6 +2,7 @@
 // and lost in dribs and drabs, it splits into lots, whose pieces all have the same history.
 import ./calendar { Day }
 import ./money { Prices }
+import ./pieces { in_lots, mark_first, short }
 
 pub type Pieces = Int where 1 <= it <= 1_000_000
 
@@ -88,21 +89,43 @@ pub spec fn brought_back(mark: Mark, marked: Int) -> Int {
 // Marks the first `wanted` pieces that can take the mark, and returns how many it was short.
 pub fn Batch.mark(edit self, mark: Mark, day: Day, wanted: Size) -> Size {
   claim @delivery == old @delivery and result <= wanted
+  claim if @delivery.day <= day {
+    in_lots(@delivery, @lots) == mark_first(in_lots(@delivery, old @lots), mark, day, wanted)
+      and result == short(in_lots(@delivery, old @lots), mark, day, wanted)
+  }
+
   claim returned_in(@lots) == returned_in(old @lots) + brought_back(mark, wanted - result)
   claim if has_out(@lots) { has_out(old @lots) }
   claim if mark is :pick_up and result > 0 { not has_out(@lots) }
   claim if has_returned(@lots) { has_returned(old @lots) or mark is :pick_up | :find }
 
-  if not @lots.any(lot => lot.can_take(mark, day)) { return wanted }
+  if not @lots.any(lot => lot.can_take(mark, day)) {
+    proof pieces.mark_nothing(in_lots(@delivery, @lots), mark, day, wanted)
+    return wanted
+  }
 
   var left = wanted, lots = List<Lot>()
   for at, lot in @lots {
     invariant left <= wanted
+    invariant if @delivery.day <= day {
+      in_lots(@delivery, lots) == mark_first(in_lots(@delivery, @lots[..at]), mark, day, wanted)
+        and left == short(in_lots(@delivery, @lots[..at]), mark, day, wanted)
+    }
+
     invariant lots.sum(each => each.pieces) == @lots[..at].sum(each => each.pieces)
     invariant returned_in(lots) == returned_in(@lots[..at]) + brought_back(mark, wanted - left)
     invariant if has_out(lots) { has_out(@lots) and (mark is not :pick_up or left == 0) }
     invariant if has_returned(lots) { has_returned(@lots) or mark is :pick_up | :find }
 
+    spec piece = pieces.piece_of(@delivery, lot)
+    proof pieces.mark_copies(piece, lot.pieces, mark, day, left)
+    proof pieces.mark_joined(
+      in_lots(@delivery, @lots[..at]),
+      pieces.copies(piece, lot.pieces),
+      mark,
+      day,
+      wanted,
+    )
     taken = if lot.can_take(mark, day) { min(left, lot.pieces) } else { 0 }
     if taken > 0 { lots.push(Lot { ..lot.marked(mark, day), pieces: taken }) }
     if taken < lot.pieces { lots.push(Lot { ..lot, pieces: lot.pieces - taken }) }

@@ -1,0 +1,79 @@
+// The rules for matching, stated for one piece at a time. The code works on whole lots, and is
+// proved to agree with this. Nothing here runs, and it calls none of the code that it checks.
+part proofs/pieces
+
+import ./batch { Delivery, Fate, Lot, Mark }
+import ./calendar { Day }
+
+pub data Piece { delivery: Delivery, fate: Fate, notice_on: Day?, was_left_behind: Bool }
+
+pub spec fn piece_of(delivery: Delivery, lot: Lot) -> Piece {
+  Piece { delivery, fate: lot.fate, notice_on: lot.notice_on, was_left_behind: lot.was_left_behind }
+}
+
+pub spec fn copies(piece: Piece, count: Int) -> [Piece] { range_list(0, count).map(_ => piece) }
+
+pub spec fn in_lots(delivery: Delivery, lots: [Lot]) -> [Piece] {
+  lots.flat_map(lot => copies(piece_of(delivery, lot), lot.pieces))
+}
+
+// ## Marking the oldest pieces
+
+pub spec fn is_out(piece: Piece, day: Day) -> Bool {
+  piece.delivery.day <= day and piece.fate is :out
+}
+
+pub spec fn is_in_use(piece: Piece, day: Day) -> Bool {
+  is_out(piece, day) and piece.notice_on is none
+}
+
+pub spec fn is_lost(piece: Piece, day: Day) -> Bool {
+  piece.delivery.day <= day and piece.fate is :lost(_)
+}
+
+pub spec fn is_overdue(piece: Piece, day: Day) -> Bool {
+  piece.fate is :out
+    and (piece.was_left_behind or (piece.notice_on is some(given) and day - given >= 28))
+}
+
+pub spec fn fits(piece: Piece, mark: Mark, day: Day) -> Bool {
+  match mark {
+    :pick_up | :leave_behind | :lose_any => is_out(piece, day)
+    :notice | :lose_in_use => is_in_use(piece, day)
+    :lose_missing => is_out(piece, day) and is_overdue(piece, day)
+    :find => is_lost(piece, day)
+  }
+}
+
+pub spec fn marked(piece: Piece, mark: Mark, day: Day) -> Piece {
+  match mark {
+    :notice => Piece { ..piece, notice_on: day }
+    :leave_behind => Piece { ..piece, was_left_behind: true }
+    :pick_up => Piece { ..piece, fate: :returned(day) }
+    :find => if piece.fate is :lost(since) {
+      Piece { ..piece, fate: :returned(since) }
+    } else {
+      piece
+    }
+    :lose_missing | :lose_in_use | :lose_any => Piece { ..piece, fate: :lost(day) }
+  }
+}
+
+pub spec fn fitting(pieces: [Piece], mark: Mark, day: Day) -> Int {
+  pieces.count(piece => fits(piece, mark, day))
+}
+
+// Marks the first `wanted` pieces that fit.
+pub spec fn mark_first(pieces: [Piece], mark: Mark, day: Day, wanted: Int) -> [Piece] {
+  claim result.size == pieces.size
+
+  last = pieces.last() else return []
+  earlier = pieces[..pieces.size - 1]
+  is_chosen = fits(last, mark, day) and fitting(earlier, mark, day) < wanted
+  mark_first(earlier, mark, day, wanted) + [if is_chosen { marked(last, mark, day) } else { last }]
+}
+
+// How many of those that were wanted are left over.
+pub spec fn short(pieces: [Piece], mark: Mark, day: Day, wanted: Int) -> Int {
+  max(wanted - fitting(pieces, mark, day), 0)
+}
