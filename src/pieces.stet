@@ -2,8 +2,9 @@
 // proved to agree with this. Nothing here runs, and it calls none of the code that it checks.
 part proofs/pieces
 
-import ./batch { Delivery, Fate, Lot, Mark }
+import ./batch { Batch, Delivery, Fate, Lot, Mark }
 import ./calendar { Day }
+import ./stock { Change, Event, is_oldest_first }
 
 pub data Piece { delivery: Delivery, fate: Fate, notice_on: Day?, was_left_behind: Bool }
 
@@ -76,4 +77,58 @@ pub spec fn mark_first(pieces: [Piece], mark: Mark, day: Day, wanted: Int) -> [P
 // How many of those that were wanted are left over.
 pub spec fn short(pieces: [Piece], mark: Mark, day: Day, wanted: Int) -> Int {
   max(wanted - fitting(pieces, mark, day), 0)
+}
+
+// ## Histories
+
+// Every piece of a part that came to a site, oldest first, and the pieces that nothing accounts
+// for.
+pub spec data Ledger { pieces: List<Piece>, surplus: Int }
+
+pub spec fn in_batches(batches: [Batch]) -> [Piece] {
+  batches.flat_map(each => in_lots(each.delivery, each.lots))
+}
+
+pub spec fn delivered(deliveries: [Delivery]) -> Ledger {
+  Ledger { pieces: deliveries.flat_map(delivery => fresh(delivery)), surplus: 0 }
+}
+
+pub spec fn fresh(delivery: Delivery) -> [Piece] {
+  copies(Piece { delivery, fate: :out, notice_on: none, was_left_behind: false }, delivery.pieces)
+}
+
+pub spec fn left_behind(piece: Piece, day: Day) -> Piece {
+  if is_out(piece, day) and piece.delivery.day < day {
+    Piece { ..piece, was_left_behind: true }
+  } else {
+    piece
+  }
+}
+
+pub spec fn after(ledger: Ledger, change: Change, day: Day) -> Ledger {
+  Ledger { pieces, surplus } = ledger
+  match change {
+    :notice(count) => Ledger { pieces: mark_first(pieces, :notice, day, count), surplus }
+    :returned(count) => {
+      picked_up = mark_first(pieces, :pick_up, day, count)
+      not_out = short(pieces, :pick_up, day, count)
+      Ledger {
+        pieces: mark_first(picked_up, :find, day, not_out),
+        surplus: surplus + short(picked_up, :find, day, not_out),
+      }
+    }
+    :written_off(count) => {
+      overdue_gone = mark_first(pieces, :lose_missing, day, count)
+      not_overdue = short(pieces, :lose_missing, day, count)
+      in_use_gone = mark_first(overdue_gone, :lose_in_use, day, not_overdue)
+      not_in_use = short(overdue_gone, :lose_in_use, day, not_overdue)
+      Ledger { pieces: mark_first(in_use_gone, :lose_any, day, not_in_use), surplus }
+    }
+    :cleared => Ledger { pieces: pieces.map(piece => left_behind(piece, day)), surplus }
+  }
+}
+
+pub spec fn after_all(ledger: Ledger, events: [Event]) -> Ledger {
+  last = events.last() else return ledger
+  after(after_all(ledger, events[..events.size - 1]), last.change, last.day)
 }

@@ -3,6 +3,7 @@
 import ./batch { Batch, Delivery, Lot, Mark, Pieces, has_out, has_returned }
 import ./calendar { Day }
 import ./money { Money }
+import ./pieces { Ledger, in_batches, in_lots, mark_first, short }
 
 pub type Change = notice(Pieces) | returned(Pieces) | written_off(Pieces) | cleared
 
@@ -22,7 +23,7 @@ pub type Stock {
     }
   }
 
-spec fn is_oldest_first(batches: [Batch]) -> Bool {
+pub spec fn is_oldest_first(batches: [Batch]) -> Bool {
   every i in 0..batches.size {
     every j in i..batches.size { batches[i].delivery.day <= batches[j].delivery.day }
   }
@@ -31,19 +32,27 @@ spec fn is_oldest_first(batches: [Batch]) -> Bool {
 spec fn all_returned(batches: [Batch]) -> Int { batches.sum(each => batch.returned_in(each.lots)) }
 
 spec fn counted(change: Change) -> Int {
-  if change is :returned(pieces) { pieces } else { 0 }
+  if change is :returned(count) { count } else { 0 }
+}
+
+pub spec fn ledger_of(stock: Stock) -> Ledger {
+  Ledger { pieces: in_batches(stock.batches), surplus: stock.surplus }
 }
 
 pub fn replay(deliveries: [Delivery], events: [Event]) -> Stock {
+  // Each piece has the history that the rules in pieces.stet give it.
+  claim ledger_of(result) == pieces.after_all(pieces.delivered(by_age(deliveries)), by_turn(events))
   claim is_permutation(result.batches.map(each => each.delivery), deliveries)
 
   // Every piece that the yard counted is matched or reported as surplus, and no other is returned.
   claim all_returned(result.batches) + result.surplus == events.sum(event => counted(event.change))
 
-  oldest_first = deliveries.sorted_by(delivery => (delivery.day, delivery.batch_id))
+  oldest_first = by_age(deliveries)
   var stock = Stock { batches: oldest_first.map(delivery => Batch(delivery)) }
-  in_order = events.sorted_by(event => (event.day, event.turn))
+  in_order = by_turn(events)
+  proof pieces.new_batches(stock.batches, oldest_first)
   for at, event in in_order {
+    invariant ledger_of(stock) == pieces.after_all(pieces.delivered(oldest_first), in_order[..at])
     invariant all_returned(stock.batches) + stock.surplus
       == in_order[..at].sum(each => counted(each.change))
     invariant stock.batches.map(each => each.delivery) == oldest_first
@@ -54,33 +63,72 @@ pub fn replay(deliveries: [Delivery], events: [Event]) -> Stock {
   stock
 }
 
+fn by_age(deliveries: [Delivery]) -> List<Delivery> {
+  claim is_permutation(result, deliveries)
+  claim every i in 0..result.size {
+    every j in i..result.size {
+      (result[i].day, result[i].batch_id) <= (result[j].day, result[j].batch_id)
+    }
+  }
+
+  deliveries.sorted_by(delivery => (delivery.day, delivery.batch_id))
+}
+
+fn by_turn(events: [Event]) -> List<Event> {
+  claim is_permutation(result, events)
+  claim every i in 0..result.size {
+    every j in i..result.size {
+      (result[i].day, result[i].turn) <= (result[j].day, result[j].turn)
+    }
+  }
+
+  events.sorted_by(event => (event.day, event.turn))
+}
+
 fn Stock.apply(edit self, change: Change, day: Day) {
+  claim ledger_of(self) == pieces.after(ledger_of(old self), change, day)
   claim @batches.map(each => each.delivery) == (old @batches).map(each => each.delivery)
   claim all_returned(@batches) + @surplus
     == all_returned(old @batches) + old @surplus + counted(change)
 
   match change {
-    :notice(pieces) => _ = mark_oldest(edit @batches, :notice, day, pieces)
-    :returned(pieces) => {
-      not_out = mark_oldest(edit @batches, :pick_up, day, pieces)
+    :notice(count) => _ = mark_oldest(edit @batches, :notice, day, count)
+    :returned(count) => {
+      not_out = mark_oldest(edit @batches, :pick_up, day, count)
+      proof pieces.mark_nothing(in_batches(@batches), :find, day, not_out)
       if not_out > 0 { @surplus += mark_oldest(edit @batches, :find, day, not_out) }
     }
     // A recent notice is kept for the pieces that do come back, if there are others to take.
-    :written_off(pieces) => {
-      not_missing = mark_oldest(edit @batches, :lose_missing, day, pieces)
+    :written_off(count) => {
+      not_missing = mark_oldest(edit @batches, :lose_missing, day, count)
       under_notice = mark_oldest(edit @batches, :lose_in_use, day, not_missing)
       _ = mark_oldest(edit @batches, :lose_any, day, under_notice)
     }
-    // A load that came on the same day may have come after the pickup.
-    :cleared => for edit each in @batches {
-      if each.delivery.day < day { _ = each.mark(:leave_behind, day, each.delivery.pieces) }
-    }
+    :cleared => leave_behind(edit @batches, day)
   }
+}
+
+// A load that came on the same day may have come after the pickup.
+fn leave_behind(edit batches: List<Batch>, day: Day) {
+  claim in_batches(batches) == in_batches(old batches).map(piece => pieces.left_behind(piece, day))
+  claim all_returned(batches) == all_returned(old batches)
+  claim only_marked(old batches, batches, :leave_behind, day)
+
+  for edit each in batches {
+    proof pieces.clear_batch(each.delivery, each.lots, day)
+    if each.delivery.day < day { _ = each.mark(:leave_behind, day, each.delivery.pieces) }
+  }
+
+  proof pieces.clear_batches(old batches, batches, day)
 }
 
 // Marks the oldest `wanted` pieces that had come by `day` and can take the mark. Returns how many
 // it was short.
 fn mark_oldest(edit batches: List<Batch>, mark: Mark, day: Day, wanted: Size) -> Size {
+  proved require is_oldest_first(batches)
+
+  claim in_batches(batches) == mark_first(in_batches(old batches), mark, day, wanted)
+  claim result == short(in_batches(old batches), mark, day, wanted)
   claim all_returned(batches)
     == all_returned(old batches) + batch.brought_back(mark, wanted - result)
   claim only_marked(old batches, batches, mark, day)
@@ -95,11 +143,22 @@ fn mark_oldest(edit batches: List<Batch>, mark: Mark, day: Day, wanted: Size) ->
 
   var left = wanted
   for at in 0..batches.size {
+    invariant batches.size == (old batches).size and batches[at..] == (old batches)[at..]
+    invariant in_batches(batches[..at])
+      == mark_first(in_batches((old batches)[..at]), mark, day, wanted)
+    invariant left == short(in_batches((old batches)[..at]), mark, day, wanted)
     invariant if mark is :pick_up and left > 0 {
       every i in 0..at { not has_out(batches[i].lots) }
     }
 
-    if left == 0 or batches[at].delivery.day > day { break }
+    if left == 0 or batches[at].delivery.day > day {
+      proof pieces.stop_at(old batches, at, mark, day, wanted)
+      prove in_batches(batches) == in_batches(batches[..at]) + in_batches(batches[at..])
+      break
+    }
+
+    spec next = in_lots(batches[at].delivery, batches[at].lots)
+    proof pieces.mark_joined(in_batches((old batches)[..at]), next, mark, day, wanted)
     left = batches[at].mark(mark, day, left)
   }
 

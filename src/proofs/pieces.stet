@@ -13,9 +13,9 @@ pub proof fn mark_joined(front: [Piece], back: [Piece], mark: Mark, day: Day, wa
 }
 
 pub proof fn mark_nothing(pieces: [Piece], mark: Mark, day: Day, wanted: Int) {
-  require wanted == 0 or fitting(pieces, mark, day) == 0
-
-  claim mark_first(pieces, mark, day, wanted) == pieces
+  claim if wanted == 0 or fitting(pieces, mark, day) == 0 {
+    mark_first(pieces, mark, day, wanted) == pieces
+  }
 }
 
 pub proof fn mark_copies(piece: Piece, count: Int, mark: Mark, day: Day, wanted: Int) {
@@ -29,5 +29,89 @@ pub proof fn mark_copies(piece: Piece, count: Int, mark: Mark, day: Day, wanted:
   if count > 0 {
     mark_copies(piece, count - 1, mark, day, wanted)
     prove copies(piece, count)[..count - 1] == copies(piece, count - 1)
+  }
+}
+
+pub proof fn clear_batch(delivery: Delivery, lots: [Lot], day: Day) {
+  require lots.sum(lot => lot.pieces) == delivery.pieces
+
+  spec pieces = in_lots(delivery, lots)
+  claim pieces.map(piece => left_behind(piece, day))
+    == if delivery.day < day {
+      mark_first(pieces, :leave_behind, day, delivery.pieces)
+    } else {
+      pieces
+    }
+
+  lots_hold(delivery, lots)
+  mark_each(pieces, :leave_behind, day, delivery.pieces)
+}
+
+pub proof fn lots_hold(delivery: Delivery, lots: [Lot]) {
+  claim in_lots(delivery, lots).size == lots.sum(lot => lot.pieces)
+  claim every piece in in_lots(delivery, lots) { piece.delivery == delivery }
+}
+
+pub proof fn mark_each(pieces: [Piece], mark: Mark, day: Day, wanted: Int) {
+  claim every at, piece in pieces {
+    is_chosen = fits(piece, mark, day) and fitting(pieces[..at], mark, day) < wanted
+    mark_first(pieces, mark, day, wanted)[at]
+      == if is_chosen { marked(piece, mark, day) } else { piece }
+  }
+}
+
+pub proof fn none_have_come(batches: [Batch], mark: Mark, day: Day) {
+  require every each in batches { each.delivery.day > day }
+
+  claim fitting(in_batches(batches), mark, day) == 0
+
+  if batches.last() is some(last) {
+    none_have_come(batches[..batches.size - 1], mark, day)
+    lots_hold(last.delivery, last.lots)
+  }
+}
+
+// Marking can stop once it has enough, or reaches a batch that hadn't come.
+pub proof fn stop_at(batches: [Batch], at: Int, mark: Mark, day: Day, wanted: Int) {
+  require 0 <= at < batches.size, is_oldest_first(batches)
+  require short(in_batches(batches[..at]), mark, day, wanted) == 0 or batches[at].delivery.day > day
+
+  spec done = in_batches(batches[..at])
+  spec rest = in_batches(batches[at..])
+  claim mark_first(in_batches(batches), mark, day, wanted)
+    == mark_first(done, mark, day, wanted) + rest
+  claim short(in_batches(batches), mark, day, wanted) == short(done, mark, day, wanted)
+
+  prove in_batches(batches) == done + rest
+  if batches[at].delivery.day > day { none_have_come(batches[at..], mark, day) }
+  mark_nothing(rest, mark, day, short(done, mark, day, wanted))
+  mark_joined(done, rest, mark, day, wanted)
+}
+
+pub proof fn new_batches(batches: [Batch], deliveries: [Delivery]) {
+  require batches.size == deliveries.size
+  require every at, each in batches {
+    each.delivery == deliveries[at] and each.lots == [Lot { pieces: each.delivery.pieces }]
+  }
+
+  claim in_batches(batches) == deliveries.flat_map(delivery => fresh(delivery))
+
+  if batches.last() is some(last) {
+    new_batches(batches[..batches.size - 1], deliveries[..batches.size - 1])
+    prove in_lots(last.delivery, last.lots) == fresh(last.delivery)
+  }
+}
+
+pub proof fn clear_batches(before: [Batch], cleared: [Batch], day: Day) {
+  require before.size == cleared.size
+  require every at, each in cleared {
+    in_lots(each.delivery, each.lots)
+      == in_lots(before[at].delivery, before[at].lots).map(piece => left_behind(piece, day))
+  }
+
+  claim in_batches(cleared) == in_batches(before).map(piece => left_behind(piece, day))
+
+  if before.size > 0 {
+    clear_batches(before[..before.size - 1], cleared[..before.size - 1], day)
   }
 }
