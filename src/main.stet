@@ -21,6 +21,7 @@ import ./reports
 import ./notices
 import ./losses
 import ./invoices
+import ./guarantees
 
 fn add_routes(edit router: http.Router<Text>) {
   accounts.add_routes(edit router)

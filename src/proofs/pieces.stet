@@ -115,3 +115,23 @@ pub proof fn clear_batches(before: [Batch], cleared: [Batch], day: Day) {
     clear_batches(before[..before.size - 1], cleared[..before.size - 1], day)
   }
 }
+
+// How marking changes the numbers of pieces that are out and lost.
+pub proof fn mark_moves(pieces: [Piece], mark: Mark, day: Day, wanted: Int) {
+  require wanted >= 0
+
+  spec now = mark_first(pieces, mark, day, wanted)
+  spec taken = min(wanted, fitting(pieces, mark, day))
+  spec is_loss = mark is :lose_missing | :lose_in_use | :lose_any
+  claim now.count(piece => is_out(piece, day))
+    == pieces.count(piece => is_out(piece, day))
+      - if is_loss or mark is :pick_up { taken } else { 0 }
+  claim now.count(piece => is_lost(piece, day))
+    == pieces.count(piece => is_lost(piece, day))
+      + if is_loss { taken } else if mark is :find { -taken } else { 0 }
+  claim if taken < wanted and mark is not :leave_behind {
+    every piece in now { not fits(piece, mark, day) }
+  }
+
+  if pieces.size > 0 { mark_moves(pieces[..pieces.size - 1], mark, day, wanted) }
+}
