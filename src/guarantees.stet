@@ -1,8 +1,13 @@
 // What a contractor can count on. `replay` is proved to follow the rules in pieces.stet, and these
 // prove that those rules do no harm. Nothing calls them.
+part proofs/guarantees
+
+import ./batch { Delivery, Pieces }
 import ./calendar { Day }
-import ./batch { Pieces }
-import ./pieces { Ledger, Piece, after, is_in_use, is_lost, is_out, is_overdue }
+import ./pieces { Ledger, Piece, after, after_all, is_in_use, is_lost, is_out, is_overdue }
+import ./stock { Change, Event }
+
+// ## Counts and write-offs
 
 // A count takes as many pieces off the site as it can, with the pickup's date.
 pub proof fn count_returns_its_pieces(before: Ledger, counted: Pieces, day: Day) {
@@ -63,4 +68,81 @@ pub proof fn write_off_loses_its_pieces(before: Ledger, listed: Pieces, day: Day
   pieces.mark_moves(before.pieces, :lose_missing, day, listed)
   pieces.mark_moves(first, :lose_in_use, day, not_overdue)
   pieces.mark_moves(second, :lose_any, day, not_in_use)
+}
+
+// ## Notices
+
+// A notice gives its date to as many pieces as it lists, or to all that are in use if that's fewer.
+pub proof fn notice_reaches_its_pieces(before: Ledger, listed: Pieces, day: Day) {
+  spec now = after(before, :notice(listed), day)
+  spec reached = min(listed, before.pieces.count(piece => is_in_use(piece, day)))
+
+  claim now.pieces.count(piece => piece.notice_on == day)
+    == before.pieces.count(piece => piece.notice_on == day) + reached
+  claim now.surplus == before.surplus
+  claim now.pieces.size == before.pieces.size and every at, was in before.pieces {
+    now.pieces[at] == was
+      or (is_in_use(was, day) and now.pieces[at] == Piece { ..was, notice_on: day })
+  }
+
+  pieces.mark_each(before.pieces, :notice, day, listed)
+  notice_counts(before.pieces, day, listed)
+}
+
+// No later ticket changes a piece's delivery or its notice, or anything about one that has come
+// back.
+pub proof fn record_lasts(before: Ledger, later: [Event]) {
+  claim lasts(before.pieces, after_all(before, later).pieces)
+
+  if later.last() is some(last) {
+    record_lasts(before, later[..later.size - 1])
+    lasts_one_ticket(after_all(before, later[..later.size - 1]), last.change, last.day)
+  }
+}
+
+pub spec fn lasts(before: [Piece], now: [Piece]) -> Bool {
+  now.size == before.size and every at, was in before {
+    now[at].delivery == was.delivery
+      and (was.notice_on is none or now[at].notice_on == was.notice_on)
+      and (was.fate is not :returned(_) or now[at] == was)
+  }
+}
+
+// Pieces under notice are the first to come back, and those with the earliest notice first of all.
+pub proof fn noticed_come_back_first(
+  deliveries: [Delivery],
+  earlier: [Event],
+  counted: Pieces,
+  day: Day,
+) {
+  require is_by_age(deliveries), is_by_day(earlier, day)
+
+  spec before = after_all(pieces.delivered(deliveries), earlier)
+  spec now = after(before, :returned(counted), day)
+  claim every left in now.pieces {
+    every at, was in before.pieces {
+      if left.fate is :out
+          and left.notice_on is some(given)
+          and was.fate is :out
+          and now.pieces[at].fate is not :out {
+        was.notice_on is some(its_own) and its_own <= given
+      }
+    }
+  }
+
+  always_queued(deliveries, earlier, day)
+  count_returns_its_pieces(before, counted, day)
+  takes_from_the_front(before, counted, day)
+}
+
+pub spec fn is_by_age(deliveries: [Delivery]) -> Bool {
+  every i in 0..deliveries.size {
+    every j in i..deliveries.size { deliveries[i].day <= deliveries[j].day }
+  }
+}
+
+pub spec fn is_by_day(events: [Event], until: Day) -> Bool {
+  every i in 0..events.size {
+    every j in i..events.size { events[i].day <= events[j].day <= until }
+  }
 }

@@ -135,3 +135,16 @@ pub proof fn mark_moves(pieces: [Piece], mark: Mark, day: Day, wanted: Int) {
 
   if pieces.size > 0 { mark_moves(pieces[..pieces.size - 1], mark, day, wanted) }
 }
+
+pub proof fn marks_no_later_piece_first(pieces: [Piece], mark: Mark, day: Day, wanted: Int) {
+  spec now = mark_first(pieces, mark, day, wanted)
+  claim every j in 0..pieces.size {
+    every i in 0..j {
+      if now[j] != pieces[j] and fits(pieces[i], mark, day) {
+        now[i] == marked(pieces[i], mark, day)
+      }
+    }
+  }
+
+  mark_each(pieces, mark, day, wanted)
+}
