@@ -2,7 +2,7 @@
 // prove that those rules do no harm. Nothing calls them.
 part proofs/guarantees
 
-import ./batch { Delivery, Pieces }
+import ./batch { Delivery, Mark, Pieces }
 import ./calendar { Day }
 import ./pieces { Ledger, Piece, after, after_all, is_in_use, is_lost, is_out, is_overdue }
 import ./stock { Change, Event }
@@ -145,4 +145,49 @@ pub spec fn is_by_day(events: [Event], until: Day) -> Bool {
   every i in 0..events.size {
     every j in i..events.size { events[i].day <= events[j].day <= until }
   }
+}
+
+// Rule 3, from a notice to the end of the history. Of the pieces that are counted after it, as many
+// as were under notice by then stop their rent by its date, less any that the office writes off.
+pub proof fn notice_is_honored(deliveries: [Delivery], events: [Event], at: Size, listed: Pieces) {
+  require at < events.size
+
+  spec history = stock.by_turn(events)
+  spec (day, later) = (history[at].day, history[at + 1..])
+  spec before = after_all(pieces.delivered(stock.by_age(deliveries)), history[..at])
+  spec reached = min(listed, before.pieces.count(piece => is_in_use(piece, day)))
+  spec promised =
+    waiting(before.pieces, day) + reached - later.sum(event => written_off(event.change))
+  spec came_back = later.sum(event => stock.counted(event.change))
+
+  claim if history[at].change == :notice(listed) {
+    spared(stock.ledger_of(stock.replay(deliveries, events)).pieces, day)
+      >= spared(before.pieces, day) + min(promised, came_back)
+  }
+
+  if history[at].change == :notice(listed) {
+    spec start = pieces.delivered(stock.by_age(deliveries))
+    prove history[..at + 1][..at] == history[..at]
+    prove after_all(start, history[..at + 1]) == after(before, :notice(listed), day)
+    notice_adds_waiting(before.pieces, day, listed)
+    spares_in_the_end(stock.by_age(deliveries), history, at, history.size)
+  }
+}
+
+// How many pieces were under notice by `day`, and are still out or have come back. `time_out` is
+// proved to charge the second kind for no day from then on.
+pub spec fn waiting(all: [Piece], day: Day) -> Int {
+  all.count(piece => is_out(piece, day) and had_notice(piece, day))
+}
+
+pub spec fn spared(all: [Piece], day: Day) -> Int {
+  all.count(piece => piece.fate is :returned(_) and had_notice(piece, day))
+}
+
+pub spec fn had_notice(piece: Piece, day: Day) -> Bool {
+  piece.notice_on is some(given) and given <= day
+}
+
+pub spec fn written_off(change: Change) -> Int {
+  if change is :written_off(count) { count } else { 0 }
 }

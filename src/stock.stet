@@ -31,7 +31,7 @@ pub spec fn is_oldest_first(batches: [Batch]) -> Bool {
 
 spec fn all_returned(batches: [Batch]) -> Int { batches.sum(each => batch.returned_in(each.lots)) }
 
-spec fn counted(change: Change) -> Int {
+pub spec fn counted(change: Change) -> Int {
   if change is :returned(count) { count } else { 0 }
 }
 
@@ -63,7 +63,7 @@ pub fn replay(deliveries: [Delivery], events: [Event]) -> Stock {
   stock
 }
 
-fn by_age(deliveries: [Delivery]) -> List<Delivery> {
+pub fn by_age(deliveries: [Delivery]) -> List<Delivery> {
   claim is_permutation(result, deliveries)
   claim every i in 0..result.size {
     every j in i..result.size {
@@ -74,7 +74,7 @@ fn by_age(deliveries: [Delivery]) -> List<Delivery> {
   deliveries.sorted_by(delivery => (delivery.day, delivery.batch_id))
 }
 
-fn by_turn(events: [Event]) -> List<Event> {
+pub fn by_turn(events: [Event]) -> List<Event> {
   claim is_permutation(result, events)
   claim every i in 0..result.size {
     every j in i..result.size {
