@@ -11,10 +11,10 @@ import ./tickets { Ticket, TicketLine }
 pub data PartStock {
   part_id: Int,
   stock: Stock,
-  uncounted: Int,  // By the drivers' word, picked up and waiting for the yard.
+  uncounted: Size,  // By the drivers' word, picked up and waiting for the yard.
 }
 
-data History { deliveries: List<Delivery> = [], events: List<Event> = [], uncounted: Int = 0 }
+data History { deliveries: List<Delivery> = [], events: List<Event> = [], uncounted: Size = 0 }
 data StoredLine is Row { id: Int, ticket_id: Int, line: TicketLine }
 data StoredBatch is Row { id: Int, prices: Prices }
 

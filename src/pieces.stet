@@ -132,3 +132,18 @@ pub spec fn after_all(ledger: Ledger, events: [Event]) -> Ledger {
   last = events.last() else return ledger
   after(after_all(ledger, events[..events.size - 1]), last.change, last.day)
 }
+
+// ## What's due as lost
+
+// The pieces that are waiting at the yard are taken to be the oldest that are out.
+pub spec fn due_as_lost(pieces: [Piece], today: Day, at_yard: Int) -> [Piece] {
+  out = pieces.filter(piece => piece.fate is :out)
+  out[at_yard.clamp(0, out.size)..].filter(piece => is_overdue(piece, today))
+}
+
+pub spec fn count_out(pieces: [Piece]) -> Int { pieces.count(piece => piece.fate is :out) }
+
+// In cents.
+pub spec fn replacement(pieces: [Piece]) -> Int {
+  pieces.sum(piece => piece.delivery.prices.replacement.units)
+}

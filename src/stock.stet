@@ -215,10 +215,26 @@ pub data Loss { pieces: Int = 0, value: Money = 0 }
 
 // What should be billed as lost. The `uncounted` pieces that are waiting at the yard will be
 // matched to the oldest that are out, so those are left out.
-pub fn Stock.due_as_lost(self, today: Day, uncounted: Int) -> Loss {
+pub fn Stock.due_as_lost(self, today: Day, uncounted: Size) -> Loss {
+  claim is_loss_of(result, pieces.due_as_lost(in_batches(@batches), today, uncounted))
+
   var loss = Loss {}, at_yard = uncounted
-  for each in @batches {
-    for lot in each.lots {
+  spec var seen: [pieces.Piece] = []
+  for batch_at, each in @batches {
+    invariant seen == in_batches(@batches[..batch_at])
+    invariant at_yard == max(uncounted - pieces.count_out(seen), 0)
+    invariant is_loss_of(loss, pieces.due_as_lost(seen, today, uncounted))
+
+    for lot_at, lot in each.lots {
+      invariant seen
+        == in_batches(@batches[..batch_at]) + in_lots(each.delivery, each.lots[..lot_at])
+      invariant at_yard == max(uncounted - pieces.count_out(seen), 0)
+      invariant is_loss_of(loss, pieces.due_as_lost(seen, today, uncounted))
+
+      spec piece = pieces.piece_of(each.delivery, lot)
+      proof pieces.due_with_copies(seen, piece, lot.pieces, today, uncounted)
+      spec seen = seen + pieces.copies(piece, lot.pieces)
+
       if lot.fate is not :out { continue }
       collected = min(at_yard, lot.pieces)
       at_yard -= collected
@@ -230,4 +246,8 @@ pub fn Stock.due_as_lost(self, today: Day, uncounted: Int) -> Loss {
   }
 
   loss
+}
+
+spec fn is_loss_of(loss: Loss, due: [pieces.Piece]) -> Bool {
+  loss.pieces == due.size and loss.value.units == pieces.replacement(due)
 }
