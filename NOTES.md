@@ -14,6 +14,12 @@ SPEC.md is silent on these. Each says what the program does today.
   when the office writes them off.
 - **What does a lost piece cost?** Its replacement price, and rent up to the write-off, even if it was
   under notice.
+- **Should a write-off wait for the yard's count?** It doesn't. Until a pickup is counted, its pieces
+  are held back by number only. So a write-off may be billed at an older batch's prices than the
+  report showed, and too few pieces may be listed as due. The count puts both right, and the next
+  invoice has the difference.
+- **May a contractor see gaps in ids?** They do. All sites share the counters for sites, tickets and
+  batches, so the gaps show how many others have entered, though not whose or what.
 - **When are invoices issued?** When the office asks for one, and not on a schedule. There's one
   currency, prices are in whole cents, and there's no tax and no record of payments.
 
@@ -33,6 +39,8 @@ SPEC.md is silent on these. Each says what the program does today.
   the part's other batches, unless those tickets are voided too.
 - On one day, deliveries come first, and other tickets follow in the order they were entered. A count
   takes its pickup's date and place.
+- A ticket and its lines never change, and are never deleted. It can only be voided, once. A site
+  keeps its contractor.
 - A batch keeps the prices that its part had when the delivery was entered.
 - If two mixes cost the same, the one with shorter periods is billed.
 - A contractor's notice is dated today. Only the office can backdate one, as for a phone call.

@@ -498,6 +498,28 @@ test "a new price applies only to deliveries that are recorded after it" {
   })
 }
 
+// NOTES.md asks the owner about this.
+test "a write-off that's billed before the yard's count comes to the listed value after it" {
+  with_server(() => {
+    job = start_job()
+    for replacement in [Money.units(80_00), Money.units(50_00)] {
+      prices = Prices { daily: 0, weekly: 0, monthly: 0, replacement }
+      _ = office().put("/parts/{job.tube}/prices", json.encode(prices))
+      _ = job.deliver("2027-01-04", [(job.tube, 5)])
+    }
+
+    _ = job.backdate_notice("2027-01-05", [(job.tube, 10)])
+    pickup_id = job.pick_up("2027-02-20", [(job.tube, 5)])
+    expect office().get("{job.site}/stock").json_at("parts.0.due_as_lost")
+      == `{"pieces":5,"value":250.00}`
+
+    _ = job.write_off(none, [(job.tube, 5)])
+    expect job.bill("2027-03-01").json_at("total") == "400.00"
+    _ = job.count(pickup_id, [(job.tube, 5)])
+    expect job.bill("2027-03-01").json_at("total") == "-150.00"
+  })
+}
+
 // ## Drawn histories, against the model
 
 // With so few dates, tickets often share one, or are exactly a week or a month apart.
@@ -582,7 +604,18 @@ fn Trial.count(edit self, back: Back, load: Load?) {
   if waiting.is_empty() { return }
   pickup = waiting.reversed()[back % waiting.size]
   lines = if load is some(found) { @lines(found) } else { copy pickup.lines }
+  due_before = @due_as_lost()
   @enter(model.Ticket { ..pickup, kind: :count, lines, pickup_id: pickup.id })
+
+  // The harm: the office was told to bill for pieces that were only waiting to be counted.
+  if load is none { expect @due_as_lost() >= due_before }
+}
+
+fn Trial.due_as_lost(self) -> Int {
+  reply = office().get("{@job.site}/stock")
+  var due = 0
+  for at in 0..reply.int_at("parts.size") { due += reply.int_at("parts.{at}.due_as_lost.pieces") }
+  due
 }
 
 fn Trial.void(edit self, back: Back) {
