@@ -74,6 +74,18 @@ pub spec fn total(lines: [Line]) -> Int {
   lines.sum(line => line.item.unit_price.units * line.quantity)
 }
 
+spec fn total_for(lines: [Line], batch_id: Int) -> Int {
+  lines.sum(line => if line.item.batch_id == batch_id {
+    line.item.unit_price.units * line.quantity
+  } else {
+    0
+  })
+}
+
+spec fn owed_for(batches: [Batch], batch_id: Int, through: Day) -> Int {
+  batches.sum(each => if each.delivery.batch_id == batch_id { owed(each, through) } else { 0 })
+}
+
 pub fn sum(lines: [Line]) -> Money {
   claim result.units == total(lines)
 
@@ -83,6 +95,9 @@ pub fn sum(lines: [Line]) -> Money {
 // All that a batch has cost since its delivery, with a line for each kind of charge.
 pub fn charges(batch: Batch, through: Day) -> List<Line> {
   claim total(result) == owed(batch, through)
+  claim every id: Int {
+    total_for(result, id) == if id == batch.delivery.batch_id { owed(batch, through) } else { 0 }
+  }
 
   Delivery { batch_id, day: delivered_on, prices, .. } = batch.delivery
   var days = 0, weeks = 0, months = 0, lost = 0
@@ -116,8 +131,19 @@ pub fn charges(batch: Batch, through: Day) -> List<Line> {
 pub fn lines_due(batches: [Batch], billed: [Line], through: Day) -> List<Line> {
   claim total(billed) + total(result) == batches.sum(each => owed(each, through))
 
+  // That's true of each batch by itself, and one that's no longer there is credited in full.
+  claim every id: Int {
+    total_for(billed, id) + total_for(result, id) == owed_for(batches, id, through)
+  }
+
   var to_date = List<Line>()
-  for each in batches { to_date += charges(each, through) }
+  for at, each in batches {
+    invariant every id: Int {
+      total_for(to_date, id) == owed_for(batches[..at], id, through)
+    }
+
+    to_date += charges(each, through)
+  }
 
   difference(to_date, billed)
 }
@@ -128,6 +154,9 @@ spec fn quantity_of(lines: [Line], item: Item) -> Int {
 
 fn difference(to_date: [Line], billed: [Line]) -> List<Line> {
   claim total(billed) + total(result) == total(to_date)
+  claim every id: Int {
+    total_for(billed, id) + total_for(result, id) == total_for(to_date, id)
+  }
 
   // So no batch's charge is made up for on another's.
   claim every item: Item {
@@ -137,6 +166,7 @@ fn difference(to_date: [Line], billed: [Line]) -> List<Line> {
   var due = Map<Item, Int>()
   for at, line in to_date {
     invariant total(lines_of(due)) == total(to_date[..at])
+    invariant every id: Int { total_for(lines_of(due), id) == total_for(to_date[..at], id) }
     invariant every item: Item {
       quantity_of(lines_of(due), item) == quantity_of(to_date[..at], item)
     }
@@ -146,6 +176,10 @@ fn difference(to_date: [Line], billed: [Line]) -> List<Line> {
 
   for at, line in billed {
     invariant total(lines_of(due)) == total(to_date) - total(billed[..at])
+    invariant every id: Int {
+      total_for(lines_of(due), id) == total_for(to_date, id) - total_for(billed[..at], id)
+    }
+
     invariant every item: Item {
       quantity_of(lines_of(due), item)
         == quantity_of(to_date, item) - quantity_of(billed[..at], item)
@@ -163,6 +197,12 @@ fn lines_of(quantities: Map<Item, Int>) -> List<Line> {
 
 fn add(edit due: Map<Item, Int>, item: Item, quantity: Int) {
   claim total(lines_of(due)) == total(lines_of(old due)) + item.unit_price.units * quantity
+  claim every id: Int {
+    total_for(lines_of(due), id)
+      == total_for(lines_of(old due), id)
+        + if id == item.batch_id { item.unit_price.units * quantity } else { 0 }
+  }
+
   claim every each: Item {
     quantity_of(lines_of(due), each)
       == quantity_of(lines_of(old due), each) + if each == item { quantity } else { 0 }

@@ -194,14 +194,17 @@ pub data Tally { delivered: Int, returned: Int, lost: Int, out: Int }
 pub fn Stock.tally(self) -> Tally {
   claim result.delivered == @batches.sum(each => each.delivery.pieces)
   claim result.returned == all_returned(@batches)
+  claim result.out == pieces.count_out(in_batches(@batches))
   claim result.delivered == result.returned + result.lost + result.out
 
   var tally = Tally { delivered: 0, returned: 0, lost: 0, out: 0 }
   for at, each in @batches {
     invariant tally.delivered == @batches[..at].sum(earlier => earlier.delivery.pieces)
     invariant tally.returned == all_returned(@batches[..at])
+    invariant tally.out == pieces.count_out(in_batches(@batches[..at]))
     invariant tally.delivered == tally.returned + tally.lost + tally.out
 
+    proof pieces.out_in_lots(each.delivery, each.lots)
     tally.delivered += each.delivery.pieces
     tally.returned += each.returned()
     tally.lost += each.lost()

@@ -187,3 +187,20 @@ pub proof fn due_with_copies(earlier: [Piece], piece: Piece, count: Int, today: 
     prove all == earlier
   }
 }
+
+pub proof fn out_in_lots(delivery: Delivery, lots: [Lot]) {
+  claim count_out(in_lots(delivery, lots))
+    == lots.sum(lot => if lot.fate is :out { lot.pieces } else { 0 })
+
+  if lots.last() is some(last) {
+    spec earlier = lots[..lots.size - 1]
+    out_in_lots(delivery, earlier)
+    due_with_copies(
+      in_lots(delivery, earlier),
+      piece_of(delivery, last),
+      last.pieces,
+      delivery.day,
+      0,
+    )
+  }
+}
