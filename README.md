@@ -57,21 +57,56 @@ reaches only their own sites. A `date` or a `through` is today if it's left out.
 | `GET /sites/:site/invoices`, `…/invoices/:number`, `…/unbilled` | Contractor | Invoices, and what one through today would say |
 
 ## What's proved, and what isn't
-Proved, for any history of a part:
-- Every piece of every batch is returned, lost or still out, and only one of those.
-- Every piece that the yard counted is either returned or reported as surplus, and no piece is
-  returned while one from an older delivery is still out.
-- A returned piece that was under notice is charged for no day from its notice on, apart from the
-  one-day minimum. Choosing which pieces a notice or a write-off covers is only tested, against a
-  model that follows each piece.
-- The periods that are charged cover a piece's time out, and no other mix that covers it is cheaper.
-- A new invoice's lines and those billed before add up to exactly that rent, plus the price of what's
-  been written off.
+The numbers are those of the rules in NOTES.md.
 
-Checked by the database at each write: an invoice's total equals its lines, neither is updated or
-deleted, a batch keeps its prices, and a pickup has only one count that stands.
+### Proved
+These hold for any history of a part, taken in order of date. src/pieces.stet states the matching
+rules for one piece at a time, the code is proved to give each piece just that history, and
+src/guarantees.stet proves what follows for a contractor.
+- **Pieces (1).** Every piece of every batch is returned, lost or still out, and only one of those.
+- **Returns (2).** A count returns as many pieces as were out on its pickup's date, up to its own
+  number, and gives them that date. No piece is returned while one from an older delivery is still
+  out. What's left over takes back written-off pieces, and only the rest is surplus.
+- **Notices (3).** A notice for N pieces gives its date to N that are out and not yet under notice, or
+  to all of them if there are fewer. No ticket that's later in the history changes that date. Pieces
+  under notice come back first, earliest notice first, unless the office has written them off. Once
+  back, they're charged for no day from their notice on, apart from the one-day minimum.
+- **Write-offs.** A write-off for N pieces loses N that are out, or all of them if there are fewer, on
+  its own date. It takes overdue pieces first, and pieces under a recent notice last.
+- **Due as lost.** The number and value are those of the pieces that are still out 28 days after their
+  notice or were left behind by a clearing, once as many of the oldest as are waiting at the yard are
+  set aside. With none waiting, writing that number off loses just those pieces.
+- **Rent (4).** The periods that are charged cover a piece's time out, and no other mix that covers it
+  is cheaper.
+- **Invoices (5).** A new invoice's lines and those billed before add up to exactly that rent, plus the
+  price of what's been written off. That's true of the whole site, and of each batch.
 
-Only tested: turning stored tickets and invoices into the inputs of the proved code, and its answers
-into replies; what's due as lost; the refusals; who may do what; retries, crashes and simultaneous
-requests; and that totals fit at the limits. At a site's quota, reports take about a second, and an
-invoice of 150,000 lines about six.
+For every route, it's also proved that only the office writes an invoice or a write-off, and that a
+contractor can record no ticket but a notice (6). That takes the caller's role from sign-in on trust.
+
+The proofs of the billing start from lists of deliveries, events and billed lines, and end at the
+stock and an invoice's lines. They don't see SQL or JSON, and say nothing of a call that overflows.
+
+### Checked by the database at each write
+- An invoice's total equals its lines. Neither is updated or deleted, and no line is added later.
+- A ticket is never deleted, and changes only by being voided, once. Its lines are never updated,
+  deleted or added to later.
+- Each line of a delivery has a batch, which keeps its prices and is never deleted.
+- A pickup has only one count that stands, and a site keeps its contractor.
+
+### Only tested
+- **From stored tickets to the proved code, and from its answers to replies.** One test draws
+  histories of 40 steps through the routes, with late and voided tickets, clearings, price changes and
+  invoices at odd times. After each step it compares the stock, the batches, and the invoices plus
+  what's unbilled with a model that follows each piece. It also checks that a notice or a write-off is
+  refused just when there are too few pieces for it.
+- **Keeping contractors apart (6).** One test tries each route on another contractor's data. Another
+  runs the service with and without a second contractor's busy site, and compares the first one's
+  replies byte for byte. That has two limits:
+  - All sites take their site, ticket and batch ids from the same counters. From the gaps in their own
+    ids, a contractor can tell how many sites, tickets and lines others have entered, and roughly when,
+    but not whose or what. The test evens the counters out. Accounts are numbered in one run too.
+  - It doesn't compare how long a reply takes, and a busy site can slow down the others.
+- The other refusals; sign-in, who may read what, and who may void or backdate; retries, crashes and
+  simultaneous requests; and that totals fit at the limits. At a site's quota, reports take about a
+  second, and an invoice of 150,000 lines about seven.

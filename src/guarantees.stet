@@ -125,8 +125,8 @@ pub proof fn notice_reaches_its_pieces(before: Ledger, listed: Pieces, day: Day)
   notice_counts(before.pieces, day, listed)
 }
 
-// No later ticket changes a piece's delivery or its notice, or anything about one that has come
-// back.
+// No ticket that's later in the history changes a piece's delivery or its notice, or anything about
+// one that has come back.
 pub proof fn record_lasts(before: Ledger, later: [Event]) {
   claim lasts(before.pieces, after_all(before, later).pieces)
 
@@ -183,8 +183,9 @@ pub spec fn is_by_day(events: [Event], until: Day) -> Bool {
   }
 }
 
-// Rule 3, from a notice to the end of the history. Of the pieces that are counted after it, as many
-// as were under notice by then stop their rent by its date, less any that the office writes off.
+// Rule 3, from a notice to the end of the history. If N pieces are under notice once it's given,
+// the next N that come back stop their rent by its date. Each later write-off may use up some of
+// the N.
 pub proof fn notice_is_honored(deliveries: [Delivery], events: [Event], at: Size, listed: Pieces) {
   require at < events.size
 

@@ -20,6 +20,7 @@ pub spec fn in_lots(delivery: Delivery, lots: [Lot]) -> [Piece] {
 
 // ## Marking the oldest pieces
 
+// A ticket can only reach the pieces that had come by its day.
 pub spec fn is_out(piece: Piece, day: Day) -> Bool {
   piece.delivery.day <= day and piece.fate is :out
 }
@@ -89,6 +90,7 @@ pub spec fn in_batches(batches: [Batch]) -> [Piece] {
   batches.flat_map(each => in_lots(each.delivery, each.lots))
 }
 
+// The deliveries are given oldest first.
 pub spec fn delivered(deliveries: [Delivery]) -> Ledger {
   Ledger { pieces: deliveries.flat_map(delivery => fresh(delivery)), surplus: 0 }
 }
@@ -105,6 +107,7 @@ pub spec fn left_behind(piece: Piece, day: Day) -> Piece {
   }
 }
 
+// What one ticket does. guarantees.stet says what that comes to for a contractor.
 pub spec fn after(ledger: Ledger, change: Change, day: Day) -> Ledger {
   Ledger { pieces, surplus } = ledger
   match change {
