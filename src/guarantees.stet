@@ -85,7 +85,6 @@ pub proof fn only_the_missing_are_due(all: [Piece], today: Day, at_yard: Size) {
     spec earlier = all[..all.size - 1]
     only_the_missing_are_due(earlier, today, at_yard)
     pieces.due_with_one_more(earlier, last, today, at_yard)
-    prove all == earlier + [last]
   }
 }
 
@@ -203,9 +202,6 @@ pub proof fn notice_is_honored(deliveries: [Delivery], events: [Event], at: Size
   }
 
   if history[at].change == :notice(listed) {
-    spec start = pieces.delivered(stock.by_age(deliveries))
-    prove history[..at + 1][..at] == history[..at]
-    prove after_all(start, history[..at + 1]) == after(before, :notice(listed), day)
     notice_adds_waiting(before.pieces, day, listed)
     spares_in_the_end(stock.by_age(deliveries), history, at, history.size)
   }

@@ -199,8 +199,6 @@ pub fn Stock.tally(self) -> Tally {
 
   var tally = Tally { delivered: 0, returned: 0, lost: 0, out: 0 }
   for at, each in @batches {
-    invariant tally.delivered == @batches[..at].sum(earlier => earlier.delivery.pieces)
-    invariant tally.returned == all_returned(@batches[..at])
     invariant tally.out == pieces.count_out(in_batches(@batches[..at]))
     invariant tally.delivered == tally.returned + tally.lost + tally.out
 
@@ -225,8 +223,6 @@ pub fn Stock.due_as_lost(self, today: Day, uncounted: Size) -> Loss {
   spec var seen: [pieces.Piece] = []
   for batch_at, each in @batches {
     invariant seen == in_batches(@batches[..batch_at])
-    invariant at_yard == max(uncounted - pieces.count_out(seen), 0)
-    invariant is_loss_of(loss, pieces.due_as_lost(seen, today, uncounted))
 
     for lot_at, lot in each.lots {
       invariant seen

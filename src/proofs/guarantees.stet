@@ -63,7 +63,6 @@ proof fn starts_queued(deliveries: [Delivery], until: Day) {
   if deliveries.last() is some(last) {
     spec earlier = deliveries[..deliveries.size - 1]
     starts_queued(earlier, until)
-    prove all == pieces.delivered(earlier).pieces + pieces.fresh(last)
   }
 }
 
@@ -194,7 +193,6 @@ proof fn spares_in_the_end(deliveries: [Delivery], history: [Event], at: Int, en
     spec (earlier, last) = (history[..end - 1], history[end - 1])
     spares_in_the_end(deliveries, history, at, end - 1)
     always_queued(deliveries, earlier, last.day)
-    prove history[..end][..end - 1] == earlier
     ticket_spares(after_all(pieces.delivered(deliveries), earlier), last.change, last.day, day)
   }
 }

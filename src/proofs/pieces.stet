@@ -6,10 +6,7 @@ pub proof fn mark_joined(front: [Piece], back: [Piece], mark: Mark, day: Day, wa
     == mark_first(front, mark, day, wanted)
       + mark_first(back, mark, day, short(front, mark, day, wanted))
 
-  if back.size > 0 {
-    mark_joined(front, back[..back.size - 1], mark, day, wanted)
-    prove (front + back)[..front.size + back.size - 1] == front + back[..back.size - 1]
-  }
+  if back.size > 0 { mark_joined(front, back[..back.size - 1], mark, day, wanted) }
 }
 
 pub proof fn mark_nothing(pieces: [Piece], mark: Mark, day: Day, wanted: Int) {
@@ -26,10 +23,7 @@ pub proof fn mark_copies(piece: Piece, count: Int, mark: Mark, day: Day, wanted:
   claim mark_first(copies(piece, count), mark, day, wanted)
     == copies(marked(piece, mark, day), taken) + copies(piece, count - taken)
 
-  if count > 0 {
-    mark_copies(piece, count - 1, mark, day, wanted)
-    prove copies(piece, count)[..count - 1] == copies(piece, count - 1)
-  }
+  if count > 0 { mark_copies(piece, count - 1, mark, day, wanted) }
 }
 
 pub proof fn clear_batch(delivery: Delivery, lots: [Lot], day: Day) {
@@ -82,7 +76,6 @@ pub proof fn stop_at(batches: [Batch], at: Int, mark: Mark, day: Day, wanted: In
     == mark_first(done, mark, day, wanted) + rest
   claim short(in_batches(batches), mark, day, wanted) == short(done, mark, day, wanted)
 
-  prove in_batches(batches) == done + rest
   if batches[at].delivery.day > day { none_have_come(batches[at..], mark, day) }
   mark_nothing(rest, mark, day, short(done, mark, day, wanted))
   mark_joined(done, rest, mark, day, wanted)
@@ -157,9 +150,7 @@ pub proof fn due_with_one_more(earlier: [Piece], last: Piece, today: Day, at_yar
     == due_as_lost(earlier, today, at_yard) + if is_due { [last] } else { [] }
 
   spec out = earlier.filter(piece => piece.fate is :out)
-  prove out.size == count_out(earlier)
   if last.fate is :out {
-    prove (earlier + [last]).filter(piece => piece.fate is :out) == out + [last]
     prove if at_yard <= out.size { (out + [last])[at_yard..] == out[at_yard..] + [last] }
   }
 }
@@ -183,8 +174,6 @@ pub proof fn due_with_copies(earlier: [Piece], piece: Piece, count: Int, today: 
     due_with_copies(earlier, piece, count - 1, today, at_yard)
     prove all == earlier + copies(piece, count - 1) + [piece]
     due_with_one_more(earlier + copies(piece, count - 1), piece, today, at_yard)
-  } else {
-    prove all == earlier
   }
 }
 
@@ -195,12 +184,5 @@ pub proof fn out_in_lots(delivery: Delivery, lots: [Lot]) {
   if lots.last() is some(last) {
     spec earlier = lots[..lots.size - 1]
     out_in_lots(delivery, earlier)
-    due_with_copies(
-      in_lots(delivery, earlier),
-      piece_of(delivery, last),
-      last.pieces,
-      delivery.day,
-      0,
-    )
   }
 }
