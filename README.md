@@ -75,14 +75,15 @@ src/guarantees.stet proves what follows for a contractor.
   its own date. It takes overdue pieces first, and pieces under a recent notice last.
 - **Due as lost.** The number and value are those of the pieces that are still out 28 days after their
   notice or were left behind by a clearing, once as many of the oldest as are waiting at the yard are
-  set aside. With none waiting, writing that number off loses just those pieces.
+  set aside. With none waiting, writing that number off today loses just those pieces.
 - **Rent (4).** The periods that are charged cover a piece's time out, and no other mix that covers it
   is cheaper.
 - **Invoices (5).** A new invoice's lines and those billed before add up to exactly that rent, plus the
   price of what's been written off. That's true of the whole site, and of each batch.
 
 For every route, it's also proved that only the office writes an invoice or a write-off, and that a
-contractor can record no ticket but a notice (6). That takes the caller's role from sign-in on trust.
+contractor can record no ticket but a notice (6). That takes the caller's role from sign-in on trust,
+and covers the tickets that go through `tickets.record`. No other file may write one.
 
 The proofs of the billing start from lists of deliveries, events and billed lines, and end at the
 stock and an invoice's lines. They don't see SQL or JSON, and say nothing of a call that overflows.

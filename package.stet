@@ -8,3 +8,6 @@ limits src/main.stet
   // One file says which rows a statement can reach. Plain SQL can reach any.
   only src/access may use server/tables
   nobody may use db.unchecked
+
+  // So each new ticket goes through `record`, whose callers prove that their role may enter it.
+  only src/tickets may use src/access.editable_tickets

@@ -147,14 +147,16 @@ Tickets is tables.Shared {
   fixed = ["site_id", "kind", "date", "recorded_by"]
 }
 
-pub fn tickets(site: Site) -> sql.Writable<Tickets, sql.Everyone> {
+pub fn tickets(site: Site) -> sql.Rows<Tickets> {
+  Tickets.rows().read_only().where("site_id = {site.id}")
+}
+
+pub fn editable_tickets(site: Site) -> sql.Writable<Tickets, sql.Everyone> {
   Tickets.rows().restrict_to("site_id = {site.id}")
 }
 
 // Those that haven't been voided.
-pub fn live_tickets(site: Site) -> sql.Rows<Tickets> {
-  tickets(site).read_only().where("voided_at is null")
-}
+pub fn live_tickets(site: Site) -> sql.Rows<Tickets> { tickets(site).where("voided_at is null") }
 
 // Every site's, for those who work through them.
 pub fn uncounted_pickups(caller: SignedIn<Text>) -> sql.Rows<Tickets> {

@@ -60,7 +60,7 @@ fn void(at: At<OfficeOnly>, edit tx: Tx, id: Int) -> Ticket {
   }
 
   row.required(tx.execute_one<Ticket>("""
-    update {access.tickets(at.site)} set voided_by = {at.site.caller_id}, voided_at = now()
+    update {access.editable_tickets(at.site)} set voided_by = {at.site.caller_id}, voided_at = now()
     where id = {id} returning *
     """))
 }
@@ -96,7 +96,7 @@ pub fn record(edit tx: Tx, site: Site, draft: Draft) -> FullTicket {
   check_lines(edit tx, draft)
 
   ticket = row.required(tx.execute_one<Ticket>("""
-    insert into {access.tickets(site)} (site_id, kind, date, clears_site, pickup_id, recorded_by)
+    insert into {access.editable_tickets(site)} (site_id, kind, date, clears_site, pickup_id, recorded_by)
     values ({site.id}, {draft.kind}, {draft.date}, {draft.clears_site}, {draft.pickup_id}, {site.caller_id})
     returning *
     """))
