@@ -887,6 +887,70 @@ test "the dearest site that's allowed can be billed for a century, and credited"
   })
 }
 
+// Every way to enter a ticket of this kind, which has one line.
+fn Job.enter(self, kind: Kind, by_office: Bool, pickup_id: Int) -> Reply {
+  (path, sender) = match kind {
+    :delivery => ("deliveries", @driver)
+    :notice => ("notices", @contractor)
+    :pickup => ("pickups", @driver)
+    :count => ("pickups/{pickup_id}/count", @yard)
+    :write_off => ("write-offs", office())
+  }
+
+  client = if by_office { office() } else { sender }
+  client.post("{@site}/{path}", ticket_body(none, [(@tube, 1)]))
+}
+
+// Puts pickups straight into the database, which is quicker than the route.
+fn add_pickups(count: Int, lines_each: Int) {
+  with db.Pool = db.new_pool(), Db = test_db.of_scene() {
+    db.transaction(tx => tx.execute("""
+      with added as (
+        insert into ticket (site_id, kind, date, recorded_by)
+        select 1, 'pickup', '2027-02-01', 1 from generate_series(1, {count}::bigint) returning id)
+      insert into ticket_line (site_id, ticket_id, part_id, pieces)
+      select 1, added.id, spare.id, 1
+      from added, (select id from part order by id desc limit {lines_each}) spare
+      """))
+  }
+}
+
+// The scripts show that a site of these sizes can be read and billed.
+test "no ticket takes a site past its ceiling, and voiding one makes room for another" {
+  set_time_limit(10m)
+  ceiling = each("tickets", "lines")
+  with_server(() => {
+    job = start_job()
+    _ = job.deliver("2027-02-01", [(job.tube, 10)])
+    pickup_id = job.pick_up(none, [(job.tube, 1)])
+    last_id = job.pick_up(none, [(job.tube, 1)])
+    if ceiling == "tickets" {
+      add_pickups(15_000 - 3, lines_each: 0)
+    } else {
+      for n in 0..25 { _ = add_part("Spare {n}") }
+      add_pickups(150_000 / 25 - 1, lines_each: 25)
+      add_pickups(1, lines_each: 25 - 3)
+    }
+
+    ways = Kind.all.flat_map(kind => [(kind, false), (kind, true)])
+    for (kind, by_office) in ways {
+      expect (kind, job.enter(kind, by_office, pickup_id).status()) == (kind, 409)
+    }
+
+    // The site is long past its quota, so it only takes what's needed to wind it up.
+    _ = job.void(last_id)
+    for (kind, by_office) in ways {
+      reply = job.enter(kind, by_office, pickup_id)
+      if kind is :delivery or (kind is :notice and not by_office) {
+        expect reply.text_at("code") == "site_full"
+      } else {
+        expect job.enter(:pickup, by_office, pickup_id).text_at("code") == "site_full"
+        expect job.void(reply.int_at("id")).status() == 200
+      }
+    }
+  })
+}
+
 // ## Who may do what
 
 test "each role is refused the site's routes that aren't its own" {
