@@ -60,3 +60,5 @@ SPEC.md is silent on these. Each says what the program does today.
 - A price is at most 100,000.00. A ticket has at most 500 lines, of up to 1,000,000 pieces each.
 - A site's quota is 5,000 tickets, 50,000 lines and 10,000,000 pieces delivered, counting voided ones.
   A full site takes no more deliveries, and notices only from the office.
+- No site takes a ticket of any kind that would give it more than 10,000 tickets or 100,000 lines.
+  Voided ones don't count toward this ceiling, so voiding makes room.

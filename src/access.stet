@@ -175,6 +175,15 @@ pub fn ticket_lines(site: Site) -> sql.Writable<TicketLines, sql.Everyone> {
   TicketLines.rows().restrict_to("site_id = {site.id}")
 }
 
+// With `not in`, Postgres reads the voided tickets once, and doesn't search for each ticket's
+// lines.
+pub fn live_ticket_lines(site: Site) -> sql.Rows<TicketLines> {
+  voided = tickets(site).where("voided_at is not null")
+  TicketLines.rows()
+    .read_only()
+    .where("site_id = {site.id} and ticket_id not in (select id from {voided})")
+}
+
 pub type Batches {}
 Batches is tables.Shared { name = "batch" }
 

@@ -16,7 +16,6 @@ data NewDelivery is Json { date: WorkDate? = none, lines: TicketLines }
 fn deliver(at: At<Driver>, edit tx: Tx, new: NewDelivery) -> Created<FullTicket> {
   draft = Draft { kind: :delivery, date: calendar.today_or_earlier(new.date), lines: new.lines }
   recorded = tickets.record(edit tx, at.site, draft)
-  tickets.check_quota(edit tx, at.site)
 
   // Each line is a batch, which keeps today's prices for as long as it's out.
   tx.execute("""

@@ -21,7 +21,7 @@ data StoredBatch is Row { id: Int, prices: Prices }
 // Has each part that's on any of the site's live tickets, in the order of their ids.
 pub fn load(edit tx: Tx, site: Site) -> List<PartStock> {
   live = tx.all<Ticket>("select * from {access.live_tickets(site)}")
-  lines = tx.all<StoredLine>("select * from {access.ticket_lines(site)}")
+  lines = tx.all<StoredLine>("select * from {access.live_ticket_lines(site)}")
   batches = tx.all<StoredBatch>("select * from {access.batches(site)}")
   replay(live, lines, Map.of(batches, stored => (stored.id, stored.prices)))
 }
@@ -32,7 +32,7 @@ fn replay(live: [Ticket], lines: [StoredLine], prices: Map<Int, Prices>) -> List
 
   var histories = Map<Int, History>()
   for stored in lines {
-    ticket = by_id.get(stored.ticket_id) else continue  // It was voided.
+    ticket = by_id.get(stored.ticket_id) else panic("only the lines of live tickets are read")
     (day, pieces) = (calendar.day_of(ticket.date), stored.line.pieces)
     edit history = histories.get_or_insert(stored.line.part_id, History {})
 

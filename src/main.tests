@@ -925,10 +925,10 @@ test "no ticket takes a site past its ceiling, and voiding one makes room for an
     pickup_id = job.pick_up(none, [(job.tube, 1)])
     last_id = job.pick_up(none, [(job.tube, 1)])
     if ceiling == "tickets" {
-      add_pickups(15_000 - 3, lines_each: 0)
+      add_pickups(10_000 - 3, lines_each: 0)
     } else {
       for n in 0..25 { _ = add_part("Spare {n}") }
-      add_pickups(150_000 / 25 - 1, lines_each: 25)
+      add_pickups(100_000 / 25 - 1, lines_each: 25)
       add_pickups(1, lines_each: 25 - 3)
     }
 

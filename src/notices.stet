@@ -27,7 +27,6 @@ fn give_notice(at: At<Customer>, edit tx: Tx, new: NewNotice) -> Created<FullTic
   // pieces. A refusal rolls the ticket back.
   before = history.load(edit tx, at.site)
   recorded = tickets.record(edit tx, at.site, Draft { kind: :notice, date, lines: new.lines })
-  if not at.site.is_office() { tickets.check_quota(edit tx, at.site) }
   after = history.load(edit tx, at.site)
   for line in new.lines {
     covered = ever_noticed(after, line.part_id) - ever_noticed(before, line.part_id)

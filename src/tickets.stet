@@ -103,6 +103,10 @@ pub fn record(edit tx: Tx, site: Site, draft: Draft) -> FullTicket {
   stored = draft.lines.map(line => StoredLine { site_id: site.id, ticket_id: ticket.id, line })
   _ = tx.insert_all(access.ticket_lines(site), stored)
 
+  // A refusal rolls the ticket back.
+  if not winds_up(site, draft.kind) { check_quota(edit tx, site) }
+  check_ceiling(edit tx, site)
+
   FullTicket { ticket: format.Flat(ticket), lines: draft.lines }
 }
 
@@ -124,17 +128,26 @@ fn check_lines(edit tx: Tx, draft: Draft) {
   }
 }
 
-// These keep a site's history quick to replay. The last also keeps its total within a Money, at the
+// ## How large a site can get
+
+// A site that has used its quota is full. The last limit keeps its total within a Money, at the
 // highest price for a century. Voided tickets count, since their batches may still be credited.
 const max_tickets = 5_000
 const max_lines = 50_000
 const max_delivered = 10_000_000
 
+// What a full site still takes.
+fn winds_up(site: Site, kind: Kind) -> Bool {
+  match kind {
+    :delivery => false
+    :notice => site.is_office()
+    :pickup | :count | :write_off => true
+  }
+}
+
 data Usage is Row { tickets: Int, lines: Int, delivered: Int }
 
-// Fails if the site is now over its quota. Only call it for tickets that aren't needed to wind a
-// site up.
-pub fn check_quota(edit tx: Tx, site: Site) {
+fn check_quota(edit tx: Tx, site: Site) {
   used = row.required(tx.one<Usage>("""
     select
       (select count(*) from {access.tickets(site)}) as tickets,
@@ -148,6 +161,27 @@ pub fn check_quota(edit tx: Tx, site: Site) {
   if used.tickets > max_tickets or used.lines > max_lines or used.delivered > max_delivered {
     fail error.conflict(
       "This site is full. Ask the office to carry on under a new one.",
+      code: "site_full",
+    )
+  }
+}
+
+// No ticket takes a site past these, so its history can always be replayed. They leave a full site
+// as much again to be wound up in. Voided tickets aren't replayed, so they don't count.
+const max_live_tickets = 2 * max_tickets
+const max_live_lines = 2 * max_lines
+
+data LiveSize is Row { tickets: Int, lines: Int }
+
+fn check_ceiling(edit tx: Tx, site: Site) {
+  live = row.required(tx.one<LiveSize>("""
+    select (select count(*) from {access.live_tickets(site)}) as tickets, count(*) as lines
+    from {access.live_ticket_lines(site)}
+    """))
+
+  if live.tickets > max_live_tickets or live.lines > max_live_lines {
+    fail error.conflict(
+      "This site has no room for that ticket. Ask the office to void some others.",
       code: "site_full",
     )
   }
