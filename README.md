@@ -109,5 +109,9 @@ stock and an invoice's lines. They don't see SQL or JSON, and say nothing of a c
     but not whose or what. The test evens the counters out. Accounts are numbered in one run too.
   - It doesn't compare how long a reply takes, and a busy site can slow down the others.
 - The other refusals; sign-in, who may read what, and who may void or backdate; retries, crashes and
-  simultaneous requests; and that totals fit at the limits. At a site's quota, reports take about a
-  second, and an invoice of 150,000 lines about seven.
+  simultaneous requests; and that totals fit at the limits.
+- **That any site can be read and billed.** No kind of ticket takes a site past its ceiling, and
+  scripts wind up the slowest histories that we know of. At the quota, a report takes about a second,
+  and an invoice of 150,000 lines about seven. At the ceiling, a report takes up to 9 s, and a notice,
+  a write-off or an invoice up to 17 s, during which one core serves nobody else. A request may take
+  30 s, so `GET /stock` needs a lower `limit` if a page has several such sites.

@@ -23,6 +23,9 @@ import ./losses
 import ./invoices
 import ./guarantees
 
+// How long a route may work on a site's whole history. One at its ceiling takes several seconds.
+const history_time_limit = 30s
+
 fn add_routes(edit router: http.Router<Text>) {
   accounts.add_routes(edit router)
   parts.add_routes(edit router)
@@ -31,8 +34,7 @@ fn add_routes(edit router: http.Router<Text>) {
   deliveries.add_routes(edit router)
   pickups.add_routes(edit router)
 
-  // These read a site's whole history, which can take a second or two for one that's at its quota.
-  router.with(http.Options { cpu: 30s }, group => {
+  router.with(http.Options { cpu: history_time_limit }, group => {
     notices.add_routes(edit group)
     losses.add_routes(edit group)
     reports.add_routes(edit group)
@@ -63,6 +65,7 @@ fn main() {
   // Transactions behave as if they ran one at a time, across all copies of the server. So what a
   // handler has checked is still true when it commits.
   var opened = db.open_from_settings(db.all_serializable())
+  opened.idle_transaction_timeout = history_time_limit  // A history is replayed between statements.
   opened.migrate<database.Migrations>()
 
   // Up to four cores serve requests. They share what's created above, and the database's
