@@ -68,6 +68,13 @@ test "the office lists accounts, and shuts out someone who has left" {
   })
 }
 
+test "the office isn't told that the admin's token is revoked, since that's a setting" {
+  with_server(() => {
+    expect office().delete("/accounts/1/token").status() == 409
+    expect office().get("/parts").status() == 200
+  })
+}
+
 test "the office keeps the price list, and everyone reads it" {
   with_server(() => {
     ann = add_person("ann", :contractor).client
