@@ -75,6 +75,20 @@ test "the office isn't told that the admin's token is revoked, since that's a se
   })
 }
 
+test "an account's token stops working just when the office is told that it has" {
+  is_replaced = each(false, true)
+  with_server(() => {
+    clerk = add_person("clerk", :office).client
+    admin = Person { id: 1, client: office() }
+    for person in Role.all.map(role => add_person(role.name, role)) + [admin] {
+      path = "/accounts/{person.id}/token"
+      reply = if is_replaced { clerk.post(path, "") } else { clerk.delete(path) }
+      is_shut_out = person.client.get("/parts").status() == 401
+      expect (person.id, is_shut_out) == (person.id, reply.status() < 300)
+    }
+  })
+}
+
 test "the office keeps the price list, and everyone reads it" {
   with_server(() => {
     ann = add_person("ann", :contractor).client
