@@ -39,7 +39,7 @@ reaches only their own sites. A `date` or a `through` is today if it's left out.
 | Route | Who else | What it does |
 |-|-|-|
 | `GET`, `POST /accounts` | | The roles are `contractor`, `driver`, `yard` and `office` |
-| `POST`, `DELETE /accounts/:id/token` | | Issues a token in place of the last, or revokes it |
+| `POST`, `DELETE /accounts/:id/token` | | Issues a token in place of the last, or revokes it. The first account's is `ADMIN_TOKEN`, so change that setting instead |
 | `POST /parts`, `PUT /parts/:id/prices`, `POST /sites` | | Sets up the price list and the sites |
 | `GET /parts`, `/sites`, `/sites/:site` | Everyone | |
 | `POST /sites/:site/deliveries` | Driver | `date` and `lines`. Each line becomes a batch |

@@ -1,4 +1,5 @@
 // The office adds accounts, and hands out their tokens.
+import error
 import json { Json }
 import sql { Row }
 import server/auth
@@ -38,6 +39,7 @@ fn add_account(office: Office, edit tx: Tx, new: NewAccount) -> Created<Added> {
 
 // The account's last token stops working. `must_change` fails with 404 if no row matches.
 fn replace_token(office: Office, edit tx: Tx, id: Int) -> http.Response {
+  check_not_admin(id)
   token = auth.new_token()
   tx.must_change("update {access.accounts(office)} set token_hash = {token.hash} where id = {id}")
   http.json_with_token(201, "token", token)
@@ -45,5 +47,15 @@ fn replace_token(office: Office, edit tx: Tx, id: Int) -> http.Response {
 
 // For someone who has left. The account stays, since their tickets name it.
 fn revoke_token(office: Office, edit tx: Tx, id: Int) {
+  check_not_admin(id)
   tx.must_change("update {access.accounts(office)} set token_hash = null where id = {id}")
+}
+
+fn check_not_admin(id: Int) {
+  if id == access.admin_id {
+    fail error.conflict(
+      "This account signs in with ADMIN_TOKEN. Change that setting, and restart the service.",
+      code: "token_is_a_setting",
+    )
+  }
 }

@@ -179,5 +179,8 @@ pub Migrations is db.Schema {
       "site",
       "new.contractor_id = old.contractor_id",
     ),
+
+    // The admin signs in with a setting, so no route could revoke a token that was stored for it.
+    db.step("clear_admin_token", "update account set token_hash = null where id = 1"),
   ]
 }

@@ -89,6 +89,14 @@ test "an account's token stops working just when the office is told that it has"
   })
 }
 
+test "a token that an earlier version stored for the admin is revoked" {
+  earlier = database.Migrations.steps[..24]
+  test_db.run(main, earlier, inserts: ["update account set token_hash = 'old'"], () => {
+    expect office().get("/parts").status() == 200
+    expect test_db.rows("select token_hash from account")[0][0] is none
+  })
+}
+
 test "the office keeps the price list, and everyone reads it" {
   with_server(() => {
     ann = add_person("ann", :contractor).client
