@@ -18,6 +18,19 @@ SPEC.md is silent on these. Each says what the program does today.
   are held back by number only. So a write-off may be billed at an older batch's prices than the
   report showed, and too few pieces may be listed as due. The count puts both right, and the next
   invoice has the difference.
+- **Should a return go to written-off pieces first?** It goes to those that are out, and only finds
+  lost ones when there are none. Say 10 of 100 are under notice and written off, and then 10 come back.
+  The contractor is still billed for 10 lost, with rent past the notice, and 80 are shown as out. That
+  lasts until the rest come back or the office voids the write-off. The other way would take back a
+  write-off at the next pickup even when the pieces really were lost.
+- **May a part have no weekly or monthly rate?** All three are needed, and 0 means free. So a monthly
+  price of 0 makes every hire of that part free. To leave a period out, give it the highest price.
+- **How far back may a driver date a ticket?** To 2000, even on a site that's been billed since. A
+  wrong year bills years of rent until the office voids it. The other way is a limit of some days,
+  past which only the office could enter one.
+- **Are the limits on a site's size high enough?** They're at the end of this page. A contractor's own
+  notices count toward the quota. A site at its ceiling can't be wound up until the office has voided
+  some tickets, or replaced several by one.
 - **May a contractor see gaps in ids?** They do. All sites share the counters for sites, tickets and
   batches, so the gaps show how many others have entered, though not whose or what.
 - **When are invoices issued?** When the office asks for one, and not on a schedule. There's one

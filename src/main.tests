@@ -549,6 +549,41 @@ test "a write-off that's billed before the yard's count comes to the listed valu
   })
 }
 
+// ## Open questions, which NOTES.md puts to the owner
+
+test "written-off pieces that turn up while others are out stay lost until that's voided" {
+  with_server(() => {
+    job = start_job()
+    _ = job.deliver("2027-01-04", [(job.tube, 100)])
+    _ = job.backdate_notice("2027-01-11", [(job.tube, 10)])
+    write_off_id = job.write_off("2027-02-08", [(job.tube, 10)]).int_at("id")
+    job.bring_back("2027-02-10", [(job.tube, 10)])
+    expect job.stock(["returned", "lost", "out"]) == [10, 10, 80]
+    expect job.bill("2027-02-10").json_at("total") == "2360.00"
+
+    _ = job.void(write_off_id)
+    expect job.stock(["returned", "lost", "out"]) == [10, 0, 90]
+    expect job.bill("2027-02-10").json_at("total") == "-610.00"
+  })
+}
+
+test "a period with a price of 0 is free, and so is any shorter hire" {
+  with_server(() => {
+    job = start_job()
+    _ = office().put("/parts/{job.tube}/prices", list_prices.replace("12.00", "0"))
+    _ = job.deliver("2027-02-01", [(job.tube, 10)])
+    expect summary(job.bill("2027-02-03")) == "10 monthly = 0.00"
+  })
+}
+
+test "a driver's delivery is billed from its date, however long ago that is" {
+  with_server(() => {
+    job = start_job()
+    expect job.deliver("2017-03-01", [(job.tube, 1)]).status() == 201
+    expect job.bill("2027-03-01").json_at("total") == "1568.00"
+  })
+}
+
 // ## Drawn histories, against the model
 
 // With so few dates, tickets often share one, or are exactly a week or a month apart.
