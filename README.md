@@ -34,7 +34,8 @@ the notice, which comes to 100.00 more.
 ## Routes
 Every call but `GET /healthz` takes a bearer token. The office may call every route, and a contractor
 reaches only their own sites. A `date` or a `through` is today if it's left out. Send an
-`Idempotency-Key` header to make a retry safe. Lists with `items` take `limit` and `after`.
+`Idempotency-Key` header to make a retry within a day safe. If the first reply was over 1 MiB, as a
+very large invoice is, the retry gets 409 in its place. Lists with `items` take `limit` and `after`.
 
 | Route | Who else | What it does |
 |-|-|-|
@@ -76,8 +77,8 @@ src/guarantees.stet proves what follows for a contractor.
 - **Due as lost.** The number and value are those of the pieces that are still out 28 days after their
   notice or were left behind by a clearing, once as many of the oldest as are waiting at the yard are
   set aside. With none waiting, writing that number off today loses just those pieces.
-- **Rent (4).** The periods that are charged cover a piece's time out, and no other mix that covers it
-  is cheaper.
+- **Rent (4).** A piece's rent is the price of a mix of periods that covers its time out, and no other
+  mix that covers it is cheaper. That an invoice's lines name those periods is only tested.
 - **Invoices (5).** A new invoice's lines and those billed before add up to exactly that rent, plus the
   price of what's been written off. That's true of the whole site, and of each batch.
 
