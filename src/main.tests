@@ -549,6 +549,37 @@ test "a write-off that's billed before the yard's count comes to the listed valu
   })
 }
 
+// ## Written-off pieces that come back
+
+// 100 tubes went out on 1 June 2026, and some had notice a week later. The office enters it all.
+fn start_june_job(noticed: Int) -> Job {
+  job = Job { ..start_job(), driver: office() }
+  expect job.deliver("2026-06-01", [(job.tube, 100)]).status() == 201
+  if noticed > 0 {
+    expect job.backdate_notice("2026-06-08", [(job.tube, noticed)]).status() == 201
+  }
+
+  job
+}
+
+fn Job.outcome(self) -> Text {
+  [returned, lost, out] = @stock(["returned", "lost", "out"]) else panic("three were asked for")
+  "{returned} returned, {lost} lost, {out} out, {@bill("2026-07-26").json_at("total")}"
+}
+
+test "written-off pieces that had notice come back ahead of those in use" {
+  was_billed = each(false, true)
+  with_server(() => {
+    job = start_june_job(noticed: 10)
+    _ = job.write_off("2026-07-06", [(job.tube, 10)])
+    if was_billed { expect job.bill("2026-07-12").json_at("total") == "2460.00" }
+
+    job.bring_back("2026-07-13", [(job.tube, 10)])
+    total = if was_billed { "-260.00" } else { "2200.00" }
+    expect job.outcome() == "10 returned, 0 lost, 90 out, {total}"
+  })
+}
+
 // ## Open questions, which NOTES.md puts to the owner
 
 test "written-off pieces that turn up while others are out stay lost until that's voided" {
