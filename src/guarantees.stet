@@ -143,7 +143,28 @@ pub spec fn lasts(before: [Piece], now: [Piece]) -> Bool {
   }
 }
 
-// Pieces under notice are the first to come back, and those with the earliest notice first of all.
+// No piece without notice is counted as back while one with notice is out or billed as lost.
+pub proof fn no_notice_is_passed_over(
+  deliveries: [Delivery],
+  earlier: [Event],
+  counted: Pieces,
+  day: Day,
+) {
+  require is_by_age(deliveries), is_by_day(earlier, day)
+
+  spec before = after_all(pieces.delivered(deliveries), earlier)
+  spec now = after(before, :returned(counted), day)
+  claim every at, was in before.pieces {
+    if was.notice_on is none and now.pieces[at] != was {
+      every piece in now.pieces { piece.notice_on is none or piece.fate is :returned(_) }
+    }
+  }
+
+  always_queued(deliveries, earlier, day)
+  count_returns_its_pieces(before, counted, day)
+}
+
+// Of the pieces that are out, those under notice come back first, and the earliest notice first.
 pub proof fn noticed_come_back_first(
   deliveries: [Delivery],
   earlier: [Event],

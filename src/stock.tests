@@ -51,7 +51,7 @@ type Few = Int where 1 <= it <= 6
 type Week = Int where 0 <= it <= 6
 type Step = deliver(Few) | give_notice(Few) | bring_back(Few) | lose(Few) | clear
 
-test "every piece has the history that the model gives it" (steps: List<(Week, Step)>) {
+fn history_of(steps: [(Week, Step)]) -> (List<(Int, Int)>, List<(Int, Change)>) {
   var loads = List<(Int, Int)>(), changes = List<(Int, Change)>()
   for (week, step) in steps {
     match step {
@@ -63,6 +63,21 @@ test "every piece has the history that the model gives it" (steps: List<(Week, S
     }
   }
 
+  (loads, changes)
+}
+
+fn pieces_of(stock: Stock) -> List<Piece> {
+  stock.batches.flat_map(each => each.lots.flat_map(lot => List.filled(lot.pieces, Piece {
+    batch_id: each.delivery.batch_id,
+    came: each.delivery.day,
+    notice_on: lot.notice_on,
+    fate: lot.fate,
+    is_left: lot.was_left_behind,
+  })))
+}
+
+test "every piece has the history that the model gives it" (steps: List<(Week, Step)>) {
+  (loads, changes) = history_of(steps)
   var expected = List<Piece>(), surplus = 0
   for today in 0..=42 {
     for batch_id, (day, count) in loads {
@@ -75,14 +90,7 @@ test "every piece has the history that the model gives it" (steps: List<(Week, S
   }
 
   stock = stock_of(loads, changes)
-  pieces = stock.batches.flat_map(each => each.lots.flat_map(lot => List.filled(lot.pieces, Piece {
-    batch_id: each.delivery.batch_id,
-    came: each.delivery.day,
-    notice_on: lot.notice_on,
-    fate: lot.fate,
-    is_left: lot.was_left_behind,
-  })))
-
+  pieces = pieces_of(stock)
   expect pieces == expected and stock.surplus == surplus
 
   // The harm: a piece that was still in use goes back while one under notice waits.
@@ -92,5 +100,18 @@ test "every piece has the history that the model gives it" (steps: List<(Week, S
         later => later.fate is :returned(day) and day > given and later.notice_on is none
       )
     }
+  }
+}
+
+test "after any history, a count passes over no piece that had notice" (
+  steps: [(Week, Step); 12],
+  counted: Few,
+) {
+  (loads, changes) = history_of(steps)
+  before = pieces_of(stock_of(loads, changes))
+  now = pieces_of(stock_of(loads, changes + [(42, :returned(counted))]))
+  if now.any(piece => piece.notice_on is not none and piece.fate is not :returned(_)) {
+    expect now.filter(piece => piece.notice_on is none)
+      == before.filter(piece => piece.notice_on is none)
   }
 }
