@@ -18,11 +18,6 @@ SPEC.md is silent on these. Each says what the program does today.
   are held back by number only. So a write-off may be billed at an older batch's prices than the
   report showed, and too few pieces may be listed as due. The count puts both right, and the next
   invoice has the difference.
-- **Should a return go to written-off pieces first?** It goes to those that are out, and only finds
-  lost ones when there are none. Say 10 of 100 are under notice and written off, and then 10 come back.
-  The contractor is still billed for 10 lost, with rent past the notice, and 80 are shown as out. That
-  lasts until the rest come back or the office voids the write-off. The other way would take back a
-  write-off at the next pickup even when the pieces really were lost.
 - **May a part have no weekly or monthly rate?** All three are needed, and 0 means free. So a monthly
   price of 0 makes every hire of that part free. To leave a period out, give it the highest price.
 - **How far back may a driver date a ticket?** To 2000, even on a site that's been billed since. A
@@ -44,6 +39,8 @@ SPEC.md is silent on these. Each says what the program does today.
 5. My invoices add up to what I owe, however often I'm billed. Nothing is charged twice, and an
    invoice never changes once it's issued.
 6. No other contractor sees my sites or gives notice on them, and only the office bills me.
+7. Unless a pickup clears my site, no piece without notice is counted as back while one that I gave
+   notice on is still out or billed as lost.
 
 ## Other rules
 - Nothing is recorded or billed for a future date. Dates run from 2000 to 2099.
@@ -60,9 +57,12 @@ SPEC.md is silent on these. Each says what the program does today.
 - A notice covers the oldest pieces that are out and not yet under notice, and is refused if there
   aren't enough. Pieces that come back with no notice stop their rent on the pickup's date.
 - Only the yard's count returns pieces. If it's short of the driver's, the difference stays out.
-- A count of more than is out first takes back pieces that were written off. Their replacement price
-  is credited, and their rent stops at their notice, or else at the write-off. The rest is shown as
-  surplus, and isn't billed or credited.
+- A count takes pieces in this order, each oldest first: those that are out and under notice, those
+  that were under notice and have been written off, those that are out with no notice, and other
+  written-off pieces. If its pickup clears the site, it takes all that are out and then all that were
+  written off. The rest is shown as surplus, and isn't billed or credited.
+- A written-off piece that comes back has its replacement price credited, and its rent stops at its
+  notice, or else at the write-off.
 - A write-off takes the pieces that are due as lost, then those with no notice, and then the rest,
   each oldest first. Pieces that a driver has listed and the yard hasn't counted can't be written
   off, and aren't due as lost.

@@ -6,6 +6,11 @@ between what a site owes to date and what it has been billed, so earlier charges
 longer rate becomes cheaper, a notice takes effect or a mistake is put right. NOTES.md has the
 billing rules that the spec left open.
 
+Pieces look alike, so the order in which a count takes them is a guess. Unless the pickup clears the
+site, written-off pieces that had notice are taken to be back before any that are in use. If they
+really were lost, and others come back with neither a notice nor a clearing, that many stay out and on
+rent until the office writes them off again. Date that write-off on or after the pickup.
+
 ## Running it
 
     stet build
@@ -65,13 +70,15 @@ These hold for any history of a part, taken in order of date. src/pieces.stet st
 rules for one piece at a time, the code is proved to give each piece just that history, and
 src/guarantees.stet proves what follows for a contractor.
 - **Pieces (1).** Every piece of every batch is returned, lost or still out, and only one of those.
-- **Returns (2).** A count returns as many pieces as were out on its pickup's date, up to its own
-  number, and gives them that date. No piece is returned while one from an older delivery is still
-  out. What's left over takes back written-off pieces, and only the rest is surplus.
+- **Returns (2, 7).** A count takes as many pieces as it can, up to its own number, in the order that
+  NOTES.md gives, and those that were out get its pickup's date. No piece is returned while one from an
+  older delivery is still out, and nothing is surplus while a piece that had come by then is out or
+  written off. Unless the pickup clears the site, no piece without notice is counted as back while one
+  with notice is out or written off.
 - **Notices (3).** A notice for N pieces gives its date to N that are out and not yet under notice, or
-  to all of them if there are fewer. No ticket that's later in the history changes that date. Pieces
-  under notice come back first, earliest notice first, unless the office has written them off. Once
-  back, they're charged for no day from their notice on, apart from the one-day minimum.
+  to all of them if there are fewer. No ticket that's later in the history changes that date. Of the
+  pieces that are out, those under notice come back first, earliest notice first. Once back, even after
+  a write-off, they're charged for no day from their notice on, apart from the one-day minimum.
 - **Write-offs.** A write-off for N pieces loses N that are out, or all of them if there are fewer, on
   its own date. It takes overdue pieces first, and pieces under a recent notice last.
 - **Due as lost.** The number and value are those of the pieces that are still out 28 days after their

@@ -27,7 +27,16 @@ pub fn Lot.is_missing(self, day: Day) -> Bool {
 }
 
 // Something that happens to pieces.
-pub type Mark = notice | pick_up | find | leave_behind | lose_missing | lose_in_use | lose_any
+pub type Mark =
+  | notice
+  | pick_up_noticed
+  | find_noticed
+  | pick_up
+  | find
+  | leave_behind
+  | lose_missing
+  | lose_in_use
+  | lose_any
 
 pub fn Lot.can_take(self, mark: Mark, day: Day) -> Bool {
   match mark {
@@ -35,6 +44,8 @@ pub fn Lot.can_take(self, mark: Mark, day: Day) -> Bool {
     :notice | :lose_in_use => @fate is :out and @notice_on is none
     :lose_missing => @is_missing(day)
     :find => @fate is :lost(_)
+    :pick_up_noticed => @fate is :out and @notice_on is not none
+    :find_noticed => @fate is :lost(_) and @notice_on is not none
   }
 }
 
@@ -42,7 +53,7 @@ fn Lot.marked(self, mark: Mark, day: Day) -> Lot {
   match mark {
     :notice => Lot { ..self, notice_on: day }
     :leave_behind => Lot { ..self, was_left_behind: true }
-    :pick_up | :find => Lot {
+    :pick_up_noticed | :find_noticed | :pick_up | :find => Lot {
       ..self,
       fate: :returned(if @fate is :lost(written_off) { written_off } else { day }),
     }
@@ -70,20 +81,12 @@ pub proof fn every_piece_is_accounted_for(batch: Batch) {
   claim batch.delivery.pieces == batch.returned() + batch.lost() + batch.out()
 }
 
-pub spec fn has_out(lots: [Lot]) -> Bool {
-  any lot in lots { lot.fate is :out }
-}
-
-pub spec fn has_returned(lots: [Lot]) -> Bool {
-  any lot in lots { lot.fate is :returned(_) }
-}
-
 pub spec fn returned_in(lots: [Lot]) -> Int {
   lots.sum(lot => if lot.fate is :returned(_) { lot.pieces } else { 0 })
 }
 
 pub spec fn brought_back(mark: Mark, marked: Int) -> Int {
-  if mark is :pick_up | :find { marked } else { 0 }
+  if mark is :pick_up_noticed | :find_noticed | :pick_up | :find { marked } else { 0 }
 }
 
 // Marks the first `wanted` pieces that can take the mark, and returns how many it was short.
@@ -95,9 +98,6 @@ pub fn Batch.mark(edit self, mark: Mark, day: Day, wanted: Size) -> Size {
   }
 
   claim returned_in(@lots) == returned_in(old @lots) + brought_back(mark, wanted - result)
-  claim if has_out(@lots) { has_out(old @lots) }
-  claim if mark is :pick_up and result > 0 { not has_out(@lots) }
-  claim if has_returned(@lots) { has_returned(old @lots) or mark is :pick_up | :find }
 
   if not @lots.any(lot => lot.can_take(mark, day)) {
     proof pieces.mark_nothing(in_lots(@delivery, @lots), mark, day, wanted)
@@ -114,8 +114,6 @@ pub fn Batch.mark(edit self, mark: Mark, day: Day, wanted: Size) -> Size {
 
     invariant lots.sum(each => each.pieces) == @lots[..at].sum(each => each.pieces)
     invariant returned_in(lots) == returned_in(@lots[..at]) + brought_back(mark, wanted - left)
-    invariant if has_out(lots) { has_out(@lots) and (mark is not :pick_up or left == 0) }
-    invariant if has_returned(lots) { has_returned(@lots) or mark is :pick_up | :find }
 
     spec piece = pieces.piece_of(@delivery, lot)
     proof pieces.mark_copies(piece, lot.pieces, mark, day, left)

@@ -9,14 +9,31 @@ import ./stock { Change, Event }
 
 // ## Counts and write-offs
 
-// A count takes as many pieces off the site as it can, with the pickup's date.
-pub proof fn count_returns_its_pieces(before: Ledger, counted: Pieces, day: Day) {
-  spec now = after(before, :returned(counted), day)
+// A count takes as many pieces off the site as it can, with the pickup's date. Only written-off
+// pieces that had notice go ahead of any of those, and not when the site is cleared.
+pub proof fn count_returns_its_pieces(
+  before: Ledger,
+  counted: Pieces,
+  clears_site: Bool,
+  day: Day,
+) {
+  spec now = after(before, :returned(counted, clears_site), day)
   spec out = before.pieces.count(piece => is_out(piece, day))
   spec lost = before.pieces.count(piece => is_lost(piece, day))
+  spec past_notices = max(counted - noticed_out(before.pieces, day), 0)
+  spec found_first = if clears_site {
+    0
+  } else {
+    min(past_notices, noticed_lost(before.pieces, day))
+  }
 
-  claim now.pieces.count(piece => is_out(piece, day)) == max(out - counted, 0)
-  claim now.pieces.count(piece => is_lost(piece, day)) == max(lost - max(counted - out, 0), 0)
+  claim now.pieces.count(piece => is_out(piece, day)) == max(out - (counted - found_first), 0)
+  claim now.pieces.count(piece => is_lost(piece, day))
+    == max(lost - max(counted - out, found_first), 0)
+  claim if not clears_site {
+    noticed_out(now.pieces, day) == max(noticed_out(before.pieces, day) - counted, 0)
+      and noticed_lost(now.pieces, day) == noticed_lost(before.pieces, day) - found_first
+  }
 
   // So nothing is surplus while a piece is out, or is billed as lost.
   claim now.surplus == before.surplus + max(counted - out - lost, 0)
@@ -27,12 +44,24 @@ pub proof fn count_returns_its_pieces(before: Ledger, counted: Pieces, day: Day)
       or (was.fate is :lost(since) and now.pieces[at] == Piece { ..was, fate: :returned(since) })
   }
 
-  spec picked_up = pieces.mark_first(before.pieces, :pick_up, day, counted)
-  spec not_out = pieces.short(before.pieces, :pick_up, day, counted)
-  pieces.mark_each(before.pieces, :pick_up, day, counted)
-  pieces.mark_each(picked_up, :find, day, not_out)
-  pieces.mark_moves(before.pieces, :pick_up, day, counted)
-  pieces.mark_moves(picked_up, :find, day, not_out)
+  if clears_site {
+    takes_back(before, counted, day)
+  } else {
+    takes_noticed(before, counted, day)
+    takes_back(
+      pieces.take_noticed(before, counted, day),
+      pieces.not_noticed(before, counted, day),
+      day,
+    )
+  }
+}
+
+pub spec fn noticed_out(all: [Piece], day: Day) -> Int {
+  all.count(piece => is_out(piece, day) and piece.notice_on is not none)
+}
+
+pub spec fn noticed_lost(all: [Piece], day: Day) -> Int {
+  all.count(piece => is_lost(piece, day) and piece.notice_on is not none)
 }
 
 // A write-off loses just as many pieces as it lists, or all that are out if that's fewer.
@@ -143,7 +172,8 @@ pub spec fn lasts(before: [Piece], now: [Piece]) -> Bool {
   }
 }
 
-// No piece without notice is counted as back while one with notice is out or billed as lost.
+// Unless a pickup clears the site, no piece without notice is counted as back while one with notice
+// is out or billed as lost.
 pub proof fn no_notice_is_passed_over(
   deliveries: [Delivery],
   earlier: [Event],
@@ -153,15 +183,23 @@ pub proof fn no_notice_is_passed_over(
   require is_by_age(deliveries), is_by_day(earlier, day)
 
   spec before = after_all(pieces.delivered(deliveries), earlier)
-  spec now = after(before, :returned(counted), day)
+  spec now = after(before, :returned(counted, false), day)
   claim every at, was in before.pieces {
     if was.notice_on is none and now.pieces[at] != was {
       every piece in now.pieces { piece.notice_on is none or piece.fate is :returned(_) }
     }
   }
 
+  spec between = pieces.take_noticed(before, counted, day)
+  spec rest = pieces.not_noticed(before, counted, day)
   always_queued(deliveries, earlier, day)
-  count_returns_its_pieces(before, counted, day)
+  takes_noticed(before, counted, day)
+  takes_back(between, rest, day)
+  if rest > 0 {
+    prove noticed_out(between.pieces, day) == 0 and noticed_lost(between.pieces, day) == 0
+    prove every piece in between.pieces { piece.notice_on is none or piece.delivery.day <= day }
+    prove every piece in between.pieces { piece.notice_on is none or piece.fate is :returned(_) }
+  }
 }
 
 // Of the pieces that are out, those under notice come back first, and the earliest notice first.
@@ -169,12 +207,13 @@ pub proof fn noticed_come_back_first(
   deliveries: [Delivery],
   earlier: [Event],
   counted: Pieces,
+  clears_site: Bool,
   day: Day,
 ) {
   require is_by_age(deliveries), is_by_day(earlier, day)
 
   spec before = after_all(pieces.delivered(deliveries), earlier)
-  spec now = after(before, :returned(counted), day)
+  spec now = after(before, :returned(counted, clears_site), day)
   claim every left in now.pieces {
     every at, was in before.pieces {
       if left.fate is :out
@@ -187,8 +226,8 @@ pub proof fn noticed_come_back_first(
   }
 
   always_queued(deliveries, earlier, day)
-  count_returns_its_pieces(before, counted, day)
-  takes_from_the_front(before, counted, day)
+  count_returns_its_pieces(before, counted, clears_site, day)
+  pieces.oldest_still_go_first(before, :returned(counted, clears_site), day)
 }
 
 pub spec fn is_by_age(deliveries: [Delivery]) -> Bool {

@@ -45,7 +45,10 @@ fn replay(live: [Ticket], lines: [StoredLine], prices: Map<Int, Prices>) -> List
       }
       :notice => history.events.push(Event { day, turn, change: :notice(pieces) })
       :pickup => if not counted.has(ticket.id) { history.uncounted += pieces }
-      :count => history.events.push(Event { day, turn, change: :returned(pieces) })
+      :count => {
+        pickup = by_id.get(turn) else panic("a pickup isn't voided while its count stands")
+        history.events.push(Event { day, turn, change: :returned(pieces, pickup.clears_site) })
+      }
       :write_off => history.events.push(Event { day, turn, change: :written_off(pieces) })
     }
   }

@@ -580,23 +580,58 @@ test "written-off pieces that had notice come back ahead of those in use" {
   })
 }
 
-// ## Open questions, which NOTES.md puts to the owner
-
-test "written-off pieces that turn up while others are out stay lost until that's voided" {
+test "a count takes pieces with notice before those without, and of each, those that are out first" {
+  (noticed, written_off, noticed_later, counted, outcome) = each(
+    (10, 10, 20, 23, "23 returned, 7 lost, 70 out, 2494.00"),
+    (60, 60, 0, 65, "65 returned, 0 lost, 35 out, 1180.00"),
+    (0, 10, 0, 10, "10 returned, 10 lost, 80 out, 2780.00"),
+  )
   with_server(() => {
-    job = start_job()
-    _ = job.deliver("2027-01-04", [(job.tube, 100)])
-    _ = job.backdate_notice("2027-01-11", [(job.tube, 10)])
-    write_off_id = job.write_off("2027-02-08", [(job.tube, 10)]).int_at("id")
-    job.bring_back("2027-02-10", [(job.tube, 10)])
-    expect job.stock(["returned", "lost", "out"]) == [10, 10, 80]
-    expect job.bill("2027-02-10").json_at("total") == "2360.00"
+    job = start_june_job(noticed)
+    _ = job.write_off("2026-07-06", [(job.tube, written_off)])
+    if noticed_later > 0 {
+      _ = job.backdate_notice("2026-07-07", [(job.tube, noticed_later)])
+    }
 
-    _ = job.void(write_off_id)
-    expect job.stock(["returned", "lost", "out"]) == [10, 0, 90]
-    expect job.bill("2027-02-10").json_at("total") == "-610.00"
+    job.bring_back("2026-07-13", [(job.tube, counted)])
+    expect job.outcome() == outcome
   })
 }
+
+test "a clearing's count takes all that are out before any that were written off" {
+  with_server(() => {
+    job = start_june_job(noticed: 10)
+    _ = job.write_off("2026-07-06", [(job.tube, 10)])
+    body = `{"date":"2026-07-13","clears_site":true,"lines":[{"part_id":1,"pieces":88}]}`
+    _ = job.count(office().post("{job.site}/pickups", body).int_at("id"), [(job.tube, 88)])
+    expect job.stock(["due_as_lost.pieces"]) == [2]
+    expect job.outcome() == "88 returned, 10 lost, 2 out, 2468.00"
+  })
+}
+
+test "pieces that really were lost are back on rent until they're written off again" {
+  with_server(() => {
+    job = start_june_job(noticed: 10)
+    _ = job.write_off("2026-07-06", [(job.tube, 10)])
+    job.bring_back("2026-07-13", [(job.tube, 90)])
+    expect job.stock(["returned", "lost", "out", "due_as_lost.pieces"]) == [90, 0, 10, 0]
+
+    expect job.write_off("2026-07-13", [(job.tube, 10)]).status() == 201
+    expect job.outcome() == "90 returned, 10 lost, 0 out, 2340.00"
+  })
+}
+
+test "a write-off that's entered late is refused if its pieces have come back" {
+  with_server(() => {
+    job = start_june_job(noticed: 10)
+    job.bring_back("2026-07-13", [(job.tube, 10)])
+    reply = job.write_off("2026-07-06", [(job.tube, 10)])
+    expect reply.status() == 409 and reply.text_at("code") == "too_many"
+    expect job.outcome() == "10 returned, 0 lost, 90 out, 2200.00"
+  })
+}
+
+// ## Open questions, which NOTES.md puts to the owner
 
 test "a period with a price of 0 is free, and so is any shorter hire" {
   with_server(() => {

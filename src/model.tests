@@ -24,6 +24,18 @@ fn first_piece(pieces: [Piece], day: Day, fits: fn(Piece) -> Bool) -> Int? {
   pieces.find_where(piece => piece.came <= day and fits(piece))
 }
 
+fn next_back(pieces: [Piece], day: Day, clears_site: Bool) -> Int? {
+  if clears_site {
+    return first_piece(pieces, day, piece => piece.fate is :out)
+      else first_piece(pieces, day, piece => piece.fate is :lost(_))
+  }
+
+  first_piece(pieces, day, piece => piece.fate is :out and piece.notice_on is not none)
+    else first_piece(pieces, day, piece => piece.fate is :lost(_) and piece.notice_on is not none)
+    else first_piece(pieces, day, piece => piece.fate is :out and piece.notice_on is none)
+    else first_piece(pieces, day, piece => piece.fate is :lost(_) and piece.notice_on is none)
+}
+
 // Returns how many pieces were surplus.
 pub fn step(edit pieces: List<Piece>, day: Day, change: Change) -> Int {
   var surplus = 0
@@ -33,12 +45,9 @@ pub fn step(edit pieces: List<Piece>, day: Day, change: Change) -> Int {
         else break
       pieces[at].notice_on = day
     }
-    :returned(count) => for _ in 0..count {
-      if first_piece(pieces, day, piece => piece.fate is :out) is some(at) {
-        pieces[at].fate = :returned(day)
-      } else if first_piece(pieces, day, piece => piece.fate is :lost(_)) is some(at)
-          and pieces[at].fate is :lost(since) {
-        pieces[at].fate = :returned(since)
+    :returned(count, clears_site) => for _ in 0..count {
+      if next_back(pieces, day, clears_site) is some(at) {
+        pieces[at].fate = :returned(if pieces[at].fate is :lost(since) { since } else { day })
       } else {
         surplus += 1
       }
@@ -127,7 +136,7 @@ pub fn Site.part(self, part_id: Int) -> Part {
       :pickup => if @count_of(ticket.id) is some(count) {
         counted = count.pieces(part_id)
         if counted > 0 {
-          part.surplus += step(edit part.pieces, day, :returned(counted))
+          part.surplus += step(edit part.pieces, day, :returned(counted, ticket.clears_site))
         }
 
         if ticket.clears_site { _ = step(edit part.pieces, day, :cleared) }

@@ -44,6 +44,8 @@ pub spec fn fits(piece: Piece, mark: Mark, day: Day) -> Bool {
     :notice | :lose_in_use => is_in_use(piece, day)
     :lose_missing => is_out(piece, day) and is_overdue(piece, day)
     :find => is_lost(piece, day)
+    :pick_up_noticed => is_out(piece, day) and piece.notice_on is not none
+    :find_noticed => is_lost(piece, day) and piece.notice_on is not none
   }
 }
 
@@ -51,8 +53,8 @@ pub spec fn marked(piece: Piece, mark: Mark, day: Day) -> Piece {
   match mark {
     :notice => Piece { ..piece, notice_on: day }
     :leave_behind => Piece { ..piece, was_left_behind: true }
-    :pick_up => Piece { ..piece, fate: :returned(day) }
-    :find => if piece.fate is :lost(since) {
+    :pick_up_noticed | :pick_up => Piece { ..piece, fate: :returned(day) }
+    :find_noticed | :find => if piece.fate is :lost(since) {
       Piece { ..piece, fate: :returned(since) }
     } else {
       piece
@@ -107,19 +109,37 @@ pub spec fn left_behind(piece: Piece, day: Day) -> Piece {
   }
 }
 
+// Of the pieces that had notice, takes those that are out and then those that were written off.
+pub spec fn take_noticed(ledger: Ledger, count: Int, day: Day) -> Ledger {
+  picked_up = mark_first(ledger.pieces, :pick_up_noticed, day, count)
+  not_out = short(ledger.pieces, :pick_up_noticed, day, count)
+  Ledger { ..ledger, pieces: mark_first(picked_up, :find_noticed, day, not_out) }
+}
+
+// How much of the count that leaves.
+pub spec fn not_noticed(ledger: Ledger, count: Int, day: Day) -> Int {
+  picked_up = mark_first(ledger.pieces, :pick_up_noticed, day, count)
+  short(picked_up, :find_noticed, day, short(ledger.pieces, :pick_up_noticed, day, count))
+}
+
+// Of all the pieces, takes those that are out and then those that were written off.
+pub spec fn take_back(ledger: Ledger, count: Int, day: Day) -> Ledger {
+  picked_up = mark_first(ledger.pieces, :pick_up, day, count)
+  not_out = short(ledger.pieces, :pick_up, day, count)
+  Ledger {
+    pieces: mark_first(picked_up, :find, day, not_out),
+    surplus: ledger.surplus + short(picked_up, :find, day, not_out),
+  }
+}
+
 // What one ticket does. guarantees.stet says what that comes to for a contractor.
 pub spec fn after(ledger: Ledger, change: Change, day: Day) -> Ledger {
   Ledger { pieces, surplus } = ledger
   match change {
     :notice(count) => Ledger { pieces: mark_first(pieces, :notice, day, count), surplus }
-    :returned(count) => {
-      picked_up = mark_first(pieces, :pick_up, day, count)
-      not_out = short(pieces, :pick_up, day, count)
-      Ledger {
-        pieces: mark_first(picked_up, :find, day, not_out),
-        surplus: surplus + short(picked_up, :find, day, not_out),
-      }
-    }
+    :returned(count, true) => take_back(ledger, count, day)
+    :returned(count, false) =>
+      take_back(take_noticed(ledger, count, day), not_noticed(ledger, count, day), day)
     :written_off(count) => {
       overdue_gone = mark_first(pieces, :lose_missing, day, count)
       not_overdue = short(pieces, :lose_missing, day, count)
@@ -134,6 +154,24 @@ pub spec fn after(ledger: Ledger, change: Change, day: Day) -> Ledger {
 pub spec fn after_all(ledger: Ledger, events: [Event]) -> Ledger {
   last = events.last() else return ledger
   after(after_all(ledger, events[..events.size - 1]), last.change, last.day)
+}
+
+// While a piece is out, no later one has come back, and while it's in use, none has had notice.
+pub spec fn oldest_went_first(all: [Piece]) -> Bool {
+  every j in 0..all.size {
+    every i in 0..j {
+      all[i].delivery.day <= all[j].delivery.day
+        and if all[i].fate is :out {
+          all[j].fate is not :returned(_)
+            and (all[i].notice_on is not none or all[j].notice_on is none)
+        }
+    }
+  }
+}
+
+// How many pieces have had notice, and are still out or billed as lost.
+pub spec fn count_noticed(all: [Piece]) -> Int {
+  all.count(piece => piece.notice_on is not none and piece.fate is not :returned(_))
 }
 
 // ## What's due as lost

@@ -1,11 +1,15 @@
 // Matches what happens on a site to the deliveries of one part. The stock is always worked out
 // afresh from the history, so a ticket that's entered late or voided needs no repair.
-import ./batch { Batch, Delivery, Lot, Mark, Pieces, has_out, has_returned }
+import ./batch { Batch, Delivery, Lot, Mark, Pieces }
 import ./calendar { Day }
 import ./money { Money }
 import ./pieces { Ledger, in_batches, in_lots, mark_first, short }
 
-pub type Change = notice(Pieces) | returned(Pieces) | written_off(Pieces) | cleared
+pub type Change =
+  | notice(Pieces)
+  | returned(count: Pieces, clears_site: Bool)
+  | written_off(Pieces)
+  | cleared
 
 // `turn` puts one day's events in order.
 pub data Event { day: Day, turn: Int, change: Change }
@@ -13,15 +17,15 @@ pub data Event { day: Day, turn: Int, change: Change }
 pub type Stock {
   pub readonly batches: List<Batch>,  // Oldest first.
   pub readonly surplus: Int = 0,      // Pieces that came back, and that no delivery accounts for.
+
+  // At most this many pieces have had notice and aren't back. If it's 0, a count needn't look.
+  max_noticed: Int = 0,
 }
   claim is_oldest_first(@batches)
+  claim pieces.count_noticed(in_batches(@batches)) <= @max_noticed
 
   // No piece is counted as returned while one from an older delivery is still out.
-  claim every i in 0..@batches.size {
-    every j in i + 1..@batches.size {
-      not (has_out(@batches[i].lots) and has_returned(@batches[j].lots))
-    }
-  }
+  claim pieces.oldest_went_first(in_batches(@batches))
 
 pub spec fn is_oldest_first(batches: [Batch]) -> Bool {
   every i in 0..batches.size {
@@ -32,7 +36,7 @@ pub spec fn is_oldest_first(batches: [Batch]) -> Bool {
 spec fn all_returned(batches: [Batch]) -> Int { batches.sum(each => batch.returned_in(each.lots)) }
 
 pub spec fn counted(change: Change) -> Int {
-  if change is :returned(count) { count } else { 0 }
+  if change is :returned(count, _) { count } else { 0 }
 }
 
 pub spec fn ledger_of(stock: Stock) -> Ledger {
@@ -48,9 +52,11 @@ pub fn replay(deliveries: [Delivery], events: [Event]) -> Stock {
   claim all_returned(result.batches) + result.surplus == events.sum(event => counted(event.change))
 
   oldest_first = by_age(deliveries)
-  var stock = Stock { batches: oldest_first.map(delivery => Batch(delivery)) }
+  batches = oldest_first.map(delivery => Batch(delivery))
+  proof pieces.new_batches(batches, oldest_first)
+  proof pieces.starts_in_use(oldest_first)
+  var stock = Stock { batches }
   in_order = by_turn(events)
-  proof pieces.new_batches(stock.batches, oldest_first)
   for at, event in in_order {
     invariant ledger_of(stock) == pieces.after_all(pieces.delivered(oldest_first), in_order[..at])
     invariant all_returned(stock.batches) + stock.surplus
@@ -91,12 +97,22 @@ fn Stock.apply(edit self, change: Change, day: Day) {
   claim all_returned(@batches) + @surplus
     == all_returned(old @batches) + old @surplus + counted(change)
 
+  proof pieces.oldest_still_go_first(ledger_of(self), change, day)
+  proof pieces.none_noticed(in_batches(@batches), day, counted(change))
   match change {
-    :notice(count) => _ = mark_oldest(edit @batches, :notice, day, count)
-    :returned(count) => {
-      not_out = mark_oldest(edit @batches, :pick_up, day, count)
-      proof pieces.mark_nothing(in_batches(@batches), :find, day, not_out)
-      if not_out > 0 { @surplus += mark_oldest(edit @batches, :find, day, not_out) }
+    :notice(count) => @max_noticed += count - mark_oldest(edit @batches, :notice, day, count)
+    :returned(count, clears_site) => {
+      var left: Size = count
+
+      // Pieces with no notice are taken to be still in use, unless the site is being cleared.
+      if not clears_site and @max_noticed > 0 {
+        left = mark_oldest(edit @batches, :pick_up_noticed, day, left)
+        left = mark_oldest(edit @batches, :find_noticed, day, left)
+        @max_noticed -= count - left
+      }
+
+      left = mark_oldest(edit @batches, :pick_up, day, left)
+      @surplus += mark_oldest(edit @batches, :find, day, left)
     }
     // A recent notice is kept for the pieces that do come back, if there are others to take.
     :written_off(count) => {
@@ -112,7 +128,7 @@ fn Stock.apply(edit self, change: Change, day: Day) {
 fn leave_behind(edit batches: List<Batch>, day: Day) {
   claim in_batches(batches) == in_batches(old batches).map(piece => pieces.left_behind(piece, day))
   claim all_returned(batches) == all_returned(old batches)
-  claim only_marked(old batches, batches, :leave_behind, day)
+  claim same_deliveries(old batches, batches)
 
   for edit each in batches {
     proof pieces.clear_batch(each.delivery, each.lots, day)
@@ -131,25 +147,17 @@ fn mark_oldest(edit batches: List<Batch>, mark: Mark, day: Day, wanted: Size) ->
   claim result == short(in_batches(old batches), mark, day, wanted)
   claim all_returned(batches)
     == all_returned(old batches) + batch.brought_back(mark, wanted - result)
-  claim only_marked(old batches, batches, mark, day)
-  claim if mark is :pick_up { took_oldest(old batches, batches) }
-  claim if mark is :pick_up and result > 0 {
-    every j in 0..batches.size {
-      if batches[j].delivery.day <= day and is_oldest_first(old batches) {
-        not has_out(batches[j].lots)
-      }
-    }
-  }
+  claim same_deliveries(old batches, batches)
+  claim pieces.count_noticed(in_batches(batches))
+    <= pieces.count_noticed(in_batches(old batches)) + pieces.noticed_gain(mark, wanted - result)
 
+  proof pieces.mark_moves_noticed(in_batches(batches), mark, day, wanted)
   var left = wanted
   for at in 0..batches.size {
     invariant batches.size == (old batches).size and batches[at..] == (old batches)[at..]
     invariant in_batches(batches[..at])
       == mark_first(in_batches((old batches)[..at]), mark, day, wanted)
     invariant left == short(in_batches((old batches)[..at]), mark, day, wanted)
-    invariant if mark is :pick_up and left > 0 {
-      every i in 0..at { not has_out(batches[i].lots) }
-    }
 
     if left == 0 or batches[at].delivery.day > day {
       proof pieces.stop_at(old batches, at, mark, day, wanted)
@@ -165,24 +173,8 @@ fn mark_oldest(edit batches: List<Batch>, mark: Mark, day: Day, wanted: Size) ->
   left
 }
 
-// Nothing goes out again, and only a pickup or a find returns anything.
-spec fn only_marked(before: [Batch], after: [Batch], mark: Mark, day: Day) -> Bool {
-  before.size == after.size and every i in 0..after.size {
-    after[i].delivery == before[i].delivery
-      and (has_out(before[i].lots) or not has_out(after[i].lots))
-      and (has_returned(before[i].lots)
-        or not has_returned(after[i].lots)
-        or (mark is :pick_up | :find and after[i].delivery.day <= day))
-  }
-}
-
-// A batch gets its first return only once all older ones have nothing out.
-spec fn took_oldest(before: [Batch], after: [Batch]) -> Bool {
-  before.size == after.size and every j in 0..after.size {
-    if has_returned(after[j].lots) and not has_returned(before[j].lots) {
-      every i in 0..j { not has_out(after[i].lots) }
-    }
-  }
+spec fn same_deliveries(before: [Batch], after: [Batch]) -> Bool {
+  before.size == after.size and every i in 0..after.size { after[i].delivery == before[i].delivery }
 }
 
 pub fn Stock.pieces_where(self, is_counted: fn(Lot) -> Bool) -> Int {
@@ -214,7 +206,7 @@ pub fn Stock.tally(self) -> Tally {
 
 pub data Loss { pieces: Int = 0, value: Money = 0 }
 
-// What should be billed as lost. The `uncounted` pieces that are waiting at the yard will be
+// What should be billed as lost. The `uncounted` pieces that are waiting at the yard may be
 // matched to the oldest that are out, so those are left out.
 pub fn Stock.due_as_lost(self, today: Day, uncounted: Size) -> Loss {
   claim is_loss_of(result, pieces.due_as_lost(in_batches(@batches), today, uncounted))

@@ -22,23 +22,23 @@ fn stock_of(loads: [(Int, Int)], changes: [(Int, Change)]) -> Stock {
 }
 
 test "a return goes to the oldest delivery, even one that was entered last" {
-  stock = stock_of([(5, 10), (0, 10)], [(9, :returned(13))])
+  stock = stock_of([(5, 10), (0, 10)], [(9, :returned(13, false))])
   expect stock.batches.map(each => (each.delivery.batch_id, each.returned())) == [(1, 10), (0, 3)]
 }
 
 test "a return isn't matched to a load that came after it" {
-  stock = stock_of([(0, 10), (9, 10)], [(5, :returned(12))])
+  stock = stock_of([(0, 10), (9, 10)], [(5, :returned(12, false))])
   expect stock.tally() == Tally { delivered: 20, returned: 10, lost: 0, out: 10 }
   expect stock.surplus == 2
 }
 
 test "a notice given after that day's pickup is for the pieces that are left" {
-  stock = stock_of([(0, 10)], [(5, :returned(5)), (5, :notice(5))])
+  stock = stock_of([(0, 10)], [(5, :returned(5, false)), (5, :notice(5))])
   expect stock.batches[0].lots[1] == Lot { pieces: 5, notice_on: on(5) }
 }
 
 test "a theft doesn't use up a notice, but writing off overdue pieces does" {
-  stolen = stock_of([(0, 10)], [(5, :notice(4)), (6, :written_off(1)), (9, :returned(4))])
+  stolen = stock_of([(0, 10)], [(5, :notice(4)), (6, :written_off(1)), (9, :returned(4, false))])
   expect stolen.batches[0].lots[0] == Lot { pieces: 4, fate: :returned(on(9)), notice_on: on(5) }
 
   overdue = stock_of([(0, 10)], [(5, :notice(4)), (33, :written_off(4))])
@@ -49,7 +49,7 @@ test "a theft doesn't use up a notice, but writing off overdue pieces does" {
 
 type Few = Int where 1 <= it <= 6
 type Week = Int where 0 <= it <= 6
-type Step = deliver(Few) | give_notice(Few) | bring_back(Few) | lose(Few) | clear
+type Step = deliver(Few) | give_notice(Few) | bring_back(Few, Bool) | lose(Few) | clear
 
 fn history_of(steps: [(Week, Step)]) -> (List<(Int, Int)>, List<(Int, Change)>) {
   var loads = List<(Int, Int)>(), changes = List<(Int, Change)>()
@@ -57,7 +57,7 @@ fn history_of(steps: [(Week, Step)]) -> (List<(Int, Int)>, List<(Int, Change)>) 
     match step {
       :deliver(count) => loads.push((week * 7, count))
       :give_notice(count) => changes.push((week * 7, :notice(count)))
-      :bring_back(count) => changes.push((week * 7, :returned(count)))
+      :bring_back(count, clears_site) => changes.push((week * 7, :returned(count, clears_site)))
       :lose(count) => changes.push((week * 7, :written_off(count)))
       :clear => changes.push((week * 7, :cleared))
     }
@@ -109,7 +109,7 @@ test "after any history, a count passes over no piece that had notice" (
 ) {
   (loads, changes) = history_of(steps)
   before = pieces_of(stock_of(loads, changes))
-  now = pieces_of(stock_of(loads, changes + [(42, :returned(counted))]))
+  now = pieces_of(stock_of(loads, changes + [(42, :returned(counted, false))]))
   if now.any(piece => piece.notice_on is not none and piece.fate is not :returned(_)) {
     expect now.filter(piece => piece.notice_on is none)
       == before.filter(piece => piece.notice_on is none)

@@ -1,5 +1,75 @@
-// Lemmas about notices.
+// Lemmas about counts and notices.
 part of guarantees
+
+spec fn only_came_back(before: [Piece], now: [Piece], day: Day) -> Bool {
+  now.size == before.size and every at, was in before {
+    now[at] == was
+      or (is_out(was, day) and now[at] == Piece { ..was, fate: :returned(day) })
+      or (was.fate is :lost(since) and now[at] == Piece { ..was, fate: :returned(since) })
+  }
+}
+
+proof fn mark_moves_notices(before: [Piece], mark: Mark, day: Day, wanted: Int) {
+  require wanted >= 0, mark is :pick_up_noticed | :find_noticed
+
+  spec now = pieces.mark_first(before, mark, day, wanted)
+  claim pieces.fitting(before, :pick_up_noticed, day) == noticed_out(before, day)
+  claim pieces.fitting(before, :find_noticed, day) == noticed_lost(before, day)
+  claim noticed_out(now, day)
+    == max(noticed_out(before, day) - if mark is :pick_up_noticed { wanted } else { 0 }, 0)
+  claim noticed_lost(now, day)
+    == max(noticed_lost(before, day) - if mark is :find_noticed { wanted } else { 0 }, 0)
+
+  if before.size > 0 {
+    mark_moves_notices(before[..before.size - 1], mark, day, wanted)
+  }
+}
+
+proof fn takes_noticed(before: Ledger, counted: Int, day: Day) {
+  require counted >= 0
+
+  spec (was, now) = (before.pieces, pieces.take_noticed(before, counted, day).pieces)
+  spec collected = min(counted, noticed_out(was, day))
+  spec found = min(counted - collected, noticed_lost(was, day))
+  claim pieces.not_noticed(before, counted, day) == counted - collected - found
+  claim noticed_out(now, day) == noticed_out(was, day) - collected
+  claim noticed_lost(now, day) == noticed_lost(was, day) - found
+  claim now.count(piece => is_out(piece, day)) == was.count(piece => is_out(piece, day)) - collected
+  claim now.count(piece => is_lost(piece, day)) == was.count(piece => is_lost(piece, day)) - found
+  claim only_came_back(was, now, day)
+  claim every at, piece in was { piece.notice_on is not none or now[at] == piece }
+
+  spec picked_up = pieces.mark_first(was, :pick_up_noticed, day, counted)
+  spec not_out = pieces.short(was, :pick_up_noticed, day, counted)
+  pieces.mark_each(was, :pick_up_noticed, day, counted)
+  pieces.mark_each(picked_up, :find_noticed, day, not_out)
+  pieces.mark_moves(was, :pick_up_noticed, day, counted)
+  pieces.mark_moves(picked_up, :find_noticed, day, not_out)
+  mark_moves_notices(was, :pick_up_noticed, day, counted)
+  mark_moves_notices(picked_up, :find_noticed, day, not_out)
+}
+
+proof fn takes_back(before: Ledger, counted: Int, day: Day) {
+  require counted >= 0
+
+  spec now = pieces.take_back(before, counted, day)
+  spec out = before.pieces.count(piece => is_out(piece, day))
+  spec lost = before.pieces.count(piece => is_lost(piece, day))
+  claim now.pieces.count(piece => is_out(piece, day)) == max(out - counted, 0)
+  claim now.pieces.count(piece => is_lost(piece, day)) == max(lost - max(counted - out, 0), 0)
+  claim now.surplus == before.surplus + max(counted - out - lost, 0)
+  claim only_came_back(before.pieces, now.pieces, day)
+  claim noticed_out(now.pieces, day) <= noticed_out(before.pieces, day)
+  claim noticed_lost(now.pieces, day) <= noticed_lost(before.pieces, day)
+  claim if counted == 0 { now.pieces == before.pieces }
+
+  spec picked_up = pieces.mark_first(before.pieces, :pick_up, day, counted)
+  spec not_out = pieces.short(before.pieces, :pick_up, day, counted)
+  pieces.mark_each(before.pieces, :pick_up, day, counted)
+  pieces.mark_each(picked_up, :find, day, not_out)
+  pieces.mark_moves(before.pieces, :pick_up, day, counted)
+  pieces.mark_moves(picked_up, :find, day, not_out)
+}
 
 proof fn notice_counts(before: [Piece], day: Day, listed: Int) {
   require listed >= 0
@@ -19,7 +89,7 @@ proof fn lasts_one_ticket(before: Ledger, change: Change, day: Day) {
 
   match change {
     :notice(listed) => notice_reaches_its_pieces(before, listed, day)
-    :returned(counted) => count_returns_its_pieces(before, counted, day)
+    :returned(counted, clears_site) => count_returns_its_pieces(before, counted, clears_site, day)
     :written_off(listed) => write_off_loses_its_pieces(before, listed, day)
     :cleared => {}
   }
@@ -27,12 +97,13 @@ proof fn lasts_one_ticket(before: Ledger, change: Change, day: Day) {
 
 // The pieces that are out stand in the order of their notices, and those with none come last.
 spec fn is_queued(all: [Piece], until: Day) -> Bool {
-  every j in 0..all.size {
-    (all[j].notice_on else until) <= until and every i in 0..j {
-      all[i].delivery.day <= all[j].delivery.day
-        and if all[i].fate is :out and all[j].fate is :out and all[j].notice_on is some(given) {
+  pieces.oldest_went_first(all) and every j in 0..all.size {
+    if all[j].notice_on is some(given) {
+      all[j].delivery.day <= given <= until and every i in 0..j {
+        if all[i].fate is :out and all[j].fate is :out {
           all[i].notice_on is some(earlier) and earlier <= given
         }
+      }
     }
   }
 }
@@ -47,22 +118,7 @@ proof fn always_queued(deliveries: [Delivery], events: [Event], until: Day) {
     always_queued(deliveries, earlier, last.day)
     stays_queued(after_all(pieces.delivered(deliveries), earlier), last.change, last.day)
   } else {
-    starts_queued(deliveries, until)
-  }
-}
-
-proof fn starts_queued(deliveries: [Delivery], until: Day) {
-  require is_by_age(deliveries)
-
-  spec all = pieces.delivered(deliveries).pieces
-  claim is_queued(all, until)
-  claim every piece in all {
-    piece.notice_on is none and deliveries.last() is some(last) and piece.delivery.day <= last.day
-  }
-
-  if deliveries.last() is some(last) {
-    spec earlier = deliveries[..deliveries.size - 1]
-    starts_queued(earlier, until)
+    pieces.starts_in_use(deliveries)
   }
 }
 
@@ -72,27 +128,11 @@ proof fn stays_queued(before: Ledger, change: Change, day: Day) {
   claim is_queued(after(before, change, day).pieces, day)
 
   lasts_one_ticket(before, change, day)
+  pieces.oldest_still_go_first(before, change, day)
   if change is :notice(listed) {
     notice_reaches_its_pieces(before, listed, day)
     pieces.marks_no_later_piece_first(before.pieces, :notice, day, listed)
   }
-}
-
-proof fn takes_from_the_front(before: Ledger, counted: Pieces, day: Day) {
-  spec now = after(before, :returned(counted), day).pieces
-  claim now.size == before.pieces.size and every j in 0..now.size {
-    every i in 0..j {
-      if before.pieces[j].fate is :out
-          and now[j].fate is not :out
-          and is_out(before.pieces[i], day) {
-        now[i].fate is not :out
-      }
-    }
-  }
-
-  spec picked_up = pieces.mark_first(before.pieces, :pick_up, day, counted)
-  pieces.marks_no_later_piece_first(before.pieces, :pick_up, day, counted)
-  pieces.mark_each(picked_up, :find, day, pieces.short(before.pieces, :pick_up, day, counted))
 }
 
 proof fn notice_adds_waiting(before: [Piece], day: Day, listed: Int) {
@@ -124,19 +164,41 @@ proof fn mark_keeps_noticed(before: [Piece], mark: Mark, day: Day, wanted: Int, 
   }
 }
 
-proof fn pickup_spares_waiting(before: [Piece], day: Day, counted: Int, noticed_by: Day) {
+proof fn pickup_spares_waiting(
+  before: [Piece],
+  mark: Mark,
+  day: Day,
+  counted: Int,
+  noticed_by: Day,
+) {
   require counted >= 0, noticed_by <= day, is_queued(before, day)
+  require mark is :pick_up_noticed | :pick_up
 
-  claim spared(pieces.mark_first(before, :pick_up, day, counted), noticed_by)
+  claim spared(pieces.mark_first(before, mark, day, counted), noticed_by)
     >= spared(before, noticed_by) + min(counted, waiting(before, noticed_by))
 
   if before.last() is some(last) {
     spec earlier = before[..before.size - 1]
-    pickup_spares_waiting(earlier, day, counted, noticed_by)
+    pickup_spares_waiting(earlier, mark, day, counted, noticed_by)
     prove if is_out(last, noticed_by) and had_notice(last, noticed_by) {
-      pieces.fitting(earlier, :pick_up, day) == waiting(earlier, noticed_by)
+      pieces.fitting(earlier, mark, day) == waiting(earlier, noticed_by)
     }
   }
+}
+
+proof fn take_back_keeps_noticed(before: Ledger, counted: Int, day: Day, noticed_by: Day) {
+  require counted >= 0
+
+  spec (was, now) = (before.pieces, pieces.take_back(before, counted, day).pieces)
+  claim spared(now, noticed_by)
+    >= spared(pieces.mark_first(was, :pick_up, day, counted), noticed_by)
+    >= spared(was, noticed_by)
+  claim spared(now, noticed_by) + waiting(now, noticed_by)
+    >= spared(was, noticed_by) + waiting(was, noticed_by)
+
+  spec picked_up = pieces.mark_first(was, :pick_up, day, counted)
+  mark_keeps_noticed(was, :pick_up, day, counted, noticed_by)
+  mark_keeps_noticed(picked_up, :find, day, pieces.short(was, :pick_up, day, counted), noticed_by)
 }
 
 proof fn ticket_spares(before: Ledger, change: Change, day: Day, noticed_by: Day) {
@@ -150,17 +212,18 @@ proof fn ticket_spares(before: Ledger, change: Change, day: Day, noticed_by: Day
 
   match change {
     :notice(listed) => mark_keeps_noticed(was, :notice, day, listed, noticed_by)
-    :returned(counted) => {
-      pickup_spares_waiting(was, day, counted, noticed_by)
-      mark_keeps_noticed(was, :pick_up, day, counted, noticed_by)
-      spec picked_up = pieces.mark_first(was, :pick_up, day, counted)
-      mark_keeps_noticed(
-        picked_up,
-        :find,
-        day,
-        pieces.short(was, :pick_up, day, counted),
-        noticed_by,
-      )
+    :returned(counted, true) => {
+      pickup_spares_waiting(was, :pick_up, day, counted, noticed_by)
+      take_back_keeps_noticed(before, counted, day, noticed_by)
+    }
+    :returned(counted, false) => {
+      spec picked_up = pieces.mark_first(was, :pick_up_noticed, day, counted)
+      spec not_out = pieces.short(was, :pick_up_noticed, day, counted)
+      spec rest = pieces.not_noticed(before, counted, day)
+      pickup_spares_waiting(was, :pick_up_noticed, day, counted, noticed_by)
+      mark_keeps_noticed(was, :pick_up_noticed, day, counted, noticed_by)
+      mark_keeps_noticed(picked_up, :find_noticed, day, not_out, noticed_by)
+      take_back_keeps_noticed(pieces.take_noticed(before, counted, day), rest, day, noticed_by)
     }
     :written_off(listed) => {
       spec first = pieces.mark_first(was, :lose_missing, day, listed)

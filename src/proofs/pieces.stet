@@ -118,10 +118,10 @@ pub proof fn mark_moves(pieces: [Piece], mark: Mark, day: Day, wanted: Int) {
   spec is_loss = mark is :lose_missing | :lose_in_use | :lose_any
   claim now.count(piece => is_out(piece, day))
     == pieces.count(piece => is_out(piece, day))
-      - if is_loss or mark is :pick_up { taken } else { 0 }
+      - if is_loss or mark is :pick_up_noticed | :pick_up { taken } else { 0 }
   claim now.count(piece => is_lost(piece, day))
     == pieces.count(piece => is_lost(piece, day))
-      + if is_loss { taken } else if mark is :find { -taken } else { 0 }
+      + if is_loss { taken } else if mark is :find_noticed | :find { -taken } else { 0 }
   claim if taken < wanted and mark is not :leave_behind {
     every piece in now { not fits(piece, mark, day) }
   }
@@ -140,6 +140,108 @@ pub proof fn marks_no_later_piece_first(pieces: [Piece], mark: Mark, day: Day, w
   }
 
   mark_each(pieces, mark, day, wanted)
+}
+
+pub spec fn noticed_gain(mark: Mark, taken: Int) -> Int {
+  match mark {
+    :notice => taken
+    :pick_up_noticed | :find_noticed => -taken
+    else => 0
+  }
+}
+
+pub proof fn mark_moves_noticed(pieces: [Piece], mark: Mark, day: Day, wanted: Int) {
+  require wanted >= 0
+
+  claim count_noticed(mark_first(pieces, mark, day, wanted))
+    <= count_noticed(pieces) + noticed_gain(mark, min(wanted, fitting(pieces, mark, day)))
+
+  if pieces.size > 0 {
+    mark_moves_noticed(pieces[..pieces.size - 1], mark, day, wanted)
+  }
+}
+
+pub proof fn none_noticed(pieces: [Piece], day: Day, wanted: Int) {
+  claim if count_noticed(pieces) == 0 {
+    fitting(pieces, :pick_up_noticed, day) == 0
+      and fitting(pieces, :find_noticed, day) == 0
+      and mark_first(pieces, :pick_up_noticed, day, wanted) == pieces
+      and mark_first(pieces, :find_noticed, day, wanted) == pieces
+  }
+
+  mark_nothing(pieces, :pick_up_noticed, day, wanted)
+  mark_nothing(pieces, :find_noticed, day, wanted)
+}
+
+pub proof fn starts_in_use(deliveries: [Delivery]) {
+  require every i in 0..deliveries.size {
+    every j in i..deliveries.size { deliveries[i].day <= deliveries[j].day }
+  }
+
+  spec all = delivered(deliveries).pieces
+  claim oldest_went_first(all) and count_noticed(all) == 0
+  claim every piece in all {
+    deliveries.last() is some(last) and piece.delivery.day <= last.day
+  }
+
+  if deliveries.size > 0 { starts_in_use(deliveries[..deliveries.size - 1]) }
+}
+
+// A written-off piece is only found once the pieces that are ahead of it have been picked up.
+proof fn mark_keeps_order(pieces: [Piece], mark: Mark, day: Day, wanted: Int) {
+  require wanted >= 0, oldest_went_first(pieces)
+  require if mark is :find and wanted > 0 {
+    every piece in pieces { not fits(piece, :pick_up, day) }
+  }
+
+  require if mark is :find_noticed and wanted > 0 {
+    every piece in pieces { not fits(piece, :pick_up_noticed, day) }
+  }
+
+  claim oldest_went_first(mark_first(pieces, mark, day, wanted))
+
+  mark_each(pieces, mark, day, wanted)
+  marks_no_later_piece_first(pieces, mark, day, wanted)
+}
+
+proof fn take_back_keeps_order(ledger: Ledger, count: Int, day: Day) {
+  require count >= 0, oldest_went_first(ledger.pieces)
+
+  claim oldest_went_first(take_back(ledger, count, day).pieces)
+
+  spec picked_up = mark_first(ledger.pieces, :pick_up, day, count)
+  mark_keeps_order(ledger.pieces, :pick_up, day, count)
+  mark_moves(ledger.pieces, :pick_up, day, count)
+  mark_keeps_order(picked_up, :find, day, short(ledger.pieces, :pick_up, day, count))
+}
+
+pub proof fn oldest_still_go_first(ledger: Ledger, change: Change, day: Day) {
+  require oldest_went_first(ledger.pieces)
+
+  claim oldest_went_first(after(ledger, change, day).pieces)
+
+  spec was = ledger.pieces
+  match change {
+    :notice(count) => mark_keeps_order(was, :notice, day, count)
+    :returned(count, true) => take_back_keeps_order(ledger, count, day)
+    :returned(count, false) => {
+      spec picked_up = mark_first(was, :pick_up_noticed, day, count)
+      spec not_out = short(was, :pick_up_noticed, day, count)
+      mark_keeps_order(was, :pick_up_noticed, day, count)
+      mark_moves(was, :pick_up_noticed, day, count)
+      mark_keeps_order(picked_up, :find_noticed, day, not_out)
+      take_back_keeps_order(take_noticed(ledger, count, day), not_noticed(ledger, count, day), day)
+    }
+    :written_off(count) => {
+      spec first = mark_first(was, :lose_missing, day, count)
+      spec not_overdue = short(was, :lose_missing, day, count)
+      spec second = mark_first(first, :lose_in_use, day, not_overdue)
+      mark_keeps_order(was, :lose_missing, day, count)
+      mark_keeps_order(first, :lose_in_use, day, not_overdue)
+      mark_keeps_order(second, :lose_any, day, short(first, :lose_in_use, day, not_overdue))
+    }
+    :cleared => {}
+  }
 }
 
 pub proof fn due_with_one_more(earlier: [Piece], last: Piece, today: Day, at_yard: Int) {
