@@ -66,6 +66,9 @@ SPEC.md is silent on these. Each says what the program does today.
 - A write-off takes the pieces that are due as lost, then those with no notice, and then the rest,
   each oldest first. Pieces that a driver has listed and the yard hasn't counted can't be written
   off, and aren't due as lost.
+- A notice or a write-off that's entered late is refused unless it has its pieces on its own date, and
+  leaves at least that many more under notice, or lost. So pieces that have since come back can't be
+  written off.
 - A pickup that clears a site says nothing about loads that came on the same day.
 - A pickup can't be voided until its count has been.
 - An invoice can't end before the site's last one did, and isn't issued if it would have no lines.

@@ -77,6 +77,15 @@ pub fn Batch.out(self) -> Int { @pieces_where(lot => lot.fate is :out) }
 pub fn Batch.returned(self) -> Int { @pieces_where(lot => lot.fate is :returned(_)) }
 pub fn Batch.lost(self) -> Int { @pieces_where(lot => lot.fate is :lost(_)) }
 
+// How many pieces were out at the end of that day.
+pub fn Batch.out_after(self, day: Day) -> Int {
+  if @delivery.day > day { return 0 }
+  @pieces_where(lot => match lot.fate {
+    :out => true
+    :returned(went) | :lost(went) => went > day
+  })
+}
+
 pub proof fn every_piece_is_accounted_for(batch: Batch) {
   claim batch.delivery.pieces == batch.returned() + batch.lost() + batch.out()
 }

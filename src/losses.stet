@@ -5,7 +5,7 @@ import server/db { Tx }
 import server/http { Created }
 import server/verbs { Verbs }
 import ./access { At, OfficeOnly }
-import ./calendar { WorkDate }
+import ./calendar { Day, WorkDate }
 import ./history { PartStock }
 import ./tickets { Draft, FullTicket, TicketLines }
 
@@ -24,10 +24,12 @@ fn write_off(at: At<OfficeOnly>, edit tx: Tx, new: NewWriteOff) -> Created<FullT
   recorded = tickets.record(edit tx, at.site, draft)
   after = history.load(edit tx, at.site)
   for line in new.lines {
-    covered = left_on_site(before, line.part_id) - left_on_site(after, line.part_id)
+    // That effect includes what it does to later tickets, so it's also held to what was out.
+    newly_lost = left_on_site(before, line.part_id) - left_on_site(after, line.part_id)
+    covered = min(max(newly_lost, 0), out_after(before, line.part_id, calendar.day_of(draft.date)))
     if covered < line.pieces {
       fail error.conflict(
-        "Only {covered} of part {line.part_id} are out and not waiting for the yard's count.",
+        "Only {covered} of part {line.part_id} can be written off on that date. The rest weren't out, have come back or are waiting for the yard's count.",
         code: "too_many",
       )
     }
@@ -40,4 +42,9 @@ fn write_off(at: At<OfficeOnly>, edit tx: Tx, new: NewWriteOff) -> Created<FullT
 fn left_on_site(parts: [PartStock], part_id: Int) -> Int {
   part = parts.first_where(each => each.part_id == part_id) else return 0
   max(part.stock.tally().out - part.uncounted, 0)
+}
+
+fn out_after(parts: [PartStock], part_id: Int, day: Day) -> Int {
+  part = parts.first_where(each => each.part_id == part_id) else return 0
+  part.stock.batches.sum(each => each.out_after(day))
 }

@@ -562,6 +562,11 @@ fn start_june_job(noticed: Int) -> Job {
   job
 }
 
+fn Job.clear(self, date: Str, lines: [(Int, Int)]) {
+  body = ticket_body(date, lines).replace(`"date"`, `"clears_site":true,"date"`)
+  expect @count(@driver.post("{@site}/pickups", body).int_at("id"), lines).status() == 201
+}
+
 fn Job.outcome(self) -> Text {
   [returned, lost, out] = @stock(["returned", "lost", "out"]) else panic("three were asked for")
   "{returned} returned, {lost} lost, {out} out, {@bill("2026-07-26").json_at("total")}"
@@ -602,8 +607,7 @@ test "a clearing's count takes all that are out before any that were written off
   with_server(() => {
     job = start_june_job(noticed: 10)
     _ = job.write_off("2026-07-06", [(job.tube, 10)])
-    body = `{"date":"2026-07-13","clears_site":true,"lines":[{"part_id":1,"pieces":88}]}`
-    _ = job.count(office().post("{job.site}/pickups", body).int_at("id"), [(job.tube, 88)])
+    job.clear("2026-07-13", [(job.tube, 88)])
     expect job.stock(["due_as_lost.pieces"]) == [2]
     expect job.outcome() == "88 returned, 10 lost, 2 out, 2468.00"
   })
@@ -628,6 +632,41 @@ test "a write-off that's entered late is refused if its pieces have come back" {
     reply = job.write_off("2026-07-06", [(job.tube, 10)])
     expect reply.status() == 409 and reply.text_at("code") == "too_many"
     expect job.outcome() == "10 returned, 0 lost, 90 out, 2200.00"
+  })
+}
+
+test "a late notice needs its pieces on its own date, even if it frees some for a later one" {
+  with_server(() => {
+    job = start_june_job(noticed: 0)
+    _ = job.deliver("2026-06-15", [(job.tube, 50)])
+    _ = job.write_off("2026-07-06", [(job.tube, 100)])
+    _ = job.backdate_notice("2026-07-20", [(job.tube, 50)])
+    job.bring_back("2026-07-13", [(job.tube, 50)])
+    expect job.backdate_notice("2026-06-08", [(job.tube, 101)]).contains("Only 100 of part")
+    expect job.backdate_notice("2026-06-08", [(job.tube, 100)]).status() == 201
+  })
+}
+
+test "a late write-off needs its pieces on its own date, even if it keeps a later one's lost" {
+  with_server(() => {
+    job = start_june_job(noticed: 10)
+    _ = job.deliver("2026-06-15", [(job.tube, 50)])
+    _ = job.write_off("2026-07-06", [(job.tube, 10)])
+    job.bring_back("2026-07-13", [(job.tube, 10)])
+    expect job.write_off("2026-06-02", [(job.tube, 101)]).contains("Only 100 of part")
+    expect job.write_off("2026-06-02", [(job.tube, 100)]).status() == 201
+  })
+}
+
+test "a late write-off that would leave fewer pieces lost is refused" {
+  with_server(() => {
+    job = start_june_job(noticed: 0)
+    _ = job.write_off("2026-06-02", [(job.tube, 90)])
+    _ = job.backdate_notice("2026-06-08", [(job.tube, 10)])
+    job.clear("2026-06-10", [(job.tube, 10)])
+    _ = job.deliver("2026-06-15", [(job.tube, 50)])
+    job.bring_back("2026-07-13", [(job.tube, 10)])
+    expect job.write_off("2026-06-09", [(job.tube, 10)]).contains("Only 0 of part")
   })
 }
 

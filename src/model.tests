@@ -164,15 +164,19 @@ fn gain(before: Part, after: Part, fits: fn(Piece) -> Bool) -> Int {
   after.pieces.count(fits) - before.pieces.count(fits)
 }
 
-// A notice or a write-off is accepted only if that many more pieces end up under notice, or lost.
+// A notice or a write-off is accepted only if it has its pieces on its own day, and at least that
+// many more end up under notice, or lost.
 pub fn Site.accepts(self, ticket: Ticket) -> Bool {
   with_ticket = Site { tickets: @tickets + [ticket] }
+  until_then = Site { tickets: @tickets.filter(each => each.day <= ticket.day) }
   ticket.lines.all(((part_id, pieces)) => {
     (before, after) = (@part(part_id), with_ticket.part(part_id))
+    out_then = until_then.part(part_id).pieces.filter(piece => piece.fate is :out)
     match ticket.kind {
       :notice => gain(before, after, piece => piece.notice_on == ticket.day) == pieces
-        and gain(before, after, piece => piece.notice_on is not none) == pieces
-      :write_off => gain(before, after, piece => piece.fate is :lost(_)) == pieces
+        and gain(before, after, piece => piece.notice_on is not none) >= pieces
+      :write_off => out_then.size >= pieces
+        and gain(before, after, piece => piece.fate is :lost(_)) >= pieces
         and before.on_site().size >= pieces
       :delivery | :pickup | :count => true
     }

@@ -5,6 +5,7 @@ import server/db { Tx }
 import server/http { Created }
 import server/verbs { Verbs }
 import ./access { At, Customer }
+import ./batch { Lot }
 import ./calendar { WorkDate }
 import ./history { PartStock }
 import ./tickets { Draft, FullTicket, TicketLines }
@@ -24,12 +25,15 @@ fn give_notice(at: At<Customer>, edit tx: Tx, new: NewNotice) -> Created<FullTic
   }
 
   // Its effect is measured on the whole history, so a backdated notice can't take a later one's
-  // pieces. A refusal rolls the ticket back.
+  // pieces, or count those that it frees for one. A refusal rolls the ticket back.
   before = history.load(edit tx, at.site)
   recorded = tickets.record(edit tx, at.site, Draft { kind: :notice, date, lines: new.lines })
   after = history.load(edit tx, at.site)
   for line in new.lines {
-    covered = ever_noticed(after, line.part_id) - ever_noticed(before, line.part_id)
+    covered = min(
+      gain(before, after, line.part_id, lot => lot.notice_on is not none),
+      gain(before, after, line.part_id, lot => lot.notice_on == calendar.day_of(date)),
+    )
     if covered < line.pieces {
       fail error.conflict(
         "Only {covered} of part {line.part_id} are out and not yet under notice.",
@@ -41,7 +45,11 @@ fn give_notice(at: At<Customer>, edit tx: Tx, new: NewNotice) -> Created<FullTic
   Created(recorded)
 }
 
-fn ever_noticed(parts: [PartStock], part_id: Int) -> Int {
+fn gain(before: [PartStock], after: [PartStock], part_id: Int, is_counted: fn(Lot) -> Bool) -> Int {
+  pieces_where(after, part_id, is_counted) - pieces_where(before, part_id, is_counted)
+}
+
+fn pieces_where(parts: [PartStock], part_id: Int, is_counted: fn(Lot) -> Bool) -> Int {
   part = parts.first_where(each => each.part_id == part_id) else return 0
-  part.stock.pieces_where(lot => lot.notice_on is not none)
+  part.stock.pieces_where(is_counted)
 }
