@@ -18,8 +18,6 @@ SPEC.md is silent on these. Each says what the program does today.
   are held back by number only. So a write-off may be billed at an older batch's prices than the
   report showed, and too few pieces may be listed as due. The count puts both right, and the next
   invoice has the difference.
-- **May a part have no weekly or monthly rate?** All three are needed, and 0 means free. So a monthly
-  price of 0 makes every hire of that part free. To leave a period out, give it the highest price.
 - **How far back may a driver date a ticket?** To 2000, even on a site that's been billed since. A
   wrong year bills years of rent until the office voids it. The other way is a limit of some days,
   past which only the office could enter one.
@@ -52,6 +50,9 @@ SPEC.md is silent on these. Each says what the program does today.
 - A ticket and its lines never change, and are never deleted. It can only be voided, once. A site
   keeps its contractor.
 - A batch keeps the prices that its part had when the delivery was entered.
+- New prices are refused if one or two of the daily, weekly and monthly rates are 0. To leave a period
+  out, give it the highest price. All three at 0 is a free part, and a replacement price may be 0.
+  Parts and batches that already have a rate of 0 keep it, and their hire is free.
 - If two mixes cost the same, the one with shorter periods is billed.
 - A contractor's notice is dated today. Only the office can backdate one, as for a phone call.
 - A notice covers the oldest pieces that are out and not yet under notice, and is refused if there

@@ -46,7 +46,7 @@ very large invoice is, the retry gets 409 in its place. Lists with `items` take 
 |-|-|-|
 | `GET`, `POST /accounts` | | The roles are `contractor`, `driver`, `yard` and `office` |
 | `POST`, `DELETE /accounts/:id/token` | | Issues a token in place of the last, or revokes it. The first account's is `ADMIN_TOKEN`, so change that setting instead |
-| `POST /parts`, `PUT /parts/:id/prices`, `POST /sites` | | Sets up the price list and the sites |
+| `POST /parts`, `PUT /parts/:id/prices`, `POST /sites` | | Sets up the price list and the sites. A rate can be 0 only if all three are. To leave a period out, give it the highest price, 100000 |
 | `GET /parts`, `/sites`, `/sites/:site` | Everyone | |
 | `POST /sites/:site/deliveries` | Driver | `date` and `lines`. Each line becomes a batch |
 | `POST /sites/:site/notices` | Contractor | `lines`, and from the office a `date` |

@@ -527,6 +527,71 @@ test "a new price applies only to deliveries that are recorded after it" {
   })
 }
 
+test "one or two rates of 0 are refused, and the error says how to leave a period out" {
+  with_server(() => {
+    path = "/parts/{add_part("Tube")}/prices"
+    listed = office().get("/parts").body
+    for (daily, weekly, monthly) in [
+      (1, 4, 0),
+      (1, 0, 12),
+      (0, 4, 12),
+      (1, 0, 0),
+      (0, 4, 0),
+      (0, 0, 12),
+    ] {
+      prices = "\{\"daily\":{daily},\"weekly\":{weekly},\"monthly\":{monthly},\"replacement\":50}"
+      for reply in [
+        office().post("/parts", part_body("Board", prices)),
+        office().put(path, prices),
+      ] {
+        expect reply.status() == 400
+        expect reply.text_at("error").contains("To leave a period out, give it the highest price")
+      }
+    }
+
+    expect office().get("/parts").body == listed
+  })
+}
+
+test "a part can be free to hire or to lose, or have a period left out" {
+  with_server(() => {
+    path = "/parts/{add_part("Tube")}/prices"
+    for at, prices in [
+      `{"daily":0.00,"weekly":0.00,"monthly":0.00,"replacement":50.00}`,
+      `{"daily":1.00,"weekly":4.00,"monthly":12.00,"replacement":0.00}`,
+      `{"daily":0.01,"weekly":0.04,"monthly":100000.00,"replacement":50.00}`,
+    ] {
+      expect office().post("/parts", part_body("Board {at}", prices)).json_at("prices") == prices
+      expect office().put(path, prices).json_at("prices") == prices
+    }
+  })
+}
+
+// As an earlier version could have, whatever the rates are.
+fn store_prices(part_id: Int, prices: Prices) {
+  Prices { daily, weekly, monthly, replacement } = prices
+  with db.Pool = db.new_pool(), Db = test_db.of_scene() {
+    db.transaction(tx => tx.execute("""
+      update part set daily = {daily}, weekly = {weekly}, monthly = {monthly}, replacement = {replacement}
+      where id = {part_id}
+      """))
+  }
+}
+
+test "a part that already has a rate of 0 is still listed, delivered and billed" {
+  with_server(() => {
+    job = start_job()
+    prices = list_prices.replace("12.00", "0.00")
+    store_prices(job.tube, json.decode<Prices>(prices))
+    expect office().get("/parts").json_at("items.0.prices") == prices
+    expect job.deliver("2027-02-01", [(job.tube, 10)]).status() == 201
+
+    expect office().put("/parts/{job.tube}/prices", list_prices).status() == 200
+    expect office().get("{job.site}/batches").json_at("batches.0.prices") == prices
+    expect summary(job.bill("2027-02-03")) == "10 monthly = 0.00"
+  })
+}
+
 // NOTES.md asks the owner about this.
 test "a write-off that's billed before the yard's count comes to the listed value after it" {
   with_server(() => {
@@ -671,15 +736,6 @@ test "a late write-off that would leave fewer pieces lost is refused" {
 }
 
 // ## Open questions, which NOTES.md puts to the owner
-
-test "a period with a price of 0 is free, and so is any shorter hire" {
-  with_server(() => {
-    job = start_job()
-    _ = office().put("/parts/{job.tube}/prices", list_prices.replace("12.00", "0"))
-    _ = job.deliver("2027-02-01", [(job.tube, 10)])
-    expect summary(job.bill("2027-02-03")) == "10 monthly = 0.00"
-  })
-}
 
 test "a driver's delivery is billed from its date, however long ago that is" {
   with_server(() => {
@@ -838,7 +894,10 @@ fn Trial.act(edit self, action: Action) {
         replacement: Money.units(replacement * 1001),
       }
 
-      expect office().put("/parts/{@job.tube}/prices", json.encode(prices)).status() == 200
+      is_partly_free = [daily, weekly, monthly].count(rate => rate == 0) is 1 | 2
+      reply = office().put("/parts/{@job.tube}/prices", json.encode(prices))
+      expect reply.status() == if is_partly_free { 400 } else { 200 }
+      if is_partly_free { store_prices(@job.tube, prices) }
       @prices[@job.tube] = prices
     }
     :bill(age) => @bill(@today - age.days)

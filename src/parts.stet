@@ -22,10 +22,23 @@ fn list_parts(_: SignedIn<Text>, paging: owned.Wanted<500>) -> Page<Part> {
   db.page<Part>(access.parts(), "id", paging.page())
 }
 
+// One free period makes every hire free. This isn't a rule of Prices, since those that are already
+// stored may have one.
+fn check_rates(prices: Prices) {
+  free_periods = [prices.daily, prices.weekly, prices.monthly].count(rate => rate == 0)
+  if 0 < free_periods < 3 {
+    fail error.bad_request(
+      "A rate of 0 would make every hire free. To leave a period out, give it the highest price, 100000. For a free part, make all three rates 0.",
+      code: "zero_rate",
+    )
+  }
+}
+
 type PartName = Text where 1 <= it.char_count() <= 100
 data NewPart is Json { name: PartName, prices: Prices }
 
 fn add_part(office: Office, edit tx: Tx, new: NewPart) -> Created<Part> {
+  check_rates(new.prices)
   Prices { daily, weekly, monthly, replacement } = new.prices
   Created(
     tx.execute_one<Part>("""
@@ -39,6 +52,7 @@ fn add_part(office: Office, edit tx: Tx, new: NewPart) -> Created<Part> {
 
 // Batches that have already been delivered keep the prices that they went out at.
 fn set_prices(office: Office, edit tx: Tx, id: Int, prices: Prices) -> Part {
+  check_rates(prices)
   error.found(tx.execute_one<Part>("""
     update {access.editable_parts(office)}
     set daily = {prices.daily}, weekly = {prices.weekly}, monthly = {prices.monthly},
