@@ -18,9 +18,6 @@ SPEC.md is silent on these. Each says what the program does today.
   are held back by number only. So a write-off may be billed at an older batch's prices than the
   report showed, and too few pieces may be listed as due. The count puts both right, and the next
   invoice has the difference.
-- **How far back may a driver date a ticket?** To 2000, even on a site that's been billed since. A
-  wrong year bills years of rent until the office voids it. The other way is a limit of some days,
-  past which only the office could enter one.
 - **Are the limits on a site's size high enough?** They're at the end of this page. A contractor's own
   notices count toward the quota. A site at its ceiling can't be wound up until the office has voided
   some tickets, or replaced several by one.
@@ -39,6 +36,7 @@ SPEC.md is silent on these. Each says what the program does today.
 6. No other contractor sees my sites or gives notice on them, and only the office bills me.
 7. Unless a pickup clears my site, no piece without notice is counted as back while one that I gave
    notice on is still out or billed as lost.
+8. Only the office can enter a delivery or a pickup that's more than 28 days old.
 
 ## Other rules
 - Nothing is recorded or billed for a future date. Dates run from 2000 to 2099.
@@ -54,6 +52,7 @@ SPEC.md is silent on these. Each says what the program does today.
   out, give it the highest price. All three at 0 is a free part, and a replacement price may be 0.
   Parts and batches that already have a rate of 0 keep it, and their hire is free.
 - If two mixes cost the same, the one with shorter periods is billed.
+- The yard may count a pickup however old it is.
 - A contractor's notice is dated today. Only the office can backdate one, as for a phone call.
 - A notice covers the oldest pieces that are out and not yet under notice, and is refused if there
   aren't enough. Pieces that come back with no notice stop their rent on the pickup's date.

@@ -41,6 +41,7 @@ Every call but `GET /healthz` takes a bearer token. The office may call every ro
 reaches only their own sites. A `date` or a `through` is today if it's left out. Send an
 `Idempotency-Key` header to make a retry within a day safe. If the first reply was over 1 MiB, as a
 very large invoice is, the retry gets 409 in its place. Lists with `items` take `limit` and `after`.
+A driver's `date` may be at most 28 days before today, and an earlier one gets 403 `backdated`.
 
 | Route | Who else | What it does |
 |-|-|-|
@@ -89,9 +90,10 @@ src/guarantees.stet proves what follows for a contractor.
 - **Invoices (5).** A new invoice's lines and those billed before add up to exactly that rent, plus the
   price of what's been written off. That's true of the whole site, and of each batch.
 
-For every route, it's also proved that only the office writes an invoice or a write-off, and that a
-contractor can record no ticket but a notice (6). That takes the caller's role from sign-in on trust,
-and covers the tickets that go through `tickets.record`. No other file may write one.
+For every route, it's also proved that only the office writes an invoice or a write-off, that a
+contractor can record no ticket but a notice (6), and that only the office records a delivery or a
+pickup that's more than 28 days old (8). That takes the caller's role and the yard's date on trust, and
+covers the tickets that go through `tickets.record`. No other file may write one.
 
 The proofs of the billing start from lists of deliveries, events and billed lines, and end at the
 stock and an invoice's lines. They don't see SQL or JSON, and say nothing of a call that overflows.
@@ -108,7 +110,8 @@ stock and an invoice's lines. They don't see SQL or JSON, and say nothing of a c
   histories of 40 steps through the routes, with late and voided tickets, clearings, price changes and
   invoices at odd times. After each step it compares the stock, the batches, and the invoices plus
   what's unbilled with a model that follows each piece. It also checks that a notice or a write-off is
-  refused just when there are too few pieces for it.
+  refused just when there are too few pieces for it. Telling which counts are of a clearing (7) is part
+  of this.
 - **Keeping contractors apart (6).** One test tries each route on another contractor's data. Another
   runs the service with and without a second contractor's busy site, and compares the first one's
   replies byte for byte. That has two limits:
@@ -116,8 +119,9 @@ stock and an invoice's lines. They don't see SQL or JSON, and say nothing of a c
     ids, a contractor can tell how many sites, tickets and lines others have entered, and roughly when,
     but not whose or what. The test evens the counters out. Accounts are numbered in one run too.
   - It doesn't compare how long a reply takes, and a busy site can slow down the others.
-- The other refusals; sign-in, who may read what, and who may void or backdate; retries, crashes and
-  simultaneous requests; and that totals fit at the limits.
+- The other refusals, such as of a rate of 0; sign-in, who may read what, and who may void a ticket or
+  backdate a notice; that the dates which are allowed are taken; retries, crashes and simultaneous
+  requests; and that totals fit at the limits.
 - **That any site can be read and billed.** No kind of ticket takes a site past its ceiling, and
   scripts wind up the slowest histories that we know of. At the quota, a report takes about a second,
   and an invoice of 150,000 lines about seven. At the ceiling, a report takes up to 9 s, and a notice,

@@ -162,6 +162,9 @@ fn start_job(name: Str = "ann") -> Job {
   }
 }
 
+// The office enters its deliveries and pickups, so they can have any date.
+fn start_old_job() -> Job { Job { ..start_job(), driver: office() } }
+
 // Each line is a part and its pieces.
 fn ticket_body(date: Str?, lines: [(Int, Int)]) -> Text {
   listed = lines.map(((part_id, pieces)) => tickets.TicketLine { part_id, pieces })
@@ -406,7 +409,7 @@ fn summary(invoice: Reply) -> Text {
 
 test "a job is billed from its first load to its last lost piece" {
   with_server(() => {
-    job = start_job()
+    job = start_old_job()
     _ = job.deliver("2027-01-04", [(job.tube, 100)])
     expect summary(job.bill("2027-01-06")) == "300 daily = 300.00"
 
@@ -595,7 +598,7 @@ test "a part that already has a rate of 0 is still listed, delivered and billed"
 // NOTES.md asks the owner about this.
 test "a write-off that's billed before the yard's count comes to the listed value after it" {
   with_server(() => {
-    job = start_job()
+    job = start_old_job()
     for replacement in [Money.units(80_00), Money.units(50_00)] {
       prices = Prices { daily: 0, weekly: 0, monthly: 0, replacement }
       _ = office().put("/parts/{job.tube}/prices", json.encode(prices))
@@ -616,9 +619,9 @@ test "a write-off that's billed before the yard's count comes to the listed valu
 
 // ## Written-off pieces that come back
 
-// 100 tubes went out on 1 June 2026, and some had notice a week later. The office enters it all.
+// 100 tubes went out on 1 June 2026, and some had notice a week later.
 fn start_june_job(noticed: Int) -> Job {
-  job = Job { ..start_job(), driver: office() }
+  job = start_old_job()
   expect job.deliver("2026-06-01", [(job.tube, 100)]).status() == 201
   if noticed > 0 {
     expect job.backdate_notice("2026-06-08", [(job.tube, noticed)]).status() == 201
@@ -735,13 +738,32 @@ test "a late write-off that would leave fewer pieces lost is refused" {
   })
 }
 
-// ## Open questions, which NOTES.md puts to the owner
+// ## Old dates
 
-test "a driver's delivery is billed from its date, however long ago that is" {
-  with_server(() => {
+test "a driver dates a ticket at most 28 days before the yard's today" {
+  (zone, oldest, too_old) =
+    each(("UTC", "2027-02-01", "2027-01-31"), ("Pacific/Honolulu", "2027-01-31", "2027-01-30"))
+  test_db.run(main, database.Migrations.steps, settings: ["TIME_ZONE={zone}"], () => {
     job = start_job()
-    expect job.deliver("2017-03-01", [(job.tube, 1)]).status() == 201
-    expect job.bill("2027-03-01").json_at("total") == "1568.00"
+    for path in ["{job.site}/deliveries", "{job.site}/pickups"] {
+      for date in [too_old, "2026-03-01"] {
+        reply = job.driver.post(path, ticket_body(date, [(job.tube, 100)]))
+        expect reply.status() == 403 and reply.text_at("code") == "backdated"
+      }
+
+      expect job.driver.post(path, ticket_body(oldest, [(job.tube, 1)])).status() == 201
+    }
+
+    expect office().get("{job.site}/tickets").int_at("items.size") == 2
+  })
+}
+
+test "anyone in the office enters older tickets, and the yard counts a pickup of any age" {
+  with_server(() => {
+    job = Job { ..start_job(), driver: add_person("clerk", :office).client }
+    expect job.deliver("2000-01-01", [(job.tube, 10)]).status() == 201
+    job.bring_back("2026-03-01", [(job.tube, 10)])
+    expect job.stock(["returned"]) == [10]
   })
 }
 
@@ -801,17 +823,25 @@ fn Trial.draft(self, kind: Kind, age: Age, load: Load) -> model.Ticket {
   model.Ticket { kind, day: @today - age.days, lines: @lines(load), prices: @prices }
 }
 
+// If it's too old for the driver, the office enters it.
+fn Trial.send_as_driver(self, route: Str, dated: Day, body: Str) -> Reply {
+  reply = @job.driver.post("{@job.site}/{route}", body)
+  if @today - dated <= 28 { return reply }
+  expect reply.status() == 403 and reply.text_at("code") == "backdated"
+  office().post("{@job.site}/{route}", body)
+}
+
 // Sends a ticket, which has to be accepted just if the model has the pieces for it.
 fn Trial.enter(edit self, take ticket: model.Ticket) {
   (date, lines) = (date_text(ticket.day), copy ticket.lines)
   reply = match ticket.kind {
-    :delivery => @job.deliver(date, lines)
+    :delivery => @send_as_driver("deliveries", ticket.day, ticket_body(date, lines))
     :notice if ticket.day == @today => @job.give_notice(lines)
     :notice => @job.backdate_notice(date, lines)
     :pickup => {
       body =
         ticket_body(date, lines).replace(`"date"`, "\"clears_site\":{ticket.clears_site},\"date\"")
-      @job.driver.post("{@job.site}/pickups", body)
+      @send_as_driver("pickups", ticket.day, body)
     }
     :count => @job.count(ticket.pickup_id else panic("a count is of a pickup"), lines)
     :write_off => @job.write_off(date, lines)
@@ -1102,7 +1132,7 @@ test "the database refuses a delivery that has no prices, and a new contractor f
 
 test "the dearest site that's allowed can be billed for a century, and credited" {
   with_server(() => {
-    job = start_job()
+    job = start_old_job()
     dearest = `{"daily":100000,"weekly":100000,"monthly":100000,"replacement":100000}`
     _ = office().put("/parts/{job.tube}/prices", dearest)
     ids = List.filled_by(10, _ => job.deliver("2000-01-01", [(job.tube, 1_000_000)]).int_at("id"))
@@ -1280,16 +1310,16 @@ test "but for gaps in ids, a contractor can't tell that another has a site" {
   two_worlds.run(with_server, worlds => {
     bo = start_job("bo")
     ann = add_person("ann", :contractor)
-    _ = bo.work("2027-02-01", 32)
+    _ = bo.work("2027-02-02", 32)
 
     // She has the same parts, driver and yard as Bo, and uses a key that he'll use too.
     _ = worlds.secretly(owner: ann.client, outsiders: [bo.contractor, anonymous()], () => {
-      Job { ..bo, site: add_site("Mill Lane", ann), contractor: ann.client }.work("2027-01-04", 80)
+      Job { ..bo, site: add_site("Mill Lane", ann), contractor: ann.client }.work("2027-02-01", 80)
     })
 
     skip_ids()
     expect bo.give_notice([(bo.tube, 20)]).text_at("code") == "too_many"
-    _ = bo.work("2027-02-02", 80)
+    _ = bo.work("2027-02-03", 80)
     _ = bo.contractor.post("/sites/2/notices", ticket_body(none, [(bo.tube, 1)]))
     worlds.also_get(["/sites?limit=1"])
   })

@@ -93,6 +93,14 @@ spec fn may_record(role: Role, kind: Kind) -> Bool {
 pub fn record(edit tx: Tx, site: Site, draft: Draft) -> FullTicket {
   proved require may_record(site.role, draft.kind)
 
+  // Only the office enters a delivery or a pickup that's more than 28 days old.
+  claim before access.editable_tickets(_) {
+    if draft.kind is :delivery | :pickup and site.role is not :office {
+      last calendar.today returned today and today.day_number() - draft.date.day_number() <= 28
+    }
+  }
+
+  check_age(site, draft)
   check_lines(edit tx, draft)
 
   ticket = row.required(tx.execute_one<Ticket>("""
@@ -108,6 +116,20 @@ pub fn record(edit tx: Tx, site: Site, draft: Draft) -> FullTicket {
   check_ceiling(edit tx, site)
 
   FullTicket { ticket: format.Flat(ticket), lines: draft.lines }
+}
+
+const max_days_late = 28
+
+// A count has its pickup's date, so the yard may enter one however old that is.
+fn check_age(site: Site, draft: Draft) {
+  if site.is_office() or draft.kind is not :delivery | :pickup { return }
+  if calendar.day_of(calendar.today()) - calendar.day_of(draft.date) > max_days_late {
+    fail error.new(
+      403,
+      "Only the office can enter a delivery or a pickup that's more than {max_days_late} days old.",
+      code: "backdated",
+    )
+  }
 }
 
 fn check_lines(edit tx: Tx, draft: Draft) {
