@@ -1,30 +1,7 @@
 # Notes
 
 ## Open questions for the owner
-SPEC.md is silent on these. Each says what the program does today.
-
-- **How long is a month?** 28 days, as is usual in hire, and not a calendar month.
-- **Is the notice date itself charged?** No. The delivery day is charged and the day that rent stops
-  isn't, so Monday to Monday is one week. Every piece is charged for at least one day.
-- **What's billed between a notice and the return?** Rent goes on, since the pieces may never come
-  back. Once the yard has counted them, the next invoice credits it back to the notice date. A notice
-  never lapses, however late the pieces come.
-- **When should a piece be billed as lost?** When it's still out 28 days after its notice, or after
-  a pickup that the driver says cleared the site. The service only lists such pieces. They're billed
-  when the office writes them off.
-- **What does a lost piece cost?** Its replacement price, and rent up to the write-off, even if it was
-  under notice.
-- **Should a write-off wait for the yard's count?** It doesn't. Until a pickup is counted, its pieces
-  are held back by number only. So a write-off may be billed at an older batch's prices than the
-  report showed, and too few pieces may be listed as due. The count puts both right, and the next
-  invoice has the difference.
-- **Are the limits on a site's size high enough?** They're at the end of this page. A contractor's own
-  notices count toward the quota. A site at its ceiling can't be wound up until the office has voided
-  some tickets, or replaced several by one.
-- **May a contractor see gaps in ids?** They do. All sites share the counters for sites, tickets and
-  batches, so the gaps show how many others have entered, though not whose or what.
-- **When are invoices issued?** When the office asks for one, and not on a schedule. There's one
-  currency, prices are in whole cents, and there's no tax and no record of payments.
+None.
 
 ## Rules that must always hold
 1. Every piece that was delivered is returned, lost or still out, and only one of those.
@@ -39,6 +16,17 @@ SPEC.md is silent on these. Each says what the program does today.
 8. Only the office can enter a delivery or a pickup that's more than 28 days old.
 
 ## Other rules
+- A month is 28 days, and not a calendar month.
+- The delivery day is charged and the day that rent stops isn't, so Monday to Monday is one week.
+  Every piece is charged for at least one day.
+- Rent goes on between a notice and the return. Once the yard has counted the pieces, the next invoice
+  credits it back to the notice date. A notice never lapses, however late the pieces come.
+- A piece is due as lost when it's still out 28 days after its notice, or after a pickup that the
+  driver says cleared the site. The service only lists such pieces. They're billed when the office
+  writes them off.
+- A lost piece costs its replacement price, and rent up to the write-off, even if it was under notice.
+- Invoices are issued when the office asks for one, and not on a schedule. There's one currency, prices
+  are in whole cents, and there's no tax and no record of payments.
 - Nothing is recorded or billed for a future date. Dates run from 2000 to 2099.
 - A ticket that's entered late or voided is treated as if the record had always been so, and the next
   invoice has the difference. So voiding a delivery moves its returns, notices and write-offs on to
@@ -66,6 +54,9 @@ SPEC.md is silent on these. Each says what the program does today.
 - A write-off takes the pieces that are due as lost, then those with no notice, and then the rest,
   each oldest first. Pieces that a driver has listed and the yard hasn't counted can't be written
   off, and aren't due as lost.
+- A write-off doesn't wait for the yard's count. Until a pickup is counted, its pieces are held back by
+  number only. So a write-off may be billed at an older batch's prices than the report showed, and too
+  few pieces may be listed as due. The count puts both right, and the next invoice has the difference.
 - A notice or a write-off that's entered late is refused unless it has its pieces on its own date, and
   leaves at least that many more under notice, or lost. So pieces that have since come back can't be
   written off.
@@ -75,6 +66,10 @@ SPEC.md is silent on these. Each says what the program does today.
   Invoices are numbered within each site.
 - A price is at most 100,000.00. A ticket has at most 500 lines, of up to 1,000,000 pieces each.
 - A site's quota is 5,000 tickets, 50,000 lines and 10,000,000 pieces delivered, counting voided ones.
-  A full site takes no more deliveries, and notices only from the office.
+  A contractor's own notices count too. A full site takes no more deliveries, and notices only from the
+  office.
 - No site takes a ticket of any kind that would give it more than 10,000 tickets or 100,000 lines.
-  Voided ones don't count toward this ceiling, so voiding makes room.
+  Voided ones don't count toward this ceiling, so voiding makes room. A site at its ceiling can't be
+  wound up until the office has voided some tickets, or replaced several by one.
+- All sites share the counters for sites, tickets and batches, so the gaps in a contractor's ids show
+  how many others have entered, though not whose or what.

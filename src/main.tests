@@ -595,7 +595,6 @@ test "a part that already has a rate of 0 is still listed, delivered and billed"
   })
 }
 
-// NOTES.md asks the owner about this.
 test "a write-off that's billed before the yard's count comes to the listed value after it" {
   with_server(() => {
     job = start_old_job()
