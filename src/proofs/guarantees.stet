@@ -129,10 +129,7 @@ proof fn stays_queued(before: Ledger, change: Change, day: Day) {
 
   lasts_one_ticket(before, change, day)
   pieces.oldest_still_go_first(before, change, day)
-  if change is :notice(listed) {
-    notice_reaches_its_pieces(before, listed, day)
-    pieces.marks_no_later_piece_first(before.pieces, :notice, day, listed)
-  }
+  if change is :notice(listed) { notice_reaches_its_pieces(before, listed, day) }
 }
 
 proof fn notice_adds_waiting(before: [Piece], day: Day, listed: Int) {

@@ -129,19 +129,6 @@ pub proof fn mark_moves(pieces: [Piece], mark: Mark, day: Day, wanted: Int) {
   if pieces.size > 0 { mark_moves(pieces[..pieces.size - 1], mark, day, wanted) }
 }
 
-pub proof fn marks_no_later_piece_first(pieces: [Piece], mark: Mark, day: Day, wanted: Int) {
-  spec now = mark_first(pieces, mark, day, wanted)
-  claim every j in 0..pieces.size {
-    every i in 0..j {
-      if now[j] != pieces[j] and fits(pieces[i], mark, day) {
-        now[i] == marked(pieces[i], mark, day)
-      }
-    }
-  }
-
-  mark_each(pieces, mark, day, wanted)
-}
-
 pub spec fn noticed_gain(mark: Mark, taken: Int) -> Int {
   match mark {
     :notice => taken
@@ -168,9 +155,6 @@ pub proof fn none_noticed(pieces: [Piece], day: Day, wanted: Int) {
       and mark_first(pieces, :pick_up_noticed, day, wanted) == pieces
       and mark_first(pieces, :find_noticed, day, wanted) == pieces
   }
-
-  mark_nothing(pieces, :pick_up_noticed, day, wanted)
-  mark_nothing(pieces, :find_noticed, day, wanted)
 }
 
 pub proof fn starts_in_use(deliveries: [Delivery]) {
@@ -201,7 +185,6 @@ proof fn mark_keeps_order(pieces: [Piece], mark: Mark, day: Day, wanted: Int) {
   claim oldest_went_first(mark_first(pieces, mark, day, wanted))
 
   mark_each(pieces, mark, day, wanted)
-  marks_no_later_piece_first(pieces, mark, day, wanted)
 }
 
 proof fn take_back_keeps_order(ledger: Ledger, count: Int, day: Day) {
@@ -220,6 +203,7 @@ pub proof fn oldest_still_go_first(ledger: Ledger, change: Change, day: Day) {
 
   claim oldest_went_first(after(ledger, change, day).pieces)
 
+  // The prover needs only some of these steps, but they show that each pass keeps the order.
   spec was = ledger.pieces
   match change {
     :notice(count) => mark_keeps_order(was, :notice, day, count)
