@@ -108,37 +108,43 @@ pub fn Batch.mark(edit self, mark: Mark, day: Day, wanted: Size) -> Size {
 
   claim returned_in(@lots) == returned_in(old @lots) + brought_back(mark, wanted - result)
 
-  if not @lots.any(lot => lot.can_take(mark, day)) {
-    proof pieces.mark_nothing(in_lots(@delivery, @lots), mark, day, wanted)
+  first = @lots.find_where(lot => lot.can_take(mark, day)) else {
+    proof pieces.none_can_take(@delivery, @lots, mark, day, wanted)
     return wanted
   }
 
-  var left = wanted, lots = List<Lot>()
-  for at, lot in @lots {
+  // A long history leaves many lots ahead of that one, so they aren't copied.
+  spec was = @lots
+  proof pieces.none_can_take(@delivery, was[..first], mark, day, wanted)
+  rest = @lots.split_off(first)
+  var left = wanted
+  for at, lot in rest {
     invariant left <= wanted
     invariant if @delivery.day <= day {
-      in_lots(@delivery, lots) == mark_first(in_lots(@delivery, @lots[..at]), mark, day, wanted)
-        and left == short(in_lots(@delivery, @lots[..at]), mark, day, wanted)
+      in_lots(@delivery, @lots)
+          == mark_first(in_lots(@delivery, was[..first + at]), mark, day, wanted)
+        and left == short(in_lots(@delivery, was[..first + at]), mark, day, wanted)
     }
 
-    invariant lots.sum(each => each.pieces) == @lots[..at].sum(each => each.pieces)
-    invariant returned_in(lots) == returned_in(@lots[..at]) + brought_back(mark, wanted - left)
+    invariant @lots.sum(each => each.pieces) == was[..first + at].sum(each => each.pieces)
+    invariant returned_in(@lots)
+      == returned_in(was[..first + at]) + brought_back(mark, wanted - left)
 
+    prove was[..first + at + 1] == was[..first + at] + [lot]
     spec piece = pieces.piece_of(@delivery, lot)
     proof pieces.mark_copies(piece, lot.pieces, mark, day, left)
     proof pieces.mark_joined(
-      in_lots(@delivery, @lots[..at]),
+      in_lots(@delivery, was[..first + at]),
       pieces.copies(piece, lot.pieces),
       mark,
       day,
       wanted,
     )
     taken = if lot.can_take(mark, day) { min(left, lot.pieces) } else { 0 }
-    if taken > 0 { lots.push(Lot { ..lot.marked(mark, day), pieces: taken }) }
-    if taken < lot.pieces { lots.push(Lot { ..lot, pieces: lot.pieces - taken }) }
+    if taken > 0 { @lots.push(Lot { ..lot.marked(mark, day), pieces: taken }) }
+    if taken < lot.pieces { @lots.push(Lot { ..lot, pieces: lot.pieces - taken }) }
     left -= taken
   }
 
-  @lots = lots
   left
 }

@@ -15,6 +15,15 @@ pub proof fn mark_nothing(pieces: [Piece], mark: Mark, day: Day, wanted: Int) {
   }
 }
 
+pub proof fn none_can_take(delivery: Delivery, lots: [Lot], mark: Mark, day: Day, wanted: Int) {
+  require every lot in lots { not fits(piece_of(delivery, lot), mark, day) }
+
+  claim fitting(in_lots(delivery, lots), mark, day) == 0
+  claim mark_first(in_lots(delivery, lots), mark, day, wanted) == in_lots(delivery, lots)
+
+  mark_nothing(in_lots(delivery, lots), mark, day, wanted)
+}
+
 pub proof fn mark_copies(piece: Piece, count: Int, mark: Mark, day: Day, wanted: Int) {
   require count >= 0, wanted >= 0
 
