@@ -124,6 +124,6 @@ stock and an invoice's lines. They don't see SQL or JSON, and say nothing of a c
   requests; and that totals fit at the limits.
 - **That any site can be read and billed.** No kind of ticket takes a site past its ceiling, and
   scripts wind up the slowest histories that we know of. At the quota, a report takes about a second,
-  and an invoice of 150,000 lines about seven. At the ceiling, a report takes up to 9 s, and a notice,
-  a write-off or an invoice up to 17 s, during which one core serves nobody else. A request may take
+  and an invoice of 150,000 lines about seven. At the ceiling, a report takes up to 15 s, and a notice,
+  a write-off or an invoice up to 27 s, during which one core serves nobody else. A request may take
   30 s, so `GET /stock` needs a lower `limit` if a page has several such sites.
