@@ -18,6 +18,8 @@ pub data Lot {
   was_left_behind: Bool = false,  // It was still out when a pickup cleared the site.
 }
 
+pub fn Lot.is_under_notice(self) -> Bool { @fate is :out and @notice_on is not none }
+
 const days_to_come_back = 28
 
 // Whether the lot should have come back by now, and so should be billed as lost.
@@ -44,7 +46,7 @@ pub fn Lot.can_take(self, mark: Mark, day: Day) -> Bool {
     :notice | :lose_in_use => @fate is :out and @notice_on is none
     :lose_missing => @is_missing(day)
     :find => @fate is :lost(_)
-    :pick_up_noticed => @fate is :out and @notice_on is not none
+    :pick_up_noticed => @is_under_notice()
     :find_noticed => @fate is :lost(_) and @notice_on is not none
   }
 }
@@ -147,4 +149,35 @@ pub fn Batch.mark(edit self, mark: Mark, day: Day, wanted: Size) -> Size {
   }
 
   left
+}
+
+// Takes the notice off the last `wanted` pieces that are under one, and returns how many it was
+// short.
+pub fn Batch.cancel_notice(edit self, wanted: Size) -> Size {
+  var left = wanted
+  for at in reverse 0..@lots.size {
+    if left == 0 { break }
+    if @lots[at].is_under_notice() {
+      taken = min(left, @lots[at].pieces)
+      put_in_use(edit @lots, at, taken)
+      left -= taken
+    }
+  }
+
+  left
+}
+
+// Frees the last `count` pieces of a lot. They rejoin the next lot if it's just like them, so a
+// cancelled notice doesn't leave the batch split.
+fn put_in_use(edit lots: List<Lot>, at: Size, count: Pieces) {
+  lot = lots[at]
+  freed = Lot { ..lot, pieces: count, notice_on: none }
+  if lots.get(at + 1) is some(next) and Lot { ..next, pieces: count } == freed {
+    lots[at + 1].pieces += count
+    _ = lots.remove(at)
+  } else {
+    lots[at] = freed
+  }
+
+  if count < lot.pieces { lots.insert(at, Lot { ..lot, pieces: lot.pieces - count }) }
 }

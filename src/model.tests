@@ -36,6 +36,12 @@ fn next_back(pieces: [Piece], day: Day, clears_site: Bool) -> Int? {
     else first_piece(pieces, day, piece => piece.fate is :lost(_) and piece.notice_on is none)
 }
 
+// The latest notice goes first, and within it the newest delivery.
+fn next_cancelled(pieces: [Piece]) -> Int? {
+  latest = try pieces.filter(piece => piece.fate is :out).filter_map(piece => piece.notice_on).max()
+  pieces.find_last_where(piece => piece.fate is :out and piece.notice_on == latest)
+}
+
 // Returns how many pieces were surplus.
 pub fn step(edit pieces: List<Piece>, day: Day, change: Change) -> Int {
   var surplus = 0
@@ -44,6 +50,10 @@ pub fn step(edit pieces: List<Piece>, day: Day, change: Change) -> Int {
       at = first_piece(pieces, day, piece => piece.fate is :out and piece.notice_on is none)
         else break
       pieces[at].notice_on = day
+    }
+    :cancelled(count) => for _ in 0..count {
+      at = next_cancelled(pieces) else break
+      pieces[at].notice_on = none
     }
     :returned(count, clears_site) => for _ in 0..count {
       if next_back(pieces, day, clears_site) is some(at) {

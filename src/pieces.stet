@@ -82,6 +82,27 @@ pub spec fn short(pieces: [Piece], mark: Mark, day: Day, wanted: Int) -> Int {
   max(wanted - fitting(pieces, mark, day), 0)
 }
 
+// ## Cancelling notices
+
+pub spec fn is_under_notice(piece: Piece) -> Bool {
+  piece.fate is :out and piece.notice_on is not none
+}
+
+pub spec fn under_notice(pieces: [Piece]) -> Int { pieces.count(piece => is_under_notice(piece)) }
+
+// Takes the notice off the last `wanted` pieces that are under one.
+pub spec fn cancel_last(pieces: [Piece], wanted: Int) -> [Piece] {
+  claim result.size == pieces.size
+
+  last = pieces.last() else return []
+  earlier = pieces[..pieces.size - 1]
+  if wanted > 0 and is_under_notice(last) {
+    cancel_last(earlier, wanted - 1) + [Piece { ..last, notice_on: none }]
+  } else {
+    cancel_last(earlier, wanted) + [last]
+  }
+}
+
 // ## Histories
 
 // Every piece of a part that came to a site, oldest first, and the pieces that nothing accounts
@@ -137,6 +158,7 @@ pub spec fn after(ledger: Ledger, change: Change, day: Day) -> Ledger {
   Ledger { pieces, surplus } = ledger
   match change {
     :notice(count) => Ledger { pieces: mark_first(pieces, :notice, day, count), surplus }
+    :cancelled(count) => Ledger { pieces: cancel_last(pieces, count), surplus }
     :returned(count, true) => take_back(ledger, count, day)
     :returned(count, false) =>
       take_back(take_noticed(ledger, count, day), not_noticed(ledger, count, day), day)

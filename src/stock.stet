@@ -7,6 +7,7 @@ import ./pieces { Ledger, in_batches, in_lots, mark_first, short }
 
 pub type Change =
   | notice(Pieces)
+  | cancelled(Pieces)
   | returned(count: Pieces, clears_site: Bool)
   | written_off(Pieces)
   | cleared
@@ -101,6 +102,7 @@ fn Stock.apply(edit self, change: Change, day: Day) {
   proof pieces.none_noticed(in_batches(@batches), day, counted(change))
   match change {
     :notice(count) => @max_noticed += count - mark_oldest(edit @batches, :notice, day, count)
+    :cancelled(count) => cancel_newest(edit @batches, count)
     :returned(count, clears_site) => {
       var left: Size = count
 
@@ -171,6 +173,15 @@ fn mark_oldest(edit batches: List<Batch>, mark: Mark, day: Day, wanted: Size) ->
   }
 
   left
+}
+
+// Notices cover the oldest pieces first, so the newest that are under notice have the latest one.
+fn cancel_newest(edit batches: List<Batch>, wanted: Size) {
+  var left = wanted
+  for at in reverse 0..batches.size {
+    if left == 0 { break }
+    left = batches[at].cancel_notice(left)
+  }
 }
 
 spec fn same_deliveries(before: [Batch], after: [Batch]) -> Bool {

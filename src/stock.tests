@@ -45,11 +45,39 @@ test "a theft doesn't use up a notice, but writing off overdue pieces does" {
   expect overdue.batches[0].lots[1] == Lot { pieces: 6 }
 }
 
+test "cancelling takes the latest notice first, and within it the newest delivery" {
+  stock = stock_of([(0, 10), (1, 10)], [(5, :notice(4)), (6, :notice(9)), (7, :cancelled(5))])
+  expect stock.batches[0].lots
+    == [Lot { pieces: 4, notice_on: on(5) }, Lot { pieces: 4, notice_on: on(6) }, Lot { pieces: 2 }]
+  expect stock.batches[1].lots == [Lot { pieces: 10 }]
+}
+
+test "cancelling takes the pieces that there are, and none that are back or written off" {
+  changes: List<(Int, Change)> = [
+    (1, :notice(6)),
+    (2, :returned(1, false)),
+    (30, :written_off(2)),
+    (31, :cancelled(9)),
+  ]
+  expect stock_of([(0, 10)], changes).batches[0].lots == [
+    Lot { pieces: 1, fate: :returned(on(2)), notice_on: on(1) },
+    Lot { pieces: 2, fate: :lost(on(30)), notice_on: on(1) },
+    Lot { pieces: 7 },
+  ]
+}
+
 // ## Against a model that follows each piece by itself
 
 type Few = Int where 1 <= it <= 6
 type Week = Int where 0 <= it <= 6
-type Step = deliver(Few) | give_notice(Few) | bring_back(Few, Bool) | lose(Few) | clear
+
+type Step =
+  | deliver(Few)
+  | give_notice(Few)
+  | cancel(Few)
+  | bring_back(Few, Bool)
+  | lose(Few)
+  | clear
 
 fn history_of(steps: [(Week, Step)]) -> (List<(Int, Int)>, List<(Int, Change)>) {
   var loads = List<(Int, Int)>(), changes = List<(Int, Change)>()
@@ -57,6 +85,7 @@ fn history_of(steps: [(Week, Step)]) -> (List<(Int, Int)>, List<(Int, Change)>) 
     match step {
       :deliver(count) => loads.push((week * 7, count))
       :give_notice(count) => changes.push((week * 7, :notice(count)))
+      :cancel(count) => changes.push((week * 7, :cancelled(count)))
       :bring_back(count, clears_site) => changes.push((week * 7, :returned(count, clears_site)))
       :lose(count) => changes.push((week * 7, :written_off(count)))
       :clear => changes.push((week * 7, :cleared))

@@ -91,7 +91,7 @@ proof fn lasts_one_ticket(before: Ledger, change: Change, day: Day) {
     :notice(listed) => notice_reaches_its_pieces(before, listed, day)
     :returned(counted, clears_site) => count_returns_its_pieces(before, counted, clears_site, day)
     :written_off(listed) => write_off_loses_its_pieces(before, listed, day)
-    :cleared => {}
+    :cancelled(_) | :cleared => {}
   }
 }
 
@@ -231,7 +231,7 @@ proof fn ticket_spares(before: Ledger, change: Change, day: Day, noticed_by: Day
       mark_keeps_noticed(first, :lose_in_use, day, not_overdue, noticed_by)
       mark_keeps_noticed(second, :lose_any, day, not_in_use, noticed_by)
     }
-    :cleared => {}
+    :cancelled(_) | :cleared => {}
   }
 }
 

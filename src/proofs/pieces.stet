@@ -233,7 +233,7 @@ pub proof fn oldest_still_go_first(ledger: Ledger, change: Change, day: Day) {
       mark_keeps_order(first, :lose_in_use, day, not_overdue)
       mark_keeps_order(second, :lose_any, day, short(first, :lose_in_use, day, not_overdue))
     }
-    :cleared => {}
+    :cancelled(_) | :cleared => {}
   }
 }
 
