@@ -18,15 +18,39 @@ data History { deliveries: List<Delivery> = [], events: List<Event> = [], uncoun
 data StoredLine is Row { id: Int, ticket_id: Int, line: TicketLine }
 data StoredBatch is Row { id: Int, prices: Prices }
 
+// A site's live tickets, their lines, and each batch's prices.
+data Records { live: List<Ticket>, lines: List<StoredLine>, prices: Map<Int, Prices> }
+
 // Has each part that's on any of the site's live tickets, in the order of their ids.
 pub fn load(edit tx: Tx, site: Site) -> List<PartStock> {
+  replay(read_records(edit tx, site), :still_out)
+}
+
+// What was on the site at that ticket's date and place in the day.
+pub fn load_on_site_before(edit tx: Tx, site: Site, ticket: Ticket) -> List<PartStock> {
+  var records = read_records(edit tx, site)
+  records.live.retain(each => (each.date, turn_of(each)) < (ticket.date, turn_of(ticket)))
+  earlier = Set.of(records.live.map(each => each.id))
+  records.lines.retain(stored => earlier.has(stored.ticket_id))
+  replay(records, :counted_as_listed)
+}
+
+fn read_records(edit tx: Tx, site: Site) -> Records {
   live = tx.all<Ticket>("select * from {access.live_tickets(site)}")
   lines = tx.all<StoredLine>("select * from {access.live_ticket_lines(site)}")
   batches = tx.all<StoredBatch>("select * from {access.batches(site)}")
-  replay(live, lines, Map.of(batches, stored => (stored.id, stored.prices)))
+  Records { live, lines, prices: Map.of(batches, stored => (stored.id, stored.prices)) }
 }
 
-fn replay(live: [Ticket], lines: [StoredLine], prices: Map<Int, Prices>) -> List<PartStock> {
+// A count takes its pickup's place in the day, since that's when the pieces left.
+fn turn_of(ticket: Ticket) -> Int { ticket.pickup_id else ticket.id }
+
+// What to make of a pickup that the yard hasn't counted. Its pieces are billed as still out, but
+// they've left the site.
+type Uncounted = still_out | counted_as_listed
+
+fn replay(records: Records, uncounted: Uncounted) -> List<PartStock> {
+  Records { live, lines, prices } = records
   by_id = Map.of(live, ticket => (ticket.id, ticket))
   counted = Set.of(live.filter_map(ticket => ticket.pickup_id))
 
@@ -35,16 +59,21 @@ fn replay(live: [Ticket], lines: [StoredLine], prices: Map<Int, Prices>) -> List
     ticket = by_id.get(stored.ticket_id) else panic("only the lines of live tickets are read")
     (day, pieces) = (calendar.day_of(ticket.date), stored.line.pieces)
     edit history = histories.get_or_insert(stored.line.part_id, History {})
-
-    // A count takes its pickup's place in the day, since that's when the pieces left.
-    turn = ticket.pickup_id else ticket.id
+    turn = turn_of(ticket)
     match ticket.kind {
       :delivery => {
         agreed = prices.get(stored.id) else panic("each line of a delivery is a batch")
         history.deliveries.push(Delivery { batch_id: stored.id, day, pieces, prices: agreed })
       }
       :notice => history.events.push(Event { day, turn, change: :notice(pieces) })
-      :pickup => if not counted.has(ticket.id) { history.uncounted += pieces }
+      :withdrawal | :failed_collection =>
+        history.events.push(Event { day, turn, change: :cancelled(pieces) })
+      :pickup if counted.has(ticket.id) => {}
+      :pickup => match uncounted {
+        :still_out => history.uncounted += pieces
+        :counted_as_listed =>
+          history.events.push(Event { day, turn, change: :returned(pieces, ticket.clears_site) })
+      }
       :count => {
         pickup = by_id.get(turn) else panic("a pickup isn't voided while its count stands")
         history.events.push(Event { day, turn, change: :returned(pieces, pickup.clears_site) })
@@ -55,7 +84,9 @@ fn replay(live: [Ticket], lines: [StoredLine], prices: Map<Int, Prices>) -> List
 
   // Nobody knows what a clearing left behind until it's counted.
   clearings = live
-    .filter(ticket => ticket.clears_site and counted.has(ticket.id))
+    .filter(
+      ticket => ticket.clears_site and (counted.has(ticket.id) or uncounted is :counted_as_listed)
+    )
     .map(ticket => Event { day: calendar.day_of(ticket.date), turn: ticket.id, change: :cleared })
 
   var parts = histories.map((part_id, history) => PartStock {

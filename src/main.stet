@@ -19,6 +19,7 @@ import ./deliveries
 import ./pickups
 import ./reports
 import ./notices
+import ./cancellations
 import ./losses
 import ./invoices
 import ./guarantees
@@ -36,6 +37,7 @@ fn add_routes(edit router: http.Router<Text>) {
 
   router.with(http.Options { cpu: history_time_limit }, group => {
     notices.add_routes(edit group)
+    cancellations.add_routes(edit group)
     losses.add_routes(edit group)
     reports.add_routes(edit group)
     invoices.add_routes(edit group)

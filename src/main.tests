@@ -629,9 +629,14 @@ fn start_june_job(noticed: Int) -> Job {
   job
 }
 
-fn Job.clear(self, date: Str, lines: [(Int, Int)]) {
+// Enters a pickup that clears the site, and returns its id.
+fn Job.pick_up_last(self, date: Str, lines: [(Int, Int)]) -> Int {
   body = ticket_body(date, lines).replace(`"date"`, `"clears_site":true,"date"`)
-  expect @count(@driver.post("{@site}/pickups", body).int_at("id"), lines).status() == 201
+  @driver.post("{@site}/pickups", body).int_at("id")
+}
+
+fn Job.clear(self, date: Str, lines: [(Int, Int)]) {
+  expect @count(@pick_up_last(date, lines), lines).status() == 201
 }
 
 fn Job.outcome(self) -> Text {
@@ -766,6 +771,136 @@ test "anyone in the office enters older tickets, and the yard counts a pickup of
   })
 }
 
+// ## Cancelled notices
+
+fn Job.withdraw(self, date: Str, lines: [(Int, Int)]) -> Reply {
+  office().post("{@site}/withdrawals", ticket_body(date, lines))
+}
+
+fn Job.fail_to_collect(self, date: Str, lines: [(Int, Int)]) -> Reply {
+  office().post("{@site}/failed-collections", ticket_body(date, lines))
+}
+
+fn is_too_many(reply: Reply) -> Bool {
+  reply.status() == 409 and reply.text_at("code") == "too_many"
+}
+
+fn Job.july_total(self) -> Text { @bill("2026-07-31").json_at("total") }
+
+test "a failed collection puts its pieces back on hire, even if it's entered after they're back" {
+  with_server(() => {
+    job = start_june_job(noticed: 0)
+    all = [(job.tube, 100)]
+    _ = job.backdate_notice("2026-06-01", all)
+    failed = job.fail_to_collect("2026-06-03", all)
+    expect failed.status() == 201
+
+    job.bring_back("2026-07-27", all)
+    expect job.july_total() == "2400.00"
+    _ = job.void(failed.int_at("id"))
+    expect job.july_total() == "-2300.00"
+    expect job.fail_to_collect("2026-06-03", all).status() == 201
+    expect job.july_total() == "2300.00"
+  })
+}
+
+test "a new notice covers withdrawn pieces from its own date" {
+  with_server(() => {
+    job = start_june_job(noticed: 100)
+    _ = job.withdraw("2026-06-10", [(job.tube, 40)])
+    job.bring_back("2026-06-12", [(job.tube, 60)])
+    expect job.backdate_notice("2026-06-29", [(job.tube, 40)]).status() == 201
+    job.bring_back("2026-07-03", [(job.tube, 40)])
+    expect job.july_total() == "720.00"
+  })
+}
+
+test "a withdrawal takes the latest notice first, and records nothing if it's short" {
+  with_server(() => {
+    job = start_june_job(noticed: 30)
+    _ = job.backdate_notice("2026-06-15", [(job.tube, 30)])
+    expect is_too_many(job.withdraw("2026-06-16", [(job.tube, 61)]))
+    expect is_too_many(job.withdraw("2026-06-14", [(job.tube, 31)]))
+    expect is_too_many(job.withdraw("2026-06-16", [(job.tube, 1), (job.board, 1)]))
+    expect office().get("{job.site}/tickets").int_at("items.size") == 3
+
+    expect job.withdraw("2026-06-16", [(job.tube, 40)]).status() == 201
+    job.bring_back("2026-06-29", [(job.tube, 100)])
+    expect job.july_total() == "1040.00"
+  })
+}
+
+test "pieces that are waiting for their count keep their notice" {
+  with_server(() => {
+    job = start_june_job(noticed: 100)
+    pickup_id = job.pick_up("2026-06-10", [(job.tube, 60)])
+    expect is_too_many(job.fail_to_collect("2026-06-10", [(job.tube, 41)]))
+    expect job.fail_to_collect("2026-06-10", [(job.tube, 40)]).status() == 201
+    _ = job.count(pickup_id, [(job.tube, 55)])
+    expect job.stock(["out", "under_notice"]) == [45, 5]
+  })
+}
+
+test "a cancelled notice makes nothing due as lost, and written-off pieces keep theirs" {
+  with_server(() => {
+    job = start_june_job(noticed: 10)
+    _ = job.write_off("2026-07-06", [(job.tube, 4)])
+    expect job.stock(["due_as_lost.pieces"]) == [6]
+    expect is_too_many(job.withdraw("2026-07-07", [(job.tube, 7)]))
+    expect job.withdraw("2026-07-07", [(job.tube, 6)]).status() == 201
+    expect job.stock(["lost", "out", "under_notice", "due_as_lost.pieces"]) == [4, 96, 0, 0]
+  })
+}
+
+test "what a clearing left behind stays due as lost when its notice is withdrawn" {
+  with_server(() => {
+    job = start_june_job(noticed: 100)
+    pickup_id = job.pick_up_last("2026-06-10", [(job.tube, 95)])
+    _ = job.count(pickup_id, [(job.tube, 95)])
+    expect job.withdraw("2026-06-11", [(job.tube, 5)]).status() == 201
+    expect job.stock(["under_notice", "due_as_lost.pieces"]) == [0, 5]
+  })
+}
+
+test "a contractor or a driver cancels a notice only as of today" {
+  with_server(() => {
+    job = start_job()
+    _ = job.deliver("2027-02-01", [(job.tube, 100)])
+    _ = job.backdate_notice("2027-02-08", [(job.tube, 100)])
+    one = [(job.tube, 1)]
+    for (sender, path, kind) in [
+      (job.contractor, "{job.site}/withdrawals", "withdrawal"),
+      (job.driver, "{job.site}/failed-collections", "failed_collection"),
+    ] {
+      reply = sender.post(path, ticket_body(none, one))
+      expect reply.status() == 201 and reply.text_at("kind") == kind
+      expect job.contractor.get("{job.site}/tickets/{reply.int_at("id")}").body == reply.body
+      expect sender.post(path, ticket_body("2027-03-01", one)).status() == 201
+
+      late = sender.post(path, ticket_body("2027-02-28", one))
+      expect late.status() == 403 and late.text_at("code") == "backdated"
+      expect sender.post(path, ticket_body("2027-03-02", one)).text_at("code") == "future_date"
+      expect sender.post(path, ticket_body(none, [])).text_at("code") == "no_lines"
+    }
+
+    bo = add_person("bo", :contractor).client
+    expect bo.post("{job.site}/withdrawals", ticket_body(none, one)).status() == 404
+    expect job.stock(["under_notice"]) == [96]
+  })
+}
+
+test "a withdrawal and a failed collection at once can't both have the same pieces" {
+  with_server(() => {
+    job = start_june_job(noticed: 10)
+    statuses = tasks.map_index(2, i => {
+      path = "{job.site}/{["withdrawals", "failed-collections"][i]}"
+      office().post(path, ticket_body(none, [(job.tube, 7)])).status()
+    })
+
+    expect statuses.sorted() == [201, 409] and job.stock(["under_notice"]) == [3]
+  })
+}
+
 // ## Drawn histories, against the model
 
 // With so few dates, tickets often share one, or are exactly a week or a month apart.
@@ -844,6 +979,8 @@ fn Trial.enter(edit self, take ticket: model.Ticket) {
     }
     :count => @job.count(ticket.pickup_id else panic("a count is of a pickup"), lines)
     :write_off => @job.write_off(date, lines)
+    :withdrawal => @job.withdraw(date, lines)
+    :failed_collection => @job.fail_to_collect(date, lines)
   }
 
   expect reply.status() == if @site.accepts(ticket) { 201 } else { 409 }
@@ -1152,6 +1289,8 @@ fn Job.enter(self, kind: Kind, by_office: Bool, pickup_id: Int) -> Reply {
     :pickup => ("pickups", @driver)
     :count => ("pickups/{pickup_id}/count", @yard)
     :write_off => ("write-offs", office())
+    :withdrawal => ("withdrawals", @contractor)
+    :failed_collection => ("failed-collections", @driver)
   }
 
   client = if by_office { office() } else { sender }
@@ -1179,14 +1318,15 @@ test "no ticket takes a site past its ceiling, and voiding one makes room for an
   with_server(() => {
     job = start_job()
     _ = job.deliver("2027-02-01", [(job.tube, 10)])
+    _ = job.give_notice([(job.tube, 5)])
     pickup_id = job.pick_up(none, [(job.tube, 1)])
     last_id = job.pick_up(none, [(job.tube, 1)])
     if ceiling == "tickets" {
-      add_pickups(10_000 - 3, lines_each: 0)
+      add_pickups(10_000 - 4, lines_each: 0)
     } else {
       for n in 0..25 { _ = add_part("Spare {n}") }
       add_pickups(100_000 / 25 - 1, lines_each: 25)
-      add_pickups(1, lines_each: 25 - 3)
+      add_pickups(1, lines_each: 25 - 4)
     }
 
     ways = Kind.all.flat_map(kind => [(kind, false), (kind, true)])
@@ -1198,7 +1338,7 @@ test "no ticket takes a site past its ceiling, and voiding one makes room for an
     _ = job.void(last_id)
     for (kind, by_office) in ways {
       reply = job.enter(kind, by_office, pickup_id)
-      if kind is :delivery or (kind is :notice and not by_office) {
+      if kind is :delivery or (kind is :notice | :withdrawal and not by_office) {
         expect reply.text_at("code") == "site_full"
       } else {
         expect job.enter(:pickup, by_office, pickup_id).text_at("code") == "site_full"
@@ -1218,6 +1358,8 @@ test "each role is refused the site's routes that aren't its own" {
       ("POST", "pickups", [:driver]),
       ("POST", "pickups/1/count", [:yard]),
       ("POST", "notices", [:contractor]),
+      ("POST", "withdrawals", [:contractor]),
+      ("POST", "failed-collections", [:driver]),
       ("POST", "write-offs", []),
       ("POST", "tickets/1/void", []),
       ("POST", "invoices", []),
@@ -1244,11 +1386,16 @@ test "each role is refused the site's routes that aren't its own" {
 fn set_up_contractor(name: Str) -> Customer {
   job = start_job(name)
   _ = job.deliver("2027-02-01", [(job.tube, 1000)])
+  _ = job.deliver(none, [(job.board, 1000)])
   _ = job.give_notice([(job.tube, 1)])
+  _ = job.backdate_notice("2027-03-01", [(job.tube, 500), (job.board, 500)])
+  _ = job.contractor.post("{job.site}/withdrawals", ticket_body(none, [(job.tube, 1)]))
+  _ = job.fail_to_collect("2027-03-01", [(job.tube, 1), (job.board, 1)])
   job.bring_back(none, [(job.tube, 2)])
   _ = job.write_off(none, [(job.tube, 1)])
   _ = job.bill("2027-02-03")
   _ = job.bill("2027-02-10")
+  _ = job.deliver("2027-02-01", [(job.tube, 1)])  // So there's something left to bill.
   for list in ["tickets", "invoices"] {
     first_page = job.contractor.get("{job.site}/{list}?limit=1")
     _ = job.contractor.get("{job.site}/{list}?after={first_page.text_at("next")}")
@@ -1266,6 +1413,7 @@ fn set_up_contractor(name: Str) -> Customer {
       "/uncounted-pickups",
       "/sites/:site/deliveries",
       "/sites/:site/pickups/*",
+      "/sites/:site/failed-collections",
       "/sites/:site/write-offs",
       "/sites/:site/tickets/:id/void",
       "POST /sites/:site/invoices",
@@ -1279,6 +1427,7 @@ test "each route keeps contractors apart" {
   access_test.run(with_server, set_up_contractor, [
     :shared("GET /parts"),
     :shared_input("POST /sites/:site/notices", "lines.part_id"),
+    :shared_input("POST /sites/:site/withdrawals", "lines.part_id"),
   ])
 }
 
@@ -1288,6 +1437,9 @@ fn Job.work(self, since: Str, pieces: Int) -> Reply {
   notice = ticket_body(none, [(@tube, pieces / 2)])
   keyed = @contractor.with_header("idempotency-key", "notice for {pieces}")
   expect keyed.post("{@site}/notices", notice).status() == 201
+  one_tube = ticket_body(none, [(@tube, 1)])
+  expect @contractor.post("{@site}/withdrawals", one_tube).status() == 201
+  expect @driver.post("{@site}/failed-collections", one_tube).status() == 201
   @bring_back("2027-02-20", [(@tube, pieces / 4)])
   _ = @write_off("2027-02-21", [(@tube, pieces / 8)])
   _ = @pick_up(none, [(@tube, pieces / 16)])

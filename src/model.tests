@@ -142,6 +142,9 @@ pub fn Site.part(self, part_id: Int) -> Part {
     match ticket.kind {
       :delivery => part.pieces.grow_by(listed, Piece { batch_id: ticket.id, came: day })
       :notice => if listed > 0 { _ = step(edit part.pieces, day, :notice(listed)) }
+      :withdrawal | :failed_collection => if listed > 0 {
+        _ = step(edit part.pieces, day, :cancelled(listed))
+      }
       :write_off => if listed > 0 { _ = step(edit part.pieces, day, :written_off(listed)) }
       :pickup => if @count_of(ticket.id) is some(count) {
         counted = count.pieces(part_id)
@@ -160,6 +163,17 @@ pub fn Site.part(self, part_id: Int) -> Part {
   part
 }
 
+// As if the yard had counted just what the driver listed, for each pickup that it hasn't counted.
+fn Site.as_listed(self) -> Site {
+  waiting = @tickets.filter(ticket => ticket.kind is :pickup and @count_of(ticket.id) is none)
+  counts = waiting.map(pickup => Ticket { ..pickup, kind: :count, pickup_id: pickup.id })
+  Site { tickets: @tickets + counts }
+}
+
+fn Part.under_notice(self) -> List<Piece> {
+  @pieces.filter(piece => piece.fate is :out and piece.notice_on is not none)
+}
+
 // The pieces that are out, less the oldest of them if some are waiting at the yard.
 pub fn Part.on_site(self) -> List<Piece> {
   out = @pieces.filter(piece => piece.fate is :out)
@@ -175,7 +189,7 @@ fn gain(before: Part, after: Part, fits: fn(Piece) -> Bool) -> Int {
 }
 
 // A notice or a write-off is accepted only if it has its pieces on its own day, and at least that
-// many more end up under notice, or lost.
+// many more end up under notice, or lost. A cancellation only needs its pieces on its own day.
 pub fn Site.accepts(self, ticket: Ticket) -> Bool {
   with_ticket = Site { tickets: @tickets + [ticket] }
   until_then = Site { tickets: @tickets.filter(each => each.day <= ticket.day) }
@@ -188,6 +202,8 @@ pub fn Site.accepts(self, ticket: Ticket) -> Bool {
       :write_off => out_then.size >= pieces
         and gain(before, after, piece => piece.fate is :lost(_)) >= pieces
         and before.on_site().size >= pieces
+      :withdrawal | :failed_collection =>
+        until_then.as_listed().part(part_id).under_notice().size >= pieces
       :delivery | :pickup | :count => true
     }
   })

@@ -68,7 +68,7 @@ fn part_view(part: PartStock, name: Str) -> PartView {
     part_id: part.part_id,
     name,
     tally: format.Flat(part.stock.tally()),
-    under_notice: part.stock.pieces_where(lot => lot.is_under_notice()),
+    under_notice: part.stock.under_notice(),
     awaiting_count: part.uncounted,
     surplus: part.stock.surplus,
     due_as_lost: part.stock.due_as_lost(calendar.day_of(calendar.today()), part.uncounted),

@@ -192,6 +192,8 @@ pub fn Stock.pieces_where(self, is_counted: fn(Lot) -> Bool) -> Int {
   @batches.sum(each => each.pieces_where(is_counted))
 }
 
+pub fn Stock.under_notice(self) -> Int { @pieces_where(lot => lot.is_under_notice()) }
+
 pub data Tally { delivered: Int, returned: Int, lost: Int, out: Int }
 
 pub fn Stock.tally(self) -> Tally {

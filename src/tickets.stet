@@ -18,7 +18,7 @@ pub fn add_routes(edit router: http.Router<Text>) {
   router.change("POST /sites/:site/tickets/:id/void", void)
 }
 
-pub type Kind = delivery | notice | pickup | count | write_off
+pub type Kind = delivery | notice | pickup | count | write_off | withdrawal | failed_collection
 pub Kind is Json
 pub Kind is Row
 
@@ -81,11 +81,11 @@ pub data Draft {
 data StoredLine is Row { site_id: Int, ticket_id: Int, line: TicketLine }
 
 // The routes' callers are checked against this, so a new route can't let the wrong role in.
-spec fn may_record(role: Role, kind: Kind) -> Bool {
+pub spec fn may_record(role: Role, kind: Kind) -> Bool {
   role is :office or match kind {
-    :delivery | :pickup => role is :driver
+    :delivery | :pickup | :failed_collection => role is :driver
     :count => role is :yard
-    :notice => role is :contractor
+    :notice | :withdrawal => role is :contractor
     :write_off => false
   }
 }
@@ -97,6 +97,13 @@ pub fn record(edit tx: Tx, site: Site, draft: Draft) -> FullTicket {
   claim before access.editable_tickets(_) {
     if draft.kind is :delivery | :pickup and site.role is not :office {
       last calendar.today returned today and today.day_number() - draft.date.day_number() <= 28
+    }
+  }
+
+  // Only the office cancels a notice as of an earlier day.
+  claim before access.editable_tickets(_) {
+    if draft.kind is :withdrawal | :failed_collection and site.role is not :office {
+      last calendar.today returned today and draft.date.day_number() >= today.day_number()
     }
   }
 
@@ -122,8 +129,17 @@ const max_days_late = 28
 
 // A count has its pickup's date, so the yard may enter one however old that is.
 fn check_age(site: Site, draft: Draft) {
-  if site.is_office() or draft.kind is not :delivery | :pickup { return }
-  if calendar.day_of(calendar.today()) - calendar.day_of(draft.date) > max_days_late {
+  if site.is_office() { return }
+  days_late = calendar.day_of(calendar.today()) - calendar.day_of(draft.date)
+  if draft.kind is :withdrawal | :failed_collection and days_late > 0 {
+    fail error.new(
+      403,
+      "Only the office can cancel a notice as of an earlier date.",
+      code: "backdated",
+    )
+  }
+
+  if draft.kind is :delivery | :pickup and days_late > max_days_late {
     fail error.new(
       403,
       "Only the office can enter a delivery or a pickup that's more than {max_days_late} days old.",
@@ -162,8 +178,8 @@ const max_delivered = 10_000_000
 fn winds_up(site: Site, kind: Kind) -> Bool {
   match kind {
     :delivery => false
-    :notice => site.is_office()
-    :pickup | :count | :write_off => true
+    :notice | :withdrawal => site.is_office()
+    :pickup | :count | :write_off | :failed_collection => true
   }
 }
 
