@@ -862,6 +862,21 @@ test "what a clearing left behind stays due as lost when its notice is withdrawn
   })
 }
 
+test "a late notice can't take a withdrawn notice's pieces, until that one is voided" {
+  with_server(() => {
+    job = start_june_job(noticed: 0)
+    first_id = job.backdate_notice("2026-06-08", [(job.tube, 100)]).int_at("id")
+    _ = job.withdraw("2026-06-10", [(job.tube, 40)])
+    expect is_too_many(job.backdate_notice("2026-06-04", [(job.tube, 100)]))
+    expect is_too_many(job.backdate_notice("2026-06-04", [(job.tube, 1)]))
+
+    _ = job.void(first_id)
+    expect job.stock(["under_notice"]) == [0]
+    expect job.backdate_notice("2026-06-04", [(job.tube, 100)]).status() == 201
+    expect job.stock(["under_notice"]) == [60]
+  })
+}
+
 test "a contractor or a driver cancels a notice only as of today" {
   with_server(() => {
     job = start_job()
@@ -921,6 +936,8 @@ type Back = Int where 0 <= it <= 12  // How far back a ticket is among the lates
 type Action =
   | deliver(Age, Load)
   | give_notice(Age, Load)
+  | withdraw(Age, Load)
+  | fail_to_collect(Age, Load)
   | pick_up(Age, Load, Bool)
   | bring_back(Age, Load)
   | count(Back, Load?)  // With no load, the yard agrees with the driver.
@@ -1043,6 +1060,8 @@ fn Trial.act(edit self, action: Action) {
   match action {
     :deliver(age, load) => @enter(@draft(:delivery, age, load))
     :give_notice(age, load) => @enter(@draft(:notice, age, load))
+    :withdraw(age, load) => @enter(@draft(:withdrawal, age, load))
+    :fail_to_collect(age, load) => @enter(@draft(:failed_collection, age, load))
     :pick_up(age, load, clears_site) =>
       @enter(model.Ticket { ..@draft(:pickup, age, load), clears_site })
     :bring_back(age, load) => {
@@ -1144,7 +1163,10 @@ fn Trial.check_batches(self) {
   expect seen == expected
 }
 
-test "the stock and the invoices follow the model through any history" (actions: [Action; 40]) {
+test "the stock and the invoices follow the model through any history" (
+  noticed: Load?,
+  actions: [Action; 40],
+) {
   set_time_limit(10m)
   with_server(() => {
     job = start_job()
@@ -1152,6 +1174,7 @@ test "the stock and the invoices follow the model through any history" (actions:
     var trial = Trial { job, prices: Map.of_pairs([(job.tube, prices), (job.board, prices)]) }
     trial.act(:deliver(:older, :both(6, 6)))
     trial.act(:deliver(:month, :more_tubes(6)))
+    if noticed is some(load) { trial.act(:give_notice(:month, load)) }
     for action in actions {
       trial.act(action)
       trial.check_stock()

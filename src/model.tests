@@ -133,7 +133,12 @@ pub fn Site.count_of(self, pickup_id: Int) -> read Ticket? {
 
 pub fn Site.lists(self, part_id: Int) -> Bool { @tickets.any(ticket => ticket.pieces(part_id) > 0) }
 
-pub data Part { pieces: List<Piece> = [], surplus: Int = 0, uncounted: Int = 0 }
+pub data Part {
+  pieces: List<Piece> = [],
+  cancelled: List<Piece> = [],  // A copy of a piece, as it was, for each time it lost its notice.
+  surplus: Int = 0,
+  uncounted: Int = 0,
+}
 
 pub fn Site.part(self, part_id: Int) -> Part {
   var part = Part {}
@@ -142,8 +147,9 @@ pub fn Site.part(self, part_id: Int) -> Part {
     match ticket.kind {
       :delivery => part.pieces.grow_by(listed, Piece { batch_id: ticket.id, came: day })
       :notice => if listed > 0 { _ = step(edit part.pieces, day, :notice(listed)) }
-      :withdrawal | :failed_collection => if listed > 0 {
-        _ = step(edit part.pieces, day, :cancelled(listed))
+      :withdrawal | :failed_collection => for _ in 0..listed {
+        part.cancelled.push(part.pieces[next_cancelled(part.pieces) else break])
+        _ = step(edit part.pieces, day, :cancelled(1))
       }
       :write_off => if listed > 0 { _ = step(edit part.pieces, day, :written_off(listed)) }
       :pickup => if @count_of(ticket.id) is some(count) {
@@ -184,8 +190,9 @@ pub fn Part.due_as_lost(self, today: Day) -> List<Piece> {
   @on_site().filter(piece => piece.is_missing(today))
 }
 
+// Pieces whose notice was cancelled still count toward it.
 fn gain(before: Part, after: Part, fits: fn(Piece) -> Bool) -> Int {
-  after.pieces.count(fits) - before.pieces.count(fits)
+  (after.pieces + after.cancelled).count(fits) - (before.pieces + before.cancelled).count(fits)
 }
 
 // A notice or a write-off is accepted only if it has its pieces on its own day, and at least that

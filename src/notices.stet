@@ -5,8 +5,7 @@ import server/db { Tx }
 import server/http { Created }
 import server/verbs { Verbs }
 import ./access { At, Customer }
-import ./batch { Lot }
-import ./calendar { WorkDate }
+import ./calendar { Day, WorkDate }
 import ./history { PartStock }
 import ./tickets { Draft, FullTicket, TicketLines }
 
@@ -25,14 +24,15 @@ fn give_notice(at: At<Customer>, edit tx: Tx, new: NewNotice) -> Created<FullTic
   }
 
   // Its effect is measured on the whole history, so a backdated notice can't take a later one's
-  // pieces, or count those that it frees for one. A refusal rolls the ticket back.
+  // pieces, or count those that it frees for one. Pieces count even if their notice is cancelled
+  // later. A refusal rolls the ticket back.
   before = history.load(edit tx, at.site)
   recorded = tickets.record(edit tx, at.site, Draft { kind: :notice, date, lines: new.lines })
   after = history.load(edit tx, at.site)
   for line in new.lines {
     covered = min(
-      gain(before, after, line.part_id, lot => lot.notice_on is not none),
-      gain(before, after, line.part_id, lot => lot.notice_on == calendar.day_of(date)),
+      gain(before, after, line.part_id, _ => true),
+      gain(before, after, line.part_id, day => day == calendar.day_of(date)),
     )
     if covered < line.pieces {
       fail error.conflict(
@@ -45,11 +45,12 @@ fn give_notice(at: At<Customer>, edit tx: Tx, new: NewNotice) -> Created<FullTic
   Created(recorded)
 }
 
-fn gain(before: [PartStock], after: [PartStock], part_id: Int, is_counted: fn(Lot) -> Bool) -> Int {
-  pieces_where(after, part_id, is_counted) - pieces_where(before, part_id, is_counted)
+fn gain(before: [PartStock], after: [PartStock], part_id: Int, is_counted: fn(Day) -> Bool) -> Int {
+  given_notice(after, part_id, is_counted) - given_notice(before, part_id, is_counted)
 }
 
-fn pieces_where(parts: [PartStock], part_id: Int, is_counted: fn(Lot) -> Bool) -> Int {
+// How many pieces were given notice on the days that are counted.
+fn given_notice(parts: [PartStock], part_id: Int, is_counted: fn(Day) -> Bool) -> Int {
   part = parts.first_where(each => each.part_id == part_id) else return 0
-  part.stock.pieces_where(is_counted)
+  part.stock.notices.sum(notice => if is_counted(notice.day) { notice.pieces } else { 0 })
 }

@@ -15,9 +15,13 @@ pub type Change =
 // `turn` puts one day's events in order.
 pub data Event { day: Day, turn: Int, change: Change }
 
+// The pieces that one notice covered, whatever became of them afterward.
+pub data Cover { day: Day, pieces: Int }
+
 pub type Stock {
   pub readonly batches: List<Batch>,  // Oldest first.
   pub readonly surplus: Int = 0,      // Pieces that came back, and that no delivery accounts for.
+  pub readonly notices: List<Cover> = [],
 
   // At most this many pieces have had notice and aren't back. If it's 0, a count needn't look.
   max_noticed: Int = 0,
@@ -101,7 +105,11 @@ fn Stock.apply(edit self, change: Change, day: Day) {
   proof pieces.oldest_still_go_first(ledger_of(self), change, day)
   proof pieces.none_noticed(in_batches(@batches), day, counted(change))
   match change {
-    :notice(count) => @max_noticed += count - mark_oldest(edit @batches, :notice, day, count)
+    :notice(count) => {
+      covered = count - mark_oldest(edit @batches, :notice, day, count)
+      @notices.push(Cover { day, pieces: covered })
+      @max_noticed += covered
+    }
     :cancelled(count) => cancel_newest(edit @batches, count)
     :returned(count, clears_site) => {
       var left: Size = count
