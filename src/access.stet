@@ -73,6 +73,16 @@ pub fn any_site(office: Office, id: Int) -> Site {
   Site { id, caller_id: account_id(office.id), role: :office }
 }
 
+// A driver, or someone in the yard or the office. They may see every site.
+pub check Employee { caller_id: Int, role: Role }
+
+pub fn employee(caller: SignedIn<Text>) -> Employee {
+  if role_of(caller) is :contractor { fail error.forbidden() }
+  Employee { caller_id: account_id(caller.id), role: role_of(caller) }
+}
+
+pub fn Employee.site(self, id: Int) -> Site { Site { id, caller_id: @caller_id, role: @role } }
+
 pub fn Site.is_office(self) -> Bool { @role is :office }
 
 // A caller who has the duty D at the site that the path names. Another contractor's site gets 404,

@@ -26,6 +26,11 @@ pub fn load(edit tx: Tx, site: Site) -> List<PartStock> {
   replay(read_records(edit tx, site), :still_out)
 }
 
+// What's on the site, so without the pieces that are waiting at the yard.
+pub fn load_on_site(edit tx: Tx, site: Site) -> List<PartStock> {
+  replay(read_records(edit tx, site), :counted_as_listed)
+}
+
 // What was on the site at that ticket's date and place in the day.
 pub fn load_on_site_before(edit tx: Tx, site: Site, ticket: Ticket) -> List<PartStock> {
   var records = read_records(edit tx, site)

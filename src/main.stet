@@ -20,6 +20,7 @@ import ./pickups
 import ./reports
 import ./notices
 import ./cancellations
+import ./collections
 import ./losses
 import ./invoices
 import ./guarantees
@@ -38,6 +39,7 @@ fn add_routes(edit router: http.Router<Text>) {
   router.with(http.Options { cpu: history_time_limit }, group => {
     notices.add_routes(edit group)
     cancellations.add_routes(edit group)
+    collections.add_routes(edit group)
     losses.add_routes(edit group)
     reports.add_routes(edit group)
     invoices.add_routes(edit group)

@@ -787,13 +787,28 @@ fn is_too_many(reply: Reply) -> Bool {
 
 fn Job.july_total(self) -> Text { @bill("2026-07-31").json_at("total") }
 
+data PartSeen { part_id: Int, pieces: Int, since: Text }
+data CollectionSeen is json.Json { site_id: Int, parts: List<PartSeen> }
+
+// The site's parts on the collection list, or none if it isn't listed.
+fn Job.collection(self) -> List<PartSeen>? {
+  items = json.decode<List<CollectionSeen>>(@driver.get("/collections").json_at("items"))
+  items.first_where(item => "/sites/{item.site_id}" == @site).map(item => copy item.parts)
+}
+
+fn Job.listed(self) -> Text {
+  seen = @collection() else return "not listed"
+  seen.map(part => "{part.pieces} since {part.since}").join(", ")
+}
+
 test "a failed collection puts its pieces back on hire, even if it's entered after they're back" {
   with_server(() => {
     job = start_june_job(noticed: 0)
     all = [(job.tube, 100)]
     _ = job.backdate_notice("2026-06-01", all)
+    expect job.listed() == "100 since 2026-06-01"
     failed = job.fail_to_collect("2026-06-03", all)
-    expect failed.status() == 201
+    expect failed.status() == 201 and job.listed() == "not listed"
 
     job.bring_back("2026-07-27", all)
     expect job.july_total() == "2400.00"
@@ -825,6 +840,7 @@ test "a withdrawal takes the latest notice first, and records nothing if it's sh
     expect office().get("{job.site}/tickets").int_at("items.size") == 3
 
     expect job.withdraw("2026-06-16", [(job.tube, 40)]).status() == 201
+    expect job.listed() == "20 since 2026-06-08"
     job.bring_back("2026-06-29", [(job.tube, 100)])
     expect job.july_total() == "1040.00"
   })
@@ -834,9 +850,13 @@ test "pieces that are waiting for their count keep their notice" {
   with_server(() => {
     job = start_june_job(noticed: 100)
     pickup_id = job.pick_up("2026-06-10", [(job.tube, 60)])
+    expect job.listed() == "40 since 2026-06-08"
     expect is_too_many(job.fail_to_collect("2026-06-10", [(job.tube, 41)]))
     expect job.fail_to_collect("2026-06-10", [(job.tube, 40)]).status() == 201
+    expect job.listed() == "not listed"
+
     _ = job.count(pickup_id, [(job.tube, 55)])
+    expect job.listed() == "5 since 2026-06-08"
     expect job.stock(["out", "under_notice"]) == [45, 5]
   })
 }
@@ -845,7 +865,7 @@ test "a cancelled notice makes nothing due as lost, and written-off pieces keep 
   with_server(() => {
     job = start_june_job(noticed: 10)
     _ = job.write_off("2026-07-06", [(job.tube, 4)])
-    expect job.stock(["due_as_lost.pieces"]) == [6]
+    expect job.stock(["due_as_lost.pieces"]) == [6] and job.listed() == "6 since 2026-06-08"
     expect is_too_many(job.withdraw("2026-07-07", [(job.tube, 7)]))
     expect job.withdraw("2026-07-07", [(job.tube, 6)]).status() == 201
     expect job.stock(["lost", "out", "under_notice", "due_as_lost.pieces"]) == [4, 96, 0, 0]
@@ -856,9 +876,14 @@ test "what a clearing left behind stays due as lost when its notice is withdrawn
   with_server(() => {
     job = start_june_job(noticed: 100)
     pickup_id = job.pick_up_last("2026-06-10", [(job.tube, 95)])
+    expect job.listed() == "not listed"
     _ = job.count(pickup_id, [(job.tube, 95)])
+    expect job.listed() == "not listed"
+
     expect job.withdraw("2026-06-11", [(job.tube, 5)]).status() == 201
     expect job.stock(["under_notice", "due_as_lost.pieces"]) == [0, 5]
+    _ = job.backdate_notice("2026-06-12", [(job.tube, 5)])
+    expect job.listed() == "5 since 2026-06-12"
   })
 }
 
@@ -873,7 +898,7 @@ test "a late notice can't take a withdrawn notice's pieces, until that one is vo
     _ = job.void(first_id)
     expect job.stock(["under_notice"]) == [0]
     expect job.backdate_notice("2026-06-04", [(job.tube, 100)]).status() == 201
-    expect job.stock(["under_notice"]) == [60]
+    expect job.stock(["under_notice"]) == [60] and job.listed() == "60 since 2026-06-04"
   })
 }
 
@@ -913,6 +938,67 @@ test "a withdrawal and a failed collection at once can't both have the same piec
     })
 
     expect statuses.sorted() == [201, 409] and job.stock(["under_notice"]) == [3]
+  })
+}
+
+// ## The collection list
+
+test "a notice after an uncounted pickup is listed in full" {
+  with_server(() => {
+    job = start_june_job(noticed: 0)
+    _ = job.pick_up("2026-06-10", [(job.tube, 60)])
+    _ = job.backdate_notice("2026-06-11", [(job.tube, 40)])
+    expect job.listed() == "40 since 2026-06-11"
+  })
+}
+
+test "what a clearing left behind is listed only under a notice that's later than the last clearing" {
+  with_server(() => {
+    job = start_june_job(noticed: 0)
+    job.clear("2026-06-10", [(job.tube, 90)])
+    _ = job.backdate_notice("2026-06-10", [(job.tube, 3)])
+    expect job.listed() == "not listed"
+    _ = job.backdate_notice("2026-06-11", [(job.tube, 7)])
+    expect job.listed() == "7 since 2026-06-11"
+
+    // A load that came on the day of a clearing wasn't left behind by it.
+    _ = job.deliver("2026-06-12", [(job.tube, 2)])
+    _ = job.backdate_notice("2026-06-12", [(job.tube, 2)])
+    expect job.listed() == "9 since 2026-06-11"
+    clearing_id = job.pick_up_last("2026-06-12", [])
+    expect job.listed() == "2 since 2026-06-12"
+    _ = job.void(clearing_id)
+    expect job.listed() == "9 since 2026-06-11"
+  })
+}
+
+test "the list pages through just the sites that have something to collect, for all but contractors" {
+  with_server(() => {
+    first = start_job()
+    bo = add_person("bo", :contractor)
+    lines = [(first.board, 3), (first.tube, 5)]
+    for id in 2..=7 {
+      job = Job { ..first, site: add_site("Plot {id}", bo), contractor: bo.client }
+      _ = job.deliver(none, lines)
+      _ = job.give_notice(lines)
+      if id is 3 | 4 | 7 { job.bring_back(none, lines) }
+      if id == 6 { job.bring_back(none, [(job.tube, 5)]) }
+    }
+
+    page = first.driver.get("/collections?limit=2")
+    expect ["size", "0.site_id", "1.site_id"].map(field => page.int_at("items.{field}"))
+      == [2, 2, 5]
+    expect [0, 1].map(at => page.text_at("items.0.parts.{at}.name"))
+      == ["ann's tube", "ann's board"]
+    last = first.yard.get("/collections?limit=1&after={page.text_at("next")}")
+    expect last.body
+      == `{"items":[{"site_id":6,"name":"Plot 6","parts":[{"part_id":2,"name":"ann's board","pieces":3,"since":"2027-03-01"}]}]}`
+
+    expect bo.client.get("/collections").status() == 403
+    for query in ["limit=0", "limit=101", "after=nonsense"] {
+      expect office().get("/collections?{query}").status()
+        == office().get("/sites?{query}").status()
+    }
   })
 }
 
@@ -1120,6 +1206,15 @@ fn Trial.check_stock(self) {
   }
 }
 
+fn Trial.check_collection(self) {
+  expected = [@job.tube, @job.board].filter_map(part_id => {
+    notices = @site.to_collect(part_id)
+    notices.min().map(since => PartSeen { part_id, pieces: notices.size, since: date_text(since) })
+  })
+
+  expect @job.collection() == if expected.is_empty() { none } else { some(expected) }
+}
+
 // What the batches report says of one piece.
 data PieceView { part_id: Int, came: Text, prices: Prices, lot: LotSeen }
 data LotSeen { pieces: Int, status: Text, notice_on: Text? = none, rent_stopped_on: Text? = none }
@@ -1179,6 +1274,7 @@ test "the stock and the invoices follow the model through any history" (
       trial.act(action)
       trial.check_stock()
       trial.check_batches()
+      trial.check_collection()
       unbilled = money_at(job.contractor.get("{job.site}/unbilled"), "total")
       expect trial.billed + unbilled == trial.owed(trial.today)
     }
@@ -1433,6 +1529,7 @@ fn set_up_contractor(name: Str) -> Customer {
       "/parts/:id/prices",
       "POST /sites",
       "/stock",
+      "/collections",
       "/uncounted-pickups",
       "/sites/:site/deliveries",
       "/sites/:site/pickups/*",

@@ -180,6 +180,15 @@ fn Part.under_notice(self) -> List<Piece> {
   @pieces.filter(piece => piece.fate is :out and piece.notice_on is not none)
 }
 
+// The notice date of each piece that's to be collected.
+pub fn Site.to_collect(self, part_id: Int) -> List<Day> {
+  @as_listed().part(part_id).under_notice().filter_map(piece => {
+    given = try piece.notice_on
+    is_new = @tickets.all(ticket => not ticket.clears_site or ticket.day < given)
+    if is_new or not piece.is_left { some(given) } else { none }
+  })
+}
+
 // The pieces that are out, less the oldest of them if some are waiting at the yard.
 pub fn Part.on_site(self) -> List<Piece> {
   out = @pieces.filter(piece => piece.fate is :out)

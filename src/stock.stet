@@ -22,6 +22,7 @@ pub type Stock {
   pub readonly batches: List<Batch>,  // Oldest first.
   pub readonly surplus: Int = 0,      // Pieces that came back, and that no delivery accounts for.
   pub readonly notices: List<Cover> = [],
+  last_cleared_on: Day? = none,
 
   // At most this many pieces have had notice and aren't back. If it's 0, a count needn't look.
   max_noticed: Int = 0,
@@ -130,7 +131,10 @@ fn Stock.apply(edit self, change: Change, day: Day) {
       under_notice = mark_oldest(edit @batches, :lose_in_use, day, not_missing)
       _ = mark_oldest(edit @batches, :lose_any, day, under_notice)
     }
-    :cleared => leave_behind(edit @batches, day)
+    :cleared => {
+      leave_behind(edit @batches, day)
+      @last_cleared_on = day
+    }
   }
 }
 
@@ -201,6 +205,24 @@ pub fn Stock.pieces_where(self, is_counted: fn(Lot) -> Bool) -> Int {
 }
 
 pub fn Stock.under_notice(self) -> Int { @pieces_where(lot => lot.is_under_notice()) }
+
+// `since` is the earliest of the pieces' notices.
+pub data Waiting { pieces: Int, since: Day }
+
+// What a driver should come for, if anything.
+pub fn Stock.to_collect(self) -> Waiting? {
+  lots = @batches.flat_map(each => each.lots.filter(lot => @is_to_collect(lot)))
+  since = try lots.filter_map(lot => lot.notice_on).min()
+  Waiting { pieces: lots.sum(lot => lot.pieces), since }
+}
+
+// A driver has already looked for what a clearing left behind, so it takes a new notice to send
+// another.
+fn Stock.is_to_collect(self, lot: Lot) -> Bool {
+  notice = lot.notice_on else return false
+  was_looked_for = lot.was_left_behind and @last_cleared_on is some(cleared) and notice <= cleared
+  lot.fate is :out and not was_looked_for
+}
 
 pub data Tally { delivered: Int, returned: Int, lost: Int, out: Int }
 
