@@ -168,6 +168,8 @@ pub fn editable_tickets(site: Site) -> sql.Writable<Tickets, sql.Everyone> {
 // Those that haven't been voided.
 pub fn live_tickets(site: Site) -> sql.Rows<Tickets> { tickets(site).where("voided_at is null") }
 
+pub fn all_tickets(_: Employee) -> sql.Rows<Tickets> { Tickets.rows().read_only() }
+
 // Every site's, for those who work through them.
 pub fn uncounted_pickups(caller: SignedIn<Text>) -> sql.Rows<Tickets> {
   if role_of(caller) is :contractor { fail error.forbidden() }

@@ -74,16 +74,18 @@ fn main() {
 
   // Up to four cores serve requests. They share what's created above, and the database's
   // connections. Each has its own copy of anything that's created inside this call.
-  cores.each(config.core_count(port), _ => {
-    with Db = opened, settings.Given = settings.give(yard_zone) {
-      http.serve(
-        host,
-        port,
-        http_config,
-        request => access.sign_in(request, admin_token),
-        http.json_errors,
-        add_routes,
-      )
-    }
-  })
+  with collections.Cache = collections.Answers() {
+    cores.each(config.core_count(port), _ => {
+      with Db = opened, settings.Given = settings.give(yard_zone) {
+        http.serve(
+          host,
+          port,
+          http_config,
+          request => access.sign_in(request, admin_token),
+          http.json_errors,
+          add_routes,
+        )
+      }
+    })
+  }
 }

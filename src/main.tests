@@ -1002,6 +1002,27 @@ test "the list pages through just the sites that have something to collect, for 
   })
 }
 
+test "the list reaches a site that's behind more finished jobs than one search reads" {
+  with_server(() => {
+    first = start_job()
+    with db.Pool = db.new_pool(), Db = test_db.of_scene() {
+      db.transaction(tx => tx.execute("""
+        with added as (
+          insert into site (name, contractor_id) select 'Done', 2 from generate_series(1, 501)
+          returning id)
+        insert into ticket (site_id, kind, date, recorded_by)
+        select id, 'notice', '2027-02-01', 1 from added
+        """))
+    }
+
+    bo = add_person("bo", :contractor)
+    job = Job { ..first, site: add_site("Mill Lane", bo), contractor: bo.client }
+    _ = job.deliver(none, [(job.tube, 5)])
+    _ = job.give_notice([(job.tube, 5)])
+    expect job.listed() == "5 since 2027-03-01"
+  })
+}
+
 // ## Drawn histories, against the model
 
 // With so few dates, tickets often share one, or are exactly a week or a month apart.

@@ -32,3 +32,25 @@ with serve(0) as first, serve(1) as second:
     assert [each["number"] for each in invoices] == list(range(1, len(invoices) + 1))
     assert sum(each["total"] for each in invoices) == owed, (invoices, owed)
     assert first.ok(f"{site}/unbilled")["lines"] == []
+
+    # Each copy remembers what's to be collected, and has to see what the other has entered.
+    def listed():
+        lists = [server.ok("/collections")["items"] for server in (first, second)]
+        return [sum(item["parts"][0]["pieces"] for item in items) for items in lists]
+
+    def cancel(turn):
+        server, route = [(first, "withdrawals"), (second, "failed-collections")][turn % 2]
+        status, reply = server.call(f"{site}/{route}", ticket(0, [(tube, 3)]))
+        assert status == 201 or reply["code"] == "too_many", (status, reply)
+        listed()
+        return reply.get("id")
+
+    first.ok(f"{site}/deliveries", ticket(1, [(tube, 10)]))
+    first.ok(f"{site}/notices", ticket(1, [(tube, 10)]))
+    assert listed() == [10, 10]
+    with ThreadPoolExecutor(6) as pool:
+        entered = [id for id in pool.map(cancel, range(6)) if id]
+
+    assert len(entered) == 3 and listed() == [1, 1]
+    second.ok(f"{site}/tickets/{entered[0]}/void", {})
+    assert listed() == [4, 4]
