@@ -2,7 +2,7 @@
 // and lost in dribs and drabs, it splits into lots, whose pieces all have the same history.
 import ./calendar { Day }
 import ./money { Prices }
-import ./pieces { in_lots, mark_first, short }
+import ./pieces { cancel_last, in_lots, mark_first, short, under_notice }
 
 pub type Pieces = Int where 1 <= it <= 1_000_000
 
@@ -154,9 +154,34 @@ pub fn Batch.mark(edit self, mark: Mark, day: Day, wanted: Size) -> Size {
 // Takes the notice off the last `wanted` pieces that are under one, and returns how many it was
 // short.
 pub fn Batch.cancel_notice(edit self, wanted: Size) -> Size {
+  claim @delivery == old @delivery and returned_in(@lots) == returned_in(old @lots)
+  claim in_lots(@delivery, @lots) == cancel_last(in_lots(@delivery, old @lots), wanted)
+  claim result == max(wanted - under_notice(in_lots(@delivery, old @lots)), 0)
+
+  spec was = @lots
   var left = wanted
   for at in reverse 0..@lots.size {
-    if left == 0 { break }
+    invariant at <= @lots.size and @lots[..at] == was[..at]
+    invariant in_lots(@delivery, @lots[at..]) == cancel_last(in_lots(@delivery, was[at..]), wanted)
+    invariant left == max(wanted - under_notice(in_lots(@delivery, was[at..])), 0)
+    invariant @lots.sum(each => each.pieces) == @delivery.pieces
+    invariant returned_in(@lots) == returned_in(was)
+
+    spec done = in_lots(@delivery, was[at + 1..])
+    if left == 0 {
+      proof pieces.cancel_joined(in_lots(@delivery, was[..at + 1]), done, wanted)
+      prove in_lots(@delivery, was) == in_lots(@delivery, was[..at + 1]) + done
+      prove in_lots(@delivery, @lots)
+        == in_lots(@delivery, @lots[..at + 1]) + in_lots(@delivery, @lots[at + 1..])
+      break
+    }
+
+    spec piece = pieces.piece_of(@delivery, was[at])
+    prove in_lots(@delivery, was[at..]) == pieces.copies(piece, was[at].pieces) + done
+    prove in_lots(@delivery, @lots[at..])
+      == pieces.copies(piece, was[at].pieces) + in_lots(@delivery, @lots[at + 1..])
+    proof pieces.cancel_copies(piece, was[at].pieces, left)
+    proof pieces.cancel_joined(pieces.copies(piece, was[at].pieces), done, wanted)
     if @lots[at].is_under_notice() {
       taken = min(left, @lots[at].pieces)
       put_in_use(edit @lots, at, taken)
@@ -170,14 +195,41 @@ pub fn Batch.cancel_notice(edit self, wanted: Size) -> Size {
 // Frees the last `count` pieces of a lot. They rejoin the next lot if it's just like them, so a
 // cancelled notice doesn't leave the batch split.
 fn put_in_use(edit lots: List<Lot>, at: Size, count: Pieces) {
+  proved require at < lots.size and lots[at].fate is :out and count <= lots[at].pieces
+
+  spec was = (old lots)[at]
+  claim at <= lots.size and lots[..at] == (old lots)[..at]
+  claim lots.sum(each => each.pieces) == (old lots).sum(each => each.pieces)
+  claim returned_in(lots) == returned_in(old lots)
+  claim every delivery: Delivery {
+    piece = pieces.piece_of(delivery, was)
+    in_lots(delivery, lots[at..])
+      == pieces.copies(piece, was.pieces - count)
+        + pieces.copies(pieces.in_use(piece), count)
+        + in_lots(delivery, (old lots)[at + 1..])
+  }
+
   lot = lots[at]
   freed = Lot { ..lot, pieces: count, notice_on: none }
   if lots.get(at + 1) is some(next) and Lot { ..next, pieces: count } == freed {
     lots[at + 1].pieces += count
     _ = lots.remove(at)
+    prove every delivery: Delivery {
+      in_lots(delivery, lots[at..])
+        == in_lots(delivery, [freed]) + in_lots(delivery, (old lots)[at + 1..])
+    } by {
+      prove lots[at..] == [lots[at]] + (old lots)[at + 2..]
+      prove (old lots)[at + 1..] == [(old lots)[at + 1]] + (old lots)[at + 2..]
+      pieces.copies_add_up(pieces.piece_of(delivery, freed), count, (old lots)[at + 1].pieces)
+    }
   } else {
     lots[at] = freed
+    prove lots[at..] == [freed] + (old lots)[at + 1..]
   }
 
-  if count < lot.pieces { lots.insert(at, Lot { ..lot, pieces: lot.pieces - count }) }
+  if count < lot.pieces {
+    spec rest = lots[at..]
+    lots.insert(at, Lot { ..lot, pieces: lot.pieces - count })
+    prove lots[at..] == [lots[at]] + rest
+  }
 }

@@ -4,7 +4,9 @@ part proofs/guarantees
 
 import ./batch { Delivery, Mark, Pieces }
 import ./calendar { Day }
-import ./pieces { Ledger, Piece, after, after_all, is_in_use, is_lost, is_out, is_overdue }
+import ./pieces {
+  Ledger, Piece, after, after_all, is_in_use, is_lost, is_out, is_overdue, is_queued,
+}
 import ./stock { Change, Event }
 
 // ## Counts and write-offs
@@ -153,10 +155,14 @@ pub proof fn notice_reaches_its_pieces(before: Ledger, listed: Pieces, day: Day)
   notice_counts(before.pieces, day, listed)
 }
 
-// No ticket that's later in the history changes a piece's delivery or its notice, or anything about
-// one that has come back.
+// No ticket that's later in the history changes a piece's delivery, or anything about one that has
+// come back. Only a cancellation changes its notice, and only while it's out.
 pub proof fn record_lasts(before: Ledger, later: [Event]) {
-  claim lasts(before.pieces, after_all(before, later).pieces)
+  claim lasts(
+    before.pieces,
+    after_all(before, later).pieces,
+    later.any(event => event.change is :cancelled(_)),
+  )
 
   if later.last() is some(last) {
     record_lasts(before, later[..later.size - 1])
@@ -164,10 +170,13 @@ pub proof fn record_lasts(before: Ledger, later: [Event]) {
   }
 }
 
-pub spec fn lasts(before: [Piece], now: [Piece]) -> Bool {
+pub spec fn lasts(before: [Piece], now: [Piece], has_cancellation: Bool) -> Bool {
   now.size == before.size and every at, was in before {
     now[at].delivery == was.delivery
-      and (was.notice_on is none or now[at].notice_on == was.notice_on)
+      and (was.notice_on is none
+        or now[at].notice_on == was.notice_on
+        or (has_cancellation and was.fate is :out))
+      and (was.fate is :out or now[at].fate is not :out)
       and (was.fate is not :returned(_) or now[at] == was)
   }
 }
@@ -227,7 +236,7 @@ pub proof fn noticed_come_back_first(
 
   always_queued(deliveries, earlier, day)
   count_returns_its_pieces(before, counted, clears_site, day)
-  pieces.oldest_still_go_first(before, :returned(counted, clears_site), day)
+  pieces.stays_queued(before, :returned(counted, clears_site), day)
 }
 
 pub spec fn is_by_age(deliveries: [Delivery]) -> Bool {
@@ -243,8 +252,8 @@ pub spec fn is_by_day(events: [Event], until: Day) -> Bool {
 }
 
 // Rule 3, from a notice to the end of the history. If N pieces are under notice once it's given,
-// the next N that come back stop their rent by its date. Each later write-off may use up some of
-// the N.
+// the next N that come back stop their rent by its date. Each later write-off or cancellation may
+// use up as many of the N as it lists.
 pub proof fn notice_is_honored(deliveries: [Delivery], events: [Event], at: Size, listed: Pieces) {
   require at < events.size
 
@@ -252,8 +261,7 @@ pub proof fn notice_is_honored(deliveries: [Delivery], events: [Event], at: Size
   spec (day, later) = (history[at].day, history[at + 1..])
   spec before = after_all(pieces.delivered(stock.by_age(deliveries)), history[..at])
   spec reached = min(listed, before.pieces.count(piece => is_in_use(piece, day)))
-  spec promised =
-    waiting(before.pieces, day) + reached - later.sum(event => written_off(event.change))
+  spec promised = waiting(before.pieces, day) + reached - later.sum(event => used_up(event.change))
   spec came_back = later.sum(event => stock.counted(event.change))
 
   claim if history[at].change == :notice(listed) {
@@ -281,6 +289,68 @@ pub spec fn had_notice(piece: Piece, day: Day) -> Bool {
   piece.notice_on is some(given) and given <= day
 }
 
-pub spec fn written_off(change: Change) -> Int {
-  if change is :written_off(count) { count } else { 0 }
+pub spec fn used_up(change: Change) -> Int {
+  if change is :written_off(count) | :cancelled(count) { count } else { 0 }
+}
+
+// ## Cancelled notices
+
+// A cancellation frees just as many pieces as it lists, or all that are out and under notice if
+// that's fewer. They keep no trace of the notice, and nothing else changes.
+pub proof fn cancelling_frees_its_pieces(before: Ledger, listed: Pieces, day: Day) {
+  spec now = after(before, :cancelled(listed), day)
+
+  claim pieces.under_notice(now.pieces) == max(pieces.under_notice(before.pieces) - listed, 0)
+  claim now.surplus == before.surplus
+  claim now.pieces.size == before.pieces.size and every at, was in before.pieces {
+    now.pieces[at] == was
+      or (was.fate is :out and now.pieces[at] == Piece { ..was, notice_on: none })
+  }
+
+  pieces.cancel_moves(before.pieces, listed)
+  pieces.cancel_each(before.pieces, listed)
+}
+
+// No piece loses its notice while another is left out under a later one, or from a newer delivery.
+pub proof fn latest_notice_is_cancelled_first(
+  deliveries: [Delivery],
+  earlier: [Event],
+  listed: Pieces,
+  day: Day,
+) {
+  require is_by_age(deliveries), is_by_day(earlier, day)
+
+  spec before = after_all(pieces.delivered(deliveries), earlier)
+  spec now = after(before, :cancelled(listed), day)
+  claim every kept in now.pieces {
+    every at, was in before.pieces {
+      if kept.fate is :out and kept.notice_on is some(standing) and now.pieces[at] != was {
+        was.notice_on is some(cancelled)
+          and standing <= cancelled
+          and kept.delivery.day <= was.delivery.day
+      }
+    }
+  }
+
+  always_queued(deliveries, earlier, day)
+  pieces.cancel_each(before.pieces, listed)
+}
+
+// If the next ticket cancels all that a notice covered, it's as if neither had been entered.
+pub proof fn cancelling_undoes_a_notice(
+  deliveries: [Delivery],
+  earlier: [Event],
+  listed: Pieces,
+  given: Day,
+  cancelled: Day,
+) {
+  require is_by_age(deliveries), is_by_day(earlier, given)
+
+  spec before = after_all(pieces.delivered(deliveries), earlier)
+  claim if listed <= before.pieces.count(piece => is_in_use(piece, given)) {
+    after(after(before, :notice(listed), given), :cancelled(listed), cancelled) == before
+  }
+
+  always_queued(deliveries, earlier, given)
+  cancel_undoes_mark(before.pieces, given, listed)
 }

@@ -90,14 +90,17 @@ pub spec fn is_under_notice(piece: Piece) -> Bool {
 
 pub spec fn under_notice(pieces: [Piece]) -> Int { pieces.count(piece => is_under_notice(piece)) }
 
+pub spec fn in_use(piece: Piece) -> Piece { Piece { ..piece, notice_on: none } }
+
 // Takes the notice off the last `wanted` pieces that are under one.
 pub spec fn cancel_last(pieces: [Piece], wanted: Int) -> [Piece] {
   claim result.size == pieces.size
+  claim if wanted == 0 { result == pieces }
 
   last = pieces.last() else return []
   earlier = pieces[..pieces.size - 1]
   if wanted > 0 and is_under_notice(last) {
-    cancel_last(earlier, wanted - 1) + [Piece { ..last, notice_on: none }]
+    cancel_last(earlier, wanted - 1) + [in_use(last)]
   } else {
     cancel_last(earlier, wanted) + [last]
   }
@@ -189,6 +192,24 @@ pub spec fn oldest_went_first(all: [Piece]) -> Bool {
         }
     }
   }
+}
+
+// The pieces that are out stand in the order of their notices, and those with none come last. So
+// they fall overdue in that order, and none is ahead of a piece that was written off under notice.
+pub spec fn is_queued(all: [Piece], until: Day) -> Bool {
+  oldest_went_first(all) and every j in 0..all.size {
+    (if all[j].notice_on is some(given) { all[j].delivery.day <= given <= until })
+      and every i in 0..j {
+        if all[i].fate is :out { may_follow(all[j], all[i]) }
+      }
+  }
+}
+
+pub spec fn may_follow(newer: Piece, older: Piece) -> Bool {
+  (older.was_left_behind or not newer.was_left_behind)
+    and if newer.notice_on is some(given) {
+      newer.fate is :out and older.notice_on is some(earlier) and earlier <= given
+    }
 }
 
 // How many pieces have had notice, and are still out or billed as lost.

@@ -3,7 +3,7 @@
 import ./batch { Batch, Delivery, Lot, Mark, Pieces }
 import ./calendar { Day }
 import ./money { Money }
-import ./pieces { Ledger, in_batches, in_lots, mark_first, short }
+import ./pieces { Ledger, cancel_last, in_batches, in_lots, mark_first, short }
 
 pub type Change =
   | notice(Pieces)
@@ -68,6 +68,9 @@ pub fn replay(deliveries: [Delivery], events: [Event]) -> Stock {
     invariant all_returned(stock.batches) + stock.surplus
       == in_order[..at].sum(each => counted(each.change))
     invariant stock.batches.map(each => each.delivery) == oldest_first
+    invariant if at < in_order.size {
+      pieces.is_queued(in_batches(stock.batches), in_order[at].day)
+    }
 
     stock.apply(event.change, event.day)
   }
@@ -98,12 +101,15 @@ pub fn by_turn(events: [Event]) -> List<Event> {
 }
 
 fn Stock.apply(edit self, change: Change, day: Day) {
+  proved require pieces.is_queued(in_batches(@batches), day)
+
+  claim pieces.is_queued(in_batches(@batches), day)
   claim ledger_of(self) == pieces.after(ledger_of(old self), change, day)
   claim @batches.map(each => each.delivery) == (old @batches).map(each => each.delivery)
   claim all_returned(@batches) + @surplus
     == all_returned(old @batches) + old @surplus + counted(change)
 
-  proof pieces.oldest_still_go_first(ledger_of(self), change, day)
+  proof pieces.stays_queued(ledger_of(self), change, day)
   proof pieces.none_noticed(in_batches(@batches), day, counted(change))
   match change {
     :notice(count) => {
@@ -189,9 +195,30 @@ fn mark_oldest(edit batches: List<Batch>, mark: Mark, day: Day, wanted: Size) ->
 
 // Notices cover the oldest pieces first, so the newest that are under notice have the latest one.
 fn cancel_newest(edit batches: List<Batch>, wanted: Size) {
+  claim in_batches(batches) == cancel_last(in_batches(old batches), wanted)
+  claim all_returned(batches) == all_returned(old batches)
+  claim same_deliveries(old batches, batches)
+  claim pieces.count_noticed(in_batches(batches)) <= pieces.count_noticed(in_batches(old batches))
+
+  spec was = batches
+  proof pieces.cancel_moves(in_batches(was), wanted)
   var left = wanted
   for at in reverse 0..batches.size {
-    if left == 0 { break }
+    invariant same_deliveries(was, batches) and batches[..at] == was[..at]
+    invariant in_batches(batches[at..]) == cancel_last(in_batches(was[at..]), wanted)
+    invariant left == max(wanted - pieces.under_notice(in_batches(was[at..])), 0)
+
+    spec done = in_batches(was[at + 1..])
+    if left == 0 {
+      proof pieces.cancel_joined(in_batches(was[..at + 1]), done, wanted)
+      prove in_batches(was) == in_batches(was[..at + 1]) + done
+      prove in_batches(batches) == in_batches(batches[..at + 1]) + in_batches(batches[at + 1..])
+      break
+    }
+
+    spec next = in_lots(was[at].delivery, was[at].lots)
+    prove in_batches(was[at..]) == next + done
+    proof pieces.cancel_joined(next, done, wanted)
     left = batches[at].cancel_notice(left)
   }
 }

@@ -81,30 +81,18 @@ proof fn notice_counts(before: [Piece], day: Day, listed: Int) {
 
 proof fn lasts_one_ticket(before: Ledger, change: Change, day: Day) {
   spec now = after(before, change, day).pieces
-  claim lasts(before.pieces, now)
+  claim lasts(before.pieces, now, change is :cancelled(_))
   claim every at, was in before.pieces {
     (now[at].fate is not :out or was.fate is :out)
-      and (change is :notice(_) or now[at].notice_on == was.notice_on)
+      and (change is :notice(_) | :cancelled(_) or now[at].notice_on == was.notice_on)
   }
 
   match change {
     :notice(listed) => notice_reaches_its_pieces(before, listed, day)
     :returned(counted, clears_site) => count_returns_its_pieces(before, counted, clears_site, day)
     :written_off(listed) => write_off_loses_its_pieces(before, listed, day)
-    :cancelled(_) | :cleared => {}
-  }
-}
-
-// The pieces that are out stand in the order of their notices, and those with none come last.
-spec fn is_queued(all: [Piece], until: Day) -> Bool {
-  pieces.oldest_went_first(all) and every j in 0..all.size {
-    if all[j].notice_on is some(given) {
-      all[j].delivery.day <= given <= until and every i in 0..j {
-        if all[i].fate is :out and all[j].fate is :out {
-          all[i].notice_on is some(earlier) and earlier <= given
-        }
-      }
-    }
+    :cancelled(listed) => cancelling_frees_its_pieces(before, listed, day)
+    :cleared => {}
   }
 }
 
@@ -116,20 +104,10 @@ proof fn always_queued(deliveries: [Delivery], events: [Event], until: Day) {
   if events.last() is some(last) {
     spec earlier = events[..events.size - 1]
     always_queued(deliveries, earlier, last.day)
-    stays_queued(after_all(pieces.delivered(deliveries), earlier), last.change, last.day)
+    pieces.stays_queued(after_all(pieces.delivered(deliveries), earlier), last.change, last.day)
   } else {
     pieces.starts_in_use(deliveries)
   }
-}
-
-proof fn stays_queued(before: Ledger, change: Change, day: Day) {
-  require is_queued(before.pieces, day)
-
-  claim is_queued(after(before, change, day).pieces, day)
-
-  lasts_one_ticket(before, change, day)
-  pieces.oldest_still_go_first(before, change, day)
-  if change is :notice(listed) { notice_reaches_its_pieces(before, listed, day) }
 }
 
 proof fn notice_adds_waiting(before: [Piece], day: Day, listed: Int) {
@@ -158,6 +136,18 @@ proof fn mark_keeps_noticed(before: [Piece], mark: Mark, day: Day, wanted: Int, 
 
   if before.size > 0 {
     mark_keeps_noticed(before[..before.size - 1], mark, day, wanted, noticed_by)
+  }
+}
+
+proof fn cancel_keeps_noticed(before: [Piece], wanted: Int, noticed_by: Day) {
+  require wanted >= 0
+
+  spec now = pieces.cancel_last(before, wanted)
+  claim spared(now, noticed_by) == spared(before, noticed_by)
+  claim waiting(now, noticed_by) >= waiting(before, noticed_by) - wanted
+
+  if before.last() is some(last) {
+    cancel_keeps_noticed(before[..before.size - 1], pieces.left_after(last, wanted), noticed_by)
   }
 }
 
@@ -205,7 +195,7 @@ proof fn ticket_spares(before: Ledger, change: Change, day: Day, noticed_by: Day
   claim spared(now, noticed_by)
     >= spared(was, noticed_by) + min(stock.counted(change), waiting(was, noticed_by))
   claim spared(now, noticed_by) + waiting(now, noticed_by)
-    >= spared(was, noticed_by) + waiting(was, noticed_by) - written_off(change)
+    >= spared(was, noticed_by) + waiting(was, noticed_by) - used_up(change)
 
   match change {
     :notice(listed) => mark_keeps_noticed(was, :notice, day, listed, noticed_by)
@@ -231,7 +221,8 @@ proof fn ticket_spares(before: Ledger, change: Change, day: Day, noticed_by: Day
       mark_keeps_noticed(first, :lose_in_use, day, not_overdue, noticed_by)
       mark_keeps_noticed(second, :lose_any, day, not_in_use, noticed_by)
     }
-    :cancelled(_) | :cleared => {}
+    :cancelled(listed) => cancel_keeps_noticed(was, listed, noticed_by)
+    :cleared => {}
   }
 }
 
@@ -244,7 +235,7 @@ proof fn spares_in_the_end(deliveries: [Delivery], history: [Event], at: Int, en
   spec (day, later) = (history[at].day, history[at + 1..end])
   spec was = after_all(pieces.delivered(deliveries), history[..at + 1]).pieces
   spec now = after_all(pieces.delivered(deliveries), history[..end]).pieces
-  spec promised = waiting(was, day) - later.sum(event => written_off(event.change))
+  spec promised = waiting(was, day) - later.sum(event => used_up(event.change))
   claim spared(now, day) + waiting(now, day) >= spared(was, day) + promised
   claim spared(now, day)
     >= spared(was, day) + min(promised, later.sum(event => stock.counted(event.change)))
@@ -254,5 +245,19 @@ proof fn spares_in_the_end(deliveries: [Delivery], history: [Event], at: Int, en
     spares_in_the_end(deliveries, history, at, end - 1)
     always_queued(deliveries, earlier, last.day)
     ticket_spares(after_all(pieces.delivered(deliveries), earlier), last.change, last.day, day)
+  }
+}
+
+proof fn cancel_undoes_mark(before: [Piece], day: Day, listed: Int) {
+  require listed >= 0, pieces.oldest_went_first(before)
+
+  spec reached = min(listed, before.count(piece => is_in_use(piece, day)))
+  claim pieces.cancel_last(pieces.mark_first(before, :notice, day, listed), reached) == before
+
+  if before.last() is some(last) {
+    spec earlier = before[..before.size - 1]
+    cancel_undoes_mark(earlier, day, listed)
+    prove pieces.fitting(earlier, :notice, day) == earlier.count(piece => is_in_use(piece, day))
+    prove if last.notice_on is not none { earlier.count(piece => is_in_use(piece, day)) == 0 }
   }
 }

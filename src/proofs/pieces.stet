@@ -166,6 +166,68 @@ pub proof fn none_noticed(pieces: [Piece], day: Day, wanted: Int) {
   }
 }
 
+pub proof fn cancel_joined(front: [Piece], back: [Piece], wanted: Int) {
+  require wanted >= 0
+
+  claim cancel_last(front + back, wanted)
+    == cancel_last(front, max(wanted - under_notice(back), 0)) + cancel_last(back, wanted)
+
+  if back.last() is some(last) {
+    cancel_joined(front, back[..back.size - 1], left_after(last, wanted))
+  }
+}
+
+pub spec fn left_after(last: Piece, wanted: Int) -> Int {
+  if wanted > 0 and is_under_notice(last) { wanted - 1 } else { wanted }
+}
+
+pub proof fn copies_add_up(piece: Piece, first: Int, second: Int) {
+  require first >= 0, second >= 0
+
+  claim copies(piece, first + second) == copies(piece, first) + copies(piece, second)
+}
+
+pub proof fn cancel_copies(piece: Piece, count: Int, wanted: Int) {
+  require count >= 0, wanted >= 0
+
+  spec taken = if is_under_notice(piece) { min(wanted, count) } else { 0 }
+  claim under_notice(copies(piece, count)) == if is_under_notice(piece) { count } else { 0 }
+  claim cancel_last(copies(piece, count), wanted)
+    == copies(piece, count - taken) + copies(in_use(piece), taken)
+
+  if count > 0 { cancel_copies(piece, count - 1, left_after(piece, wanted)) }
+}
+
+pub proof fn cancel_moves(pieces: [Piece], wanted: Int) {
+  require wanted >= 0
+
+  claim under_notice(cancel_last(pieces, wanted)) == max(under_notice(pieces) - wanted, 0)
+  claim count_noticed(cancel_last(pieces, wanted)) <= count_noticed(pieces)
+
+  if pieces.last() is some(last) {
+    cancel_moves(pieces[..pieces.size - 1], left_after(last, wanted))
+  }
+}
+
+pub proof fn cancel_each(pieces: [Piece], wanted: Int) {
+  require wanted >= 0
+
+  spec now = cancel_last(pieces, wanted)
+  claim every at, was in pieces {
+    now[at] == was or (is_under_notice(was) and now[at] == in_use(was))
+  }
+
+  claim every j in 0..pieces.size {
+    every i in 0..j {
+      if is_under_notice(now[j]) { now[i] == pieces[i] }
+    }
+  }
+
+  if pieces.last() is some(last) {
+    cancel_each(pieces[..pieces.size - 1], left_after(last, wanted))
+  }
+}
+
 pub proof fn starts_in_use(deliveries: [Delivery]) {
   require every i in 0..deliveries.size {
     every j in i..deliveries.size { deliveries[i].day <= deliveries[j].day }
@@ -173,6 +235,7 @@ pub proof fn starts_in_use(deliveries: [Delivery]) {
 
   spec all = delivered(deliveries).pieces
   claim oldest_went_first(all) and count_noticed(all) == 0
+  claim every piece in all { piece.notice_on is none and not piece.was_left_behind }
   claim every piece in all {
     deliveries.last() is some(last) and piece.delivery.day <= last.day
   }
@@ -182,7 +245,7 @@ pub proof fn starts_in_use(deliveries: [Delivery]) {
 
 // A written-off piece is only found once the pieces that are ahead of it have been picked up.
 proof fn mark_keeps_order(pieces: [Piece], mark: Mark, day: Day, wanted: Int) {
-  require wanted >= 0, oldest_went_first(pieces)
+  require wanted >= 0, is_queued(pieces, day), mark is not :leave_behind
   require if mark is :find and wanted > 0 {
     every piece in pieces { not fits(piece, :pick_up, day) }
   }
@@ -191,15 +254,15 @@ proof fn mark_keeps_order(pieces: [Piece], mark: Mark, day: Day, wanted: Int) {
     every piece in pieces { not fits(piece, :pick_up_noticed, day) }
   }
 
-  claim oldest_went_first(mark_first(pieces, mark, day, wanted))
+  claim is_queued(mark_first(pieces, mark, day, wanted), day)
 
   mark_each(pieces, mark, day, wanted)
 }
 
 proof fn take_back_keeps_order(ledger: Ledger, count: Int, day: Day) {
-  require count >= 0, oldest_went_first(ledger.pieces)
+  require count >= 0, is_queued(ledger.pieces, day)
 
-  claim oldest_went_first(take_back(ledger, count, day).pieces)
+  claim is_queued(take_back(ledger, count, day).pieces, day)
 
   spec picked_up = mark_first(ledger.pieces, :pick_up, day, count)
   mark_keeps_order(ledger.pieces, :pick_up, day, count)
@@ -207,10 +270,10 @@ proof fn take_back_keeps_order(ledger: Ledger, count: Int, day: Day) {
   mark_keeps_order(picked_up, :find, day, short(ledger.pieces, :pick_up, day, count))
 }
 
-pub proof fn oldest_still_go_first(ledger: Ledger, change: Change, day: Day) {
-  require oldest_went_first(ledger.pieces)
+pub proof fn stays_queued(ledger: Ledger, change: Change, day: Day) {
+  require is_queued(ledger.pieces, day)
 
-  claim oldest_went_first(after(ledger, change, day).pieces)
+  claim is_queued(after(ledger, change, day).pieces, day)
 
   // The prover needs only some of these steps, but they show that each pass keeps the order.
   spec was = ledger.pieces
@@ -233,7 +296,8 @@ pub proof fn oldest_still_go_first(ledger: Ledger, change: Change, day: Day) {
       mark_keeps_order(first, :lose_in_use, day, not_overdue)
       mark_keeps_order(second, :lose_any, day, short(first, :lose_in_use, day, not_overdue))
     }
-    :cancelled(_) | :cleared => {}
+    :cancelled(count) => cancel_each(was, count)
+    :cleared => {}
   }
 }
 
