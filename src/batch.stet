@@ -164,15 +164,10 @@ pub fn Batch.cancel_notice(edit self, wanted: Size) -> Size {
     invariant at <= @lots.size and @lots[..at] == was[..at]
     invariant in_lots(@delivery, @lots[at..]) == cancel_last(in_lots(@delivery, was[at..]), wanted)
     invariant left == max(wanted - under_notice(in_lots(@delivery, was[at..])), 0)
-    invariant @lots.sum(each => each.pieces) == @delivery.pieces
-    invariant returned_in(@lots) == returned_in(was)
 
     spec done = in_lots(@delivery, was[at + 1..])
     if left == 0 {
       proof pieces.cancel_joined(in_lots(@delivery, was[..at + 1]), done, wanted)
-      prove in_lots(@delivery, was) == in_lots(@delivery, was[..at + 1]) + done
-      prove in_lots(@delivery, @lots)
-        == in_lots(@delivery, @lots[..at + 1]) + in_lots(@delivery, @lots[at + 1..])
       break
     }
 

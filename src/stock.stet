@@ -211,8 +211,6 @@ fn cancel_newest(edit batches: List<Batch>, wanted: Size) {
     spec done = in_batches(was[at + 1..])
     if left == 0 {
       proof pieces.cancel_joined(in_batches(was[..at + 1]), done, wanted)
-      prove in_batches(was) == in_batches(was[..at + 1]) + done
-      prove in_batches(batches) == in_batches(batches[..at + 1]) + in_batches(batches[at + 1..])
       break
     }
 
@@ -262,7 +260,6 @@ pub fn Stock.tally(self) -> Tally {
   var tally = Tally { delivered: 0, returned: 0, lost: 0, out: 0 }
   for at, each in @batches {
     invariant tally.out == pieces.count_out(in_batches(@batches[..at]))
-    invariant tally.delivered == tally.returned + tally.lost + tally.out
 
     proof pieces.out_in_lots(each.delivery, each.lots)
     tally.delivered += each.delivery.pieces

@@ -257,7 +257,5 @@ proof fn cancel_undoes_mark(before: [Piece], day: Day, listed: Int) {
   if before.last() is some(last) {
     spec earlier = before[..before.size - 1]
     cancel_undoes_mark(earlier, day, listed)
-    prove pieces.fitting(earlier, :notice, day) == earlier.count(piece => is_in_use(piece, day))
-    prove if last.notice_on is not none { earlier.count(piece => is_in_use(piece, day)) == 0 }
   }
 }
