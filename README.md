@@ -51,6 +51,9 @@ A driver's `date` may be at most 28 days before today, and an earlier one gets 4
 | `GET /parts`, `/sites`, `/sites/:site` | Everyone | |
 | `POST /sites/:site/deliveries` | Driver | `date` and `lines`. Each line becomes a batch |
 | `POST /sites/:site/notices` | Contractor | `lines`, and from the office a `date` |
+| `POST /sites/:site/withdrawals` | Contractor | The same. Cancels the notice on pieces that are being kept after all |
+| `GET /collections` | Driver, yard | The sites that have something to collect, with each part's `pieces` and `since`, their earliest notice |
+| `POST /sites/:site/failed-collections` | Driver | Like a withdrawal, for pieces that weren't ready |
 | `POST /sites/:site/pickups` | Driver | `date`, `lines`, and `clears_site` if nothing is left there |
 | `GET /uncounted-pickups` | Driver, yard | What the yard has still to count |
 | `POST /sites/:site/pickups/:id/count` | Yard | The `lines` that really came back |
@@ -77,9 +80,13 @@ src/guarantees.stet proves what follows for a contractor.
   written off. Unless the pickup clears the site, no piece without notice is counted as back while one
   with notice is out or written off.
 - **Notices (3).** A notice for N pieces gives its date to N that are out and not yet under notice, or
-  to all of them if there are fewer. No ticket that's later in the history changes that date. Of the
+  to all of them if there are fewer. No later ticket changes that date, except by cancelling it. Of the
   pieces that are out, those under notice come back first, earliest notice first. Once back, even after
   a write-off, they're charged for no day from their notice on, apart from the one-day minimum.
+- **Cancelled notices (3, 9).** A withdrawal or a failed collection for N pieces takes the notice off N
+  that are out and under notice, or off all of them if there are fewer. It leaves none under a later
+  notice, or from a newer delivery, than one that it took. The pieces keep no trace of that notice for
+  a bill to go by, and nothing else changes, so none is returned or lost.
 - **Write-offs.** A write-off for N pieces loses N that are out, or all of them if there are fewer, on
   its own date. It takes overdue pieces first, and pieces under a recent notice last.
 - **Due as lost.** The number and value are those of the pieces that are still out 28 days after their
@@ -91,9 +98,10 @@ src/guarantees.stet proves what follows for a contractor.
   price of what's been written off. That's true of the whole site, and of each batch.
 
 For every route, it's also proved that only the office writes an invoice or a write-off, that a
-contractor can record no ticket but a notice (6), and that only the office records a delivery or a
-pickup that's more than 28 days old (8). That takes the caller's role and the yard's date on trust, and
-covers the tickets that go through `tickets.record`. No other file may write one.
+contractor can record no ticket but a notice or a withdrawal (6), that only the office records a
+delivery or a pickup that's more than 28 days old (8), and that only the office cancels a notice as of
+an earlier day. That takes the caller's role and the yard's date on trust, and covers the tickets that
+go through `tickets.record`. No other file may write one.
 
 The proofs of the billing start from lists of deliveries, events and billed lines, and end at the
 stock and an invoice's lines. They don't see SQL or JSON, and say nothing of a call that overflows.
@@ -108,10 +116,15 @@ stock and an invoice's lines. They don't see SQL or JSON, and say nothing of a c
 ### Only tested
 - **From stored tickets to the proved code, and from its answers to replies.** One test draws
   histories of 40 steps through the routes, with late and voided tickets, clearings, price changes and
-  invoices at odd times. After each step it compares the stock, the batches, and the invoices plus
-  what's unbilled with a model that follows each piece. It also checks that a notice or a write-off is
-  refused just when there are too few pieces for it. Telling which counts are of a clearing (7) is part
-  of this.
+  invoices at odd times. After each step it compares the stock, the batches, the collection list, and
+  the invoices plus what's unbilled with a model that follows each piece. It also checks that a notice,
+  a cancellation or a write-off is refused just when there are too few pieces for it. Telling which
+  counts are of a clearing (7) is part of this.
+- **The collection list,** with its pages, and that it's never out of date. Each copy of the server
+  keeps every site's answer in memory, and replays a site again only once a ticket has been entered or
+  voided there. So restart the servers if you restore the database from a backup. Behind 2,000 finished
+  jobs of 20 tickets each, the first read after a start takes about a second. Later ones only count the
+  tickets, in about 40 ms.
 - **Keeping contractors apart (6).** One test tries each route on another contractor's data. Another
   runs the service with and without a second contractor's busy site, and compares the first one's
   replies byte for byte. That has two limits:
@@ -125,5 +138,6 @@ stock and an invoice's lines. They don't see SQL or JSON, and say nothing of a c
 - **That any site can be read and billed.** No kind of ticket takes a site past its ceiling, and
   scripts wind up the slowest histories that we know of. At the quota, a report takes about a second,
   and an invoice of 150,000 lines about seven. At the ceiling, a report takes up to 15 s, and a notice,
-  a write-off or an invoice up to 27 s, during which one core serves nobody else. A request may take
-  30 s, so `GET /stock` needs a lower `limit` if a page has several such sites.
+  a cancellation, a write-off or an invoice up to 27 s, during which one core serves nobody else. A
+  request may take 30 s, so `GET /stock` needs a lower `limit` if a page has several such sites. If
+  several have changed, `GET /collections` may need a retry, which goes on from where it stopped.
