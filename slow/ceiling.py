@@ -9,6 +9,9 @@ RETURNS = 4_900
 def wind_up(server, site, parts, rent):
     """One piece of each part is still out, under notice since yesterday and written off today."""
     server.timed(f"{site}/notices", ticket(1, [(part, 1) for part in parts]))
+    server.timed("/collections")
+    withdrawal = server.timed(f"{site}/withdrawals", ticket(0, [(part, 1) for part in parts]))
+    server.ok(f"{site}/tickets/{withdrawal['id']}/void", {})  # The write-off needs the room.
     server.timed(f"{site}/write-offs", ticket(0, [(part, 1) for part in parts]))
     assert all(part["out"] == 0 for part in server.timed(f"{site}/stock")["parts"])
     server.timed(f"{site}/batches")
