@@ -1,7 +1,9 @@
 # Notes
 
 ## Open questions for the owner
-None.
+- Should an invoice that was issued before a part was renamed show the new name? The ticket asks for it
+  "in the billing", but rule 5 says that an invoice never changes. So for now it keeps the name that it
+  was issued with, even a mistyped one. What's unbilled and every later invoice have the new name.
 
 ## Rules that must always hold
 1. Every piece that was delivered is returned, lost or still out, and only one of those.
@@ -18,6 +20,8 @@ None.
 8. Only the office can enter a delivery or a pickup that's more than 28 days old.
 9. A piece whose notice is cancelled is billed as if it had never had that notice. Cancelling returns
    no piece and loses none.
+10. Renaming a part changes no count of pieces, and no amount that I owe.
+11. No two parts have the same name at once, and only the office renames one.
 
 ## Other rules
 - A month is 28 days, and not a calendar month.
@@ -40,6 +44,11 @@ None.
 - A ticket and its lines never change, and are never deleted. It can only be voided, once. A site
   keeps its contractor.
 - A batch keeps the prices that its part had when the delivery was entered.
+- A part's name has 1 to 100 characters, and is compared exactly, so "Tube" and "tube" are two names.
+  A renamed part's old name is free at once.
+- The price list, the stock, the collection list and what's unbilled give a part's present name. An
+  invoice gives the name that it had when the invoice was issued, even on a credit for an earlier one.
+  The part's id is the same on both.
 - New prices are refused if one or two of the daily, weekly and monthly rates are 0. To leave a period
   out, give it the highest price. All three at 0 is a free part, and a replacement price may be 0.
   Parts and batches that already have a rate of 0 keep it, and their hire is free.
