@@ -228,3 +228,16 @@ pub fn editable_invoice_lines(site: Site) -> sql.Writable<InvoiceLines, sql.Ever
 
   InvoiceLines.rows().restrict_to("site_id = {site.id}")
 }
+
+pub type InvoiceParts {}
+InvoiceParts is tables.Shared { name = "invoice_part" }
+
+pub fn invoice_parts(site: Site) -> sql.Rows<InvoiceParts> {
+  InvoiceParts.rows().read_only().where("site_id = {site.id}")
+}
+
+pub fn editable_invoice_parts(site: Site) -> sql.Writable<InvoiceParts, sql.Everyone> {
+  proved require site.role is :office
+
+  InvoiceParts.rows().restrict_to("site_id = {site.id}")
+}

@@ -182,5 +182,41 @@ pub Migrations is db.Schema {
 
     // The admin signs in with a setting, so no route could revoke a token that was stored for it.
     db.step("clear_admin_token", "update account set token_hash = null where id = 1"),
+
+    // What each invoice called its parts. An older build would show their present names instead.
+    db.step(
+      "create_invoice_part",
+      """
+        create table invoice_part (
+          site_id bigint not null,
+          invoice_number bigint not null,
+          part_id bigint not null references part,
+          name text not null,
+          foreign key (site_id, invoice_number) references invoice,
+          primary key (site_id, invoice_number, part_id))
+        """,
+    ).block_rollback(),
+
+    // An older build that's still serving can't issue an invoice from here on, so the next step
+    // misses none. Checking each line's part would add seconds to the largest invoice.
+    db_rules.on_insert(
+      "invoice_comes_with_names",
+      "invoice",
+      "exists (select 1 from invoice_part where site_id = new.site_id and invoice_number = new.number)",
+    ),
+
+    // No part could be renamed until now, so each invoice was issued with these names.
+    db.step(
+      "fill_invoice_part",
+      """
+        insert into invoice_part (site_id, invoice_number, part_id, name)
+        select distinct invoice_line.site_id, invoice_line.invoice_number, part.id, part.name
+        from invoice_line
+        join ticket_line on ticket_line.id = invoice_line.batch_id
+        join part on part.id = ticket_line.part_id
+        """,
+    ),
+    db_rules.on_update("invoice_part_is_final", "invoice_part", "false"),
+    db_rules.on_delete("invoice_part_is_kept", "invoice_part", "false"),
   ]
 }

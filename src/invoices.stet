@@ -30,6 +30,9 @@ data FullInvoice is Json { invoice: format.Flat<Invoice>, lines: List<LineView> 
 data NewInvoice is Json { through: WorkDate? = none }
 data StoredLine is Row { site_id: Int, invoice_number: Int, line: Line }
 
+// An invoice keeps the names that it was issued with, since a part can be renamed.
+data StoredPart is Row { site_id: Int, invoice_number: Int, part_id: Id<Parts>, name: Text }
+
 fn issue(at: At<OfficeOnly>, edit tx: Tx, new: NewInvoice) -> Created<FullInvoice> {
   site = at.site
   through = calendar.today_or_earlier(new.through)
@@ -51,7 +54,19 @@ fn issue(at: At<OfficeOnly>, edit tx: Tx, new: NewInvoice) -> Created<FullInvoic
   stored = lines.map(line => StoredLine { site_id: site.id, invoice_number: number, line })
   _ = tx.insert_all(access.editable_invoice_lines(site), stored)
 
-  Created(FullInvoice { invoice: format.Flat(invoice), lines: describe(edit tx, site, lines) })
+  views = describe(edit tx, site, lines)
+  names = Map.of(views, view => (view.batch.value.part_id, view.batch.value.part))
+  _ = tx.insert_all(
+    access.editable_invoice_parts(site),
+    names.map((part_id, name) => StoredPart {
+      site_id: site.id,
+      invoice_number: number,
+      part_id,
+      name,
+    }),
+  )
+
+  Created(FullInvoice { invoice: format.Flat(invoice), lines: views })
 }
 
 fn unbilled(edit tx: Tx, site: Site, through: WorkDate) -> List<Line> {
@@ -74,8 +89,18 @@ fn show_invoice(at: At<Customer>, edit tx: Tx, number: Int) -> FullInvoice {
   lines = tx.all<Line>(
     "select * from {access.invoice_lines(at.site)} where invoice_number = {number} order by id"
   )
+  stored = tx.all<StoredPart>(
+    "select * from {access.invoice_parts(at.site)} where invoice_number = {number}"
+  )
+  names = Map.of(stored, part => (part.part_id, copy part.name))
 
-  FullInvoice { invoice: format.Flat(invoice), lines: describe(edit tx, at.site, lines) }
+  var views = describe(edit tx, at.site, lines)
+  for edit view in views {
+    edit label = view.batch.value
+    label.part = names.get(label.part_id) else panic("an invoice names each of its parts")
+  }
+
+  FullInvoice { invoice: format.Flat(invoice), lines: views }
 }
 
 data Unbilled is Json { through: Date, total: Money, lines: List<LineView> }
@@ -97,6 +122,7 @@ data LineView is Json {
   amount: Money,
 }
 
+// Gives each part its present name.
 fn describe(edit tx: Tx, site: Site, lines: [Line]) -> List<LineView> {
   found = tx.all<BatchLabel>("""
     select ticket_line.id as batch_id, part.id as part_id, part.name as part, ticket.date as delivered_on

@@ -1,6 +1,7 @@
 // These tests run the real server beside an empty database, on a simulated network and clock.
 import json
 import keys { FakeKeys }
+import sql
 import tasks
 import server/access_test { Customer }
 import server/db { Db, Schema }
@@ -462,6 +463,68 @@ test "an invoice is issued whole and once, whatever fails" {
     expect summary(office().get("{job.site}/invoices/1"))
       == "20 daily, 10 weekly, 2 daily, 1 weekly = 66.00"
     expect office().get("{job.site}/invoices").int_at("items.size") == 1
+  })
+}
+
+// The name on each line of an invoice, or of what's unbilled.
+fn names_on(invoice: Reply) -> List<Text> {
+  List.filled_by(invoice.int_at("lines.size"), i => invoice.text_at("lines.{i}.part"))
+}
+
+// The first site is billed for both parts and then for one, and the second for boards alone. It's
+// one statement, since lines have to come with their ticket or invoice.
+const old_invoices: Sql = """
+  do $$ begin
+  insert into account (name, role) values ('ann', 'contractor');
+  insert into site (name, contractor_id) values ('Mill Lane', 2), ('Quay', 2);
+  insert into part (name, daily, weekly, monthly, replacement)
+  values ('Board', 1, 4, 12, 50), ('Tueb', 1, 4, 12, 50);
+  insert into ticket (site_id, kind, date, recorded_by)
+  values (1, 'delivery', '2026-06-01', 1), (2, 'delivery', '2026-06-01', 1);
+  insert into ticket_line (site_id, ticket_id, part_id, pieces)
+  values (1, 1, 2, 1), (1, 1, 1, 1), (2, 2, 1, 1);
+  insert into batch select id, site_id, 1, 4, 12, 50 from ticket_line;
+  insert into invoice (site_id, number, through, total, issued_by)
+  values (1, 1, '2026-06-07', 8, 1), (1, 2, '2026-06-08', 1, 1), (2, 1, '2026-06-08', 5, 1);
+  insert into invoice_line (site_id, invoice_number, batch_id, charge, unit_price, quantity)
+  values (1, 1, 1, 'weekly', 4, 1), (1, 1, 2, 'weekly', 4, 1), (1, 2, 1, 'daily', 1, 1),
+    (2, 1, 3, 'daily', 1, 1), (2, 1, 3, 'weekly', 4, 1);
+  end $$
+  """
+
+fn store_name(part_id: Int, name: Str) {
+  with db.Pool = db.new_pool(), Db = test_db.of_scene() {
+    db.transaction(tx => tx.execute("update part set name = {name} where id = {part_id}"))
+  }
+}
+
+test "an invoice keeps the names that it was issued with" {
+  with_server(() => {
+    job = start_job()
+    _ = job.deliver("2027-02-01", [(job.tube, 10), (job.board, 1)])
+    first = job.bill("2027-02-03")
+    store_name(job.tube, "Tube 6ft")
+
+    // Even the credit for what the first one charged has the new name.
+    second = job.bill("2027-02-07")
+    expect names_on(first) == ["ann's tube", "ann's board"]
+    expect names_on(second) == ["Tube 6ft", "Tube 6ft", "ann's board", "ann's board"]
+
+    store_name(job.tube, "Pole")
+    store_name(job.board, "Tube 6ft")
+    expect job.contractor.get("{job.site}/invoices/1").body == first.body
+    expect job.contractor.get("{job.site}/invoices/2").body == second.body
+  })
+}
+
+test "the invoices that an earlier version issued keep their names too" {
+  test_db.run(main, database.Migrations.steps[..25], inserts: [old_invoices], () => {
+    store_name(1, "Plank")
+    store_name(2, "Tube 6ft")
+    expect names_on(office().get("/sites/1/invoices/1")) == ["Tueb", "Board"]
+    expect names_on(office().get("/sites/1/invoices/2")) == ["Tueb"]
+    expect names_on(office().get("/sites/2/invoices/1")) == ["Board", "Board"]
+    expect names_on(office().get("/sites/2/unbilled")) == ["Plank", "Plank", "Plank"]
   })
 }
 
@@ -1324,14 +1387,20 @@ test "the database refuses to change an invoice, or to keep one that doesn't add
       expect not is_refused(tx => tx.execute("update site set name = 'Renamed'"))
       expect is_refused(tx => tx.execute("update invoice set through = '2027-02-04'"))
       expect is_refused(tx => tx.execute("update invoice_line set charge = 'weekly'"))
+      expect is_refused(tx => tx.execute("update invoice_part set name = 'Renamed'"))
+      expect is_refused(tx => tx.execute("delete from invoice_part"))
       expect is_refused(tx => tx.execute("update batch set daily = 2"))
       expect is_refused(tx => tx.execute("delete from invoice_line"))
       expect is_refused(tx => {
         tx.execute("delete from invoice_line")
+        tx.execute("delete from invoice_part")
         tx.execute("delete from invoice")
       })
 
-      expect is_refused(tx => tx.execute("insert into invoice values (1, 2, '2027-02-04', 5, 1)"))
+      expect is_refused(tx => {
+        tx.execute("insert into invoice values (1, 2, '2027-02-04', 5, 1)")
+        tx.execute("insert into invoice_part values (1, 2, 1, 'Tube')")
+      })
     }
 
     expect office().get("{job.site}/invoices/1").body == first.body
@@ -1350,6 +1419,29 @@ test "the database refuses to add lines to an old invoice, even if they cancel o
         insert into invoice_line (site_id, invoice_number, batch_id, charge, unit_price, quantity)
         values (1, 1, 1, 'weekly', 4, 3), (1, 1, 1, 'monthly', 12, -1)
         """))
+    }
+  })
+}
+
+// Bills the first batch for a day, as an earlier version did.
+fn add_bare_invoice(edit tx: Tx) {
+  tx.execute("insert into invoice values (1, 1, '2027-02-01', 1, 1)")
+  tx.execute("""
+    insert into invoice_line (site_id, invoice_number, batch_id, charge, unit_price, quantity)
+    values (1, 1, 1, 'daily', 1, 1)
+    """)
+}
+
+test "the database refuses an invoice that comes without names" {
+  with_server(() => {
+    job = start_job()
+    _ = job.deliver("2027-02-01", [(job.tube, 1)])
+    with db.Pool = db.new_pool(), Db = test_db.of_scene() {
+      expect is_refused(tx => add_bare_invoice(edit tx))
+      expect not is_refused(tx => {
+        add_bare_invoice(edit tx)
+        tx.execute("insert into invoice_part values (1, 1, 1, 'Tube')")
+      })
     }
   })
 }
