@@ -47,6 +47,12 @@ fn part_body(name: Str, prices: Str = list_prices) -> Text {
 
 fn add_part(name: Str) -> Int { office().post("/parts", part_body(name)).int_at("id") }
 
+fn name_body(name: Str) -> Text { json.object().put("name", name).finish() }
+
+fn rename(part_id: Int, name: Str) -> Reply {
+  office().put("/parts/{part_id}/name", name_body(name))
+}
+
 // ## Accounts and parts
 
 test "only the office hands out tokens, and a new token ends the last one" {
@@ -492,26 +498,20 @@ const old_invoices: Sql = """
   end $$
   """
 
-fn store_name(part_id: Int, name: Str) {
-  with db.Pool = db.new_pool(), Db = test_db.of_scene() {
-    db.transaction(tx => tx.execute("update part set name = {name} where id = {part_id}"))
-  }
-}
-
 test "an invoice keeps the names that it was issued with" {
   with_server(() => {
     job = start_job()
     _ = job.deliver("2027-02-01", [(job.tube, 10), (job.board, 1)])
     first = job.bill("2027-02-03")
-    store_name(job.tube, "Tube 6ft")
+    expect rename(job.tube, "Tube 6ft").status() == 200
 
     // Even the credit for what the first one charged has the new name.
     second = job.bill("2027-02-07")
     expect names_on(first) == ["ann's tube", "ann's board"]
     expect names_on(second) == ["Tube 6ft", "Tube 6ft", "ann's board", "ann's board"]
 
-    store_name(job.tube, "Pole")
-    store_name(job.board, "Tube 6ft")
+    expect rename(job.tube, "Pole").status() == 200
+    expect rename(job.board, "Tube 6ft").status() == 200
     expect job.contractor.get("{job.site}/invoices/1").body == first.body
     expect job.contractor.get("{job.site}/invoices/2").body == second.body
   })
@@ -519,8 +519,8 @@ test "an invoice keeps the names that it was issued with" {
 
 test "the invoices that an earlier version issued keep their names too" {
   test_db.run(main, database.Migrations.steps[..25], inserts: [old_invoices], () => {
-    store_name(1, "Plank")
-    store_name(2, "Tube 6ft")
+    expect rename(1, "Plank").status() == 200
+    expect rename(2, "Tube 6ft").status() == 200
     expect names_on(office().get("/sites/1/invoices/1")) == ["Tueb", "Board"]
     expect names_on(office().get("/sites/1/invoices/2")) == ["Tueb"]
     expect names_on(office().get("/sites/2/invoices/1")) == ["Board", "Board"]
@@ -1086,6 +1086,139 @@ test "the list reaches a site that's behind more finished jobs than one search r
   })
 }
 
+// ## Renaming a part
+
+// Its tube is named "Tueb", and its board "Board".
+fn start_mistyped_job() -> Job {
+  contractor = add_person("ann", :contractor)
+  Job {
+    site: add_site("Mill Lane", contractor),
+    contractor: contractor.client,
+    driver: add_person("dev", :driver).client,
+    yard: add_person("yan", :yard).client,
+    tube: add_part("Tueb"),
+    board: add_part("Board"),
+  }
+}
+
+fn price_list_names() -> List<Text> {
+  reply = office().get("/parts")
+  List.filled_by(reply.int_at("items.size"), i => reply.text_at("items.{i}.name"))
+}
+
+fn is_name_taken(reply: Reply) -> Bool {
+  reply.status() == 409 and reply.text_at("code") == "name_taken"
+}
+
+test "a renamed part keeps its id and its prices" {
+  with_server(() => {
+    id = add_part("Tueb")
+    reply = rename(id, "Tube 6ft")
+    expect reply.status() == 200
+    expect reply.body == "\{\"id\":{id},\"name\":\"Tube 6ft\",\"prices\":{list_prices}}"
+    expect office().get("/parts").json_at("items") == "[{reply.body}]"
+  })
+}
+
+test "the collection list and the stock have a new name at once" {
+  with_server(() => {
+    job = Job { ..start_mistyped_job(), driver: office() }
+    _ = job.deliver("2026-06-01", [(job.tube, 100)])
+    _ = job.backdate_notice("2026-06-08", [(job.tube, 40)])
+    expect office().get("/collections").text_at("items.0.parts.0.name") == "Tueb"
+    expect job.listed() == "40 since 2026-06-08"
+
+    expect rename(job.tube, "Tube 6ft").status() == 200
+    expect office().get("/collections").text_at("items.0.parts.0.name") == "Tube 6ft"
+    expect job.listed() == "40 since 2026-06-08"
+    for (path, part) in [("{job.site}/stock", "parts.0"), ("/stock", "items.0.parts.0")] {
+      reply = office().get(path)
+      expect reply.text_at("{part}.name") == "Tube 6ft"
+      expect reply.int_at("{part}.out") == 100 and reply.int_at("{part}.under_notice") == 40
+    }
+  })
+}
+
+test "pieces that came back before a renaming are billed the same, under the new name" {
+  with_server(() => {
+    job = Job { ..start_mistyped_job(), driver: office() }
+    _ = job.deliver("2026-06-01", [(job.tube, 100)])
+    job.bring_back("2026-06-08", [(job.tube, 100)])
+    expect office().get("{job.site}/unbilled").json_at("total") == "400.00"
+
+    expect rename(job.tube, "Tube 6ft").status() == 200
+    for reply in [office().get("{job.site}/unbilled"), job.bill("2026-06-30")] {
+      expect summary(reply) == "100 weekly = 400.00" and names_on(reply) == ["Tube 6ft"]
+      expect reply.json_at("lines.0.unit_price") == "4.00"
+    }
+  })
+}
+
+test "a part can't take another's name until that one has given it up" {
+  with_server(() => {
+    job = start_mistyped_job()
+    expect is_name_taken(rename(job.tube, "Board"))
+    expect price_list_names() == ["Tueb", "Board"]
+
+    expect rename(job.tube, "Tueb").status() == 200
+    expect rename(job.tube, "Tube").status() == 200
+    expect rename(job.board, "Tueb").status() == 200
+    expect office().post("/parts", part_body("Board")).status() == 201
+    expect price_list_names() == ["Tube", "Tueb", "Board"]
+  })
+}
+
+test "a new name has 1 to 100 characters, and needs a part" {
+  letter = each("x", "é")
+  with_server(() => {
+    id = add_part("Tueb")
+    expect rename(id, "").status() == 400 and rename(id, letter.repeat(101)).status() == 400
+    expect price_list_names() == ["Tueb"]
+
+    expect rename(99, "Tube").status() == 404 and rename(99, "Tueb").status() == 404
+    expect rename(id, letter.repeat(100)).status() == 200
+    expect price_list_names() == [letter.repeat(100)]
+  })
+}
+
+test "an odd name is judged as it is for a new part" {
+  with_server(() => {
+    job = start_mistyped_job()
+    for name in [" ", "board", "Board ", `6' "x" \`, "a{Char(u8(0))}b"] {
+      status = rename(job.tube, name).status()
+      expect rename(job.tube, "Tueb").status() == 200
+      added = office().post("/parts", part_body(name)).status()
+      expect (status, added) is (200, 201) | (400, 400)
+    }
+  })
+}
+
+test "only the office renames a part" {
+  with_server(() => {
+    job = start_mistyped_job()
+    for client in [job.contractor, job.driver, job.yard] {
+      expect client.put("/parts/{job.tube}/name", name_body("Tube")).status() == 403
+    }
+
+    expect price_list_names() == ["Tueb", "Board"]
+  })
+}
+
+test "when two renamings and a new part want one name at once, just one gets it" {
+  first = each(0..3)
+  with_server(() => {
+    job = start_mistyped_job()
+    replies = tasks.map_index(3, turn => match (first + turn) % 3 {
+      0 => rename(job.tube, "Pole")
+      1 => rename(job.board, "Pole")
+      else => office().post("/parts", part_body("Pole"))
+    })
+
+    expect replies.count(reply => reply.status() < 300) == 1 and replies.count(is_name_taken) == 2
+    expect price_list_names().count(name => name == "Pole") == 1
+  })
+}
+
 // ## Drawn histories, against the model
 
 // With so few dates, tickets often share one, or are exactly a week or a month apart.
@@ -1640,6 +1773,7 @@ fn set_up_contractor(name: Str) -> Customer {
       "/accounts/*",
       "POST /parts",
       "/parts/:id/prices",
+      "/parts/:id/name",
       "POST /sites",
       "/stock",
       "/collections",

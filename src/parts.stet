@@ -14,6 +14,7 @@ pub fn add_routes(edit router: http.Router<Text>) {
   router.read("GET /parts", list_parts)
   router.change("POST /parts", add_part)
   router.change("PUT /parts/:id/prices", set_prices)
+  router.change("PUT /parts/:id/name", rename)
 }
 
 pub data Part is Json, Row { id: Id<Parts>, name: Text, prices: Prices }
@@ -37,6 +38,10 @@ fn check_rates(prices: Prices) {
 type PartName = Text where 1 <= it.char_count() <= 100
 data NewPart is Json { name: PartName, prices: Prices }
 
+fn name_taken() -> error.Error {
+  error.conflict("Another part has that name.", code: "name_taken")
+}
+
 fn add_part(office: Office, edit tx: Tx, new: NewPart) -> Created<Part> {
   check_rates(new.prices)
   Prices { daily, weekly, monthly, replacement } = new.prices
@@ -46,7 +51,7 @@ fn add_part(office: Office, edit tx: Tx, new: NewPart) -> Created<Part> {
       values ({new.name}, {daily}, {weekly}, {monthly}, {replacement})
       on conflict (name) do nothing returning *
       """)
-      else fail error.conflict("Another part has that name.", code: "name_taken")
+      else fail name_taken()
   )
 }
 
@@ -59,6 +64,20 @@ fn set_prices(office: Office, edit tx: Tx, id: Int, prices: Prices) -> Part {
       replacement = {prices.replacement}
     where id = {id} returning *
     """))
+}
+
+data NewName is Json { name: PartName }
+
+// The unique index decides, since a look beforehand would miss a part that's being added. Invoices
+// that have already been issued keep the old name.
+fn rename(office: Office, edit tx: Tx, id: Int, new: NewName) -> Part {
+  renamed = tx.try_execute_all<Part>(
+    "update {access.editable_parts(office)} set name = {new.name} where id = {id} returning *"
+  ) catch error.Error { cause: :duplicate(_), .. } {
+    fail name_taken()
+  }
+
+  error.found(renamed.first())
 }
 
 data Named is Row { id: Int, name: Text }
