@@ -850,7 +850,7 @@ fn is_too_many(reply: Reply) -> Bool {
 
 fn Job.july_total(self) -> Text { @bill("2026-07-31").json_at("total") }
 
-data PartSeen { part_id: Int, pieces: Int, since: Text }
+data PartSeen { part_id: Int, name: Text, pieces: Int, since: Text }
 data CollectionSeen is json.Json { site_id: Int, parts: List<PartSeen> }
 
 // The site's parts on the collection list, or none if it isn't listed.
@@ -1235,6 +1235,7 @@ type Few = Int where 1 <= it <= 6
 type Load = tubes(Few) | more_tubes(Few) | boards(Few) | both(Few, Few)
 type Rate = Int where 0 <= it <= 9
 type Back = Int where 0 <= it <= 12  // How far back a ticket is among the latest.
+type Name = tube | board | pole      // So few that one is often taken, or has been given up.
 
 type Action =
   | deliver(Age, Load)
@@ -1247,6 +1248,8 @@ type Action =
   | write_off(Age, Load)
   | void(Back)
   | set_prices(Rate, Rate, Rate, Rate)
+  | rename_tube(Name)
+  | rename_board(Name)
   | bill(Age)
   | let_pass(Age)
 
@@ -1255,6 +1258,7 @@ data Trial {
   job: Job,
   today: Day = 20_878,  // 2027-03-01
   prices: Map<Int, Prices>,
+  names: Map<Int, Text>,
   site: model.Site = model.Site {},
   invoices: List<Text> = [],  // As they were first sent.
   billed_through: Day? = none,
@@ -1336,6 +1340,25 @@ fn Trial.void(edit self, back: Back) {
   if not is_counted { @site.tickets.retain(ticket => ticket.id != id) }
 }
 
+fn Trial.rename(edit self, part_id: Int, name: Str) {
+  reply = rename(part_id, name)
+  if @names.any((id, held) => id != part_id and held == name) {
+    expect is_name_taken(reply)
+  } else {
+    expect reply.status() == 200
+    @names[part_id] = name
+  }
+
+  expect price_list_names() == @names.values()
+}
+
+// Each item in the reply's list has to give its part's present name in that field.
+fn Trial.check_names(self, reply: Reply, list: Str, field: Str) {
+  for at in 0..reply.int_at("{list}.size") {
+    expect @names.get(reply.int_at("{list}.{at}.part_id")) == reply.text_at("{list}.{at}.{field}")
+  }
+}
+
 fn Trial.owed(self, through: Day) -> Money {
   @site.owed(@job.tube, through) + @site.owed(@job.board, through)
 }
@@ -1348,6 +1371,7 @@ fn Trial.bill(edit self, through: Day) {
   }
 
   if reply.status() == 201 {
+    @check_names(reply, "lines", "part")
     @invoices.push(reply.body)
     @billed_through = through
     @billed += money_at(reply, "total")
@@ -1388,6 +1412,8 @@ fn Trial.act(edit self, action: Action) {
       if is_partly_free { store_prices(@job.tube, prices) }
       @prices[@job.tube] = prices
     }
+    :rename_tube(to) => @rename(@job.tube, to.name)
+    :rename_board(to) => @rename(@job.board, to.name)
     :bill(age) => @bill(@today - age.days)
     :let_pass(age) => {
       move_clock(day * age.days)
@@ -1400,6 +1426,7 @@ fn Trial.check_stock(self) {
   views = @job.contractor.get("{@job.site}/stock")
   listed = [@job.tube, @job.board].filter(part_id => @site.lists(part_id))
   expect views.int_at("parts.size") == listed.size
+  @check_names(views, "parts", "name")
   for at, part_id in listed {
     part = @site.part(part_id)
     out = part.pieces.filter(piece => piece.fate is :out)
@@ -1426,7 +1453,9 @@ fn Trial.check_stock(self) {
 fn Trial.check_collection(self) {
   expected = [@job.tube, @job.board].filter_map(part_id => {
     notices = @site.to_collect(part_id)
-    notices.min().map(since => PartSeen { part_id, pieces: notices.size, since: date_text(since) })
+    name = @names.get(part_id) else panic("each part has a name")
+    notices.min()
+      .map(since => PartSeen { part_id, name, pieces: notices.size, since: date_text(since) })
   })
 
   expect @job.collection() == if expected.is_empty() { none } else { some(expected) }
@@ -1483,7 +1512,12 @@ test "the stock and the invoices follow the model through any history" (
   with_server(() => {
     job = start_job()
     prices = json.decode<Prices>(list_prices)
-    var trial = Trial { job, prices: Map.of_pairs([(job.tube, prices), (job.board, prices)]) }
+    var trial = Trial {
+      job,
+      prices: Map.of_pairs([(job.tube, prices), (job.board, prices)]),
+      names: Map.of_pairs([(job.tube, "ann's tube"), (job.board, "ann's board")]),
+    }
+
     trial.act(:deliver(:older, :both(6, 6)))
     trial.act(:deliver(:month, :more_tubes(6)))
     if noticed is some(load) { trial.act(:give_notice(:month, load)) }
@@ -1492,8 +1526,9 @@ test "the stock and the invoices follow the model through any history" (
       trial.check_stock()
       trial.check_batches()
       trial.check_collection()
-      unbilled = money_at(job.contractor.get("{job.site}/unbilled"), "total")
-      expect trial.billed + unbilled == trial.owed(trial.today)
+      unbilled = job.contractor.get("{job.site}/unbilled")
+      trial.check_names(unbilled, "lines", "part")
+      expect trial.billed + money_at(unbilled, "total") == trial.owed(trial.today)
     }
 
     trial.bill(trial.today)
