@@ -16,6 +16,9 @@ with serve() as server:
     # After 37 days each batch has a month, a week and two days.
     invoice = timed(f"{site}/invoices", {"through": days_ago(99 - 36)})
     assert len(invoice["lines"]) == 150_000 and invoice["total"] == 10_000_000 * cheapest(37)
+    for part in parts:
+        assert server.rename(part, f"{part:3} " + "y" * 96)[0] == 200
+
     assert timed(f"{site}/invoices/1") == invoice
 
     # A full site can still be wound up.

@@ -34,12 +34,13 @@ class Server:
     def __init__(self, port):
         self.url = f"http://127.0.0.1:{port}"
 
-    def call(self, path, body=None, token=ADMIN_TOKEN):
-        """Returns the status and the reply. It's a POST if there's a body."""
+    def call(self, path, body=None, token=ADMIN_TOKEN, method=None):
+        """Returns the status and the reply. With no method, it's a POST if there's a body."""
         data = None if body is None else json.dumps(body).encode()
         headers = {"authorization": f"Bearer {token}", "content-type": "application/json"}
+        request = urllib.request.Request(self.url + path, data, headers, method=method)
         try:
-            reply = urllib.request.urlopen(urllib.request.Request(self.url + path, data, headers), timeout=90)
+            reply = urllib.request.urlopen(request, timeout=90)
         except urllib.error.HTTPError as refusal:
             reply = refusal
         return reply.status, json.loads(reply.read(), parse_float=decimal.Decimal)
@@ -57,6 +58,9 @@ class Server:
 
     def add_part(self, name):
         return self.ok("/parts", {"name": name, "prices": PRICES})["id"]
+
+    def rename(self, part, name):
+        return self.call(f"/parts/{part}/name", {"name": name}, method="PUT")
 
     def add_site(self):
         """Returns the site's path, and its contractor's token."""
