@@ -36,6 +36,10 @@ the yard's day changes. `HOST`, `PORT` and `HOSTS` set its address and the names
 The first invoice is 300.00, for three days. The second credits those and bills the one week up to
 the notice, which comes to 100.00 more.
 
+If you upgrade from a version that couldn't rename parts, stop its copies before you rename one, or they
+will show the new name on old invoices. Once this version has started, they can't issue an invoice or
+start again.
+
 ## Routes
 Every call but `GET /healthz` takes a bearer token. The office may call every route, and a contractor
 reaches only their own sites. A `date` or a `through` is today if it's left out. Send an
@@ -48,6 +52,7 @@ A driver's `date` may be at most 28 days before today, and an earlier one gets 4
 | `GET`, `POST /accounts` | | The roles are `contractor`, `driver`, `yard` and `office` |
 | `POST`, `DELETE /accounts/:id/token` | | Issues a token in place of the last, or revokes it. The first account's is `ADMIN_TOKEN`, so change that setting instead |
 | `POST /parts`, `PUT /parts/:id/prices`, `POST /sites` | | Sets up the price list and the sites. A rate can be 0 only if all three are. To leave a period out, give it the highest price, 100000 |
+| `PUT /parts/:id/name` | | Takes a `name` that no other part has. It's used at once, except on invoices that have already been issued |
 | `GET /parts`, `/sites`, `/sites/:site` | Everyone | |
 | `POST /sites/:site/deliveries` | Driver | `date` and `lines`. Each line becomes a batch |
 | `POST /sites/:site/notices` | Contractor | `lines`, and from the office a `date` |
@@ -107,19 +112,24 @@ The proofs of the billing start from lists of deliveries, events and billed line
 stock and an invoice's lines. They don't see SQL or JSON, and say nothing of a call that overflows.
 
 ### Checked by the database at each write
-- An invoice's total equals its lines. Neither is updated or deleted, and no line is added later.
+- An invoice's total equals its lines. Neither is updated or deleted, and no line is added later. Nor
+  are the part names that it was issued with changed or deleted.
+- No two parts have the same name (11).
 - A ticket is never deleted, and changes only by being voided, once. Its lines are never updated,
   deleted or added to later.
 - Each line of a delivery has a batch, which keeps its prices and is never deleted.
 - A pickup has only one count that stands, and a site keeps its contractor.
 
 ### Only tested
-- **From stored tickets to the proved code, and from its answers to replies.** One test draws
-  histories of 40 steps through the routes, with late and voided tickets, clearings, price changes and
-  invoices at odd times. After each step it compares the stock, the batches, the collection list, and
-  the invoices plus what's unbilled with a model that follows each piece. It also checks that a notice,
-  a cancellation or a write-off is refused just when there are too few pieces for it. Telling which
-  counts are of a clearing (7) is part of this.
+- **From stored tickets to the proved code, and from its answers to replies.** One test draws histories
+  of 40 steps through the routes, with late and voided tickets, clearings, price changes, renamed parts
+  and invoices at odd times. After each step it compares the stock, the batches, the collection list,
+  and the invoices plus what's unbilled with a model that follows each piece. It also checks that a
+  notice, a cancellation or a write-off is refused just when there are too few pieces for it. Telling
+  which counts are of a clearing (7) is part of this.
+- **Renaming (5, 10, 11).** The same test shows that a new name changes no count, no amount and no
+  issued invoice, and appears everywhere else. Others check that only the office renames a part, and
+  that the invoices from before an upgrade keep their names.
 - **The collection list,** with its pages, and that it's never out of date. Each copy of the server
   keeps every site's answer in memory, and replays a site again only once a ticket has been entered or
   voided there. So restart the servers if you restore the database from a backup. Behind 2,000 finished
