@@ -75,41 +75,52 @@ A driver's `date` may be at most 28 days before today, and an earlier one gets 4
 The numbers are those of the rules in NOTES.md.
 
 ### Proved
-These hold for any history of a part, taken in order of date. src/pieces.stet states the matching
-rules for one piece at a time, the code is proved to give each piece just that history, and
-src/guarantees.stet proves what follows for a contractor.
+The service works out each part's stock afresh from a site's tickets, in order of date. These rules hold
+for any such history. "Later" means later in that order, so entering a ticket late, or voiding one, can
+change which pieces the others took. A piece that's waiting for the yard's count is taken as still out.
 - **Pieces (1).** Every piece of every batch is returned, lost or still out, and only one of those.
 - **Returns (2, 7).** A count takes as many pieces as it can, up to its own number, in the order that
-  NOTES.md gives, and those that were out get its pickup's date. No piece is returned while one from an
-  older delivery is still out, and nothing is surplus while a piece that had come by then is out or
-  written off. Unless the pickup clears the site, no piece without notice is counted as back while one
-  with notice is out or written off.
+  NOTES.md gives. Those that were out are returned as of the count's date. No piece is returned while
+  one from an older delivery is still out. Nothing is surplus while a piece that had come by then is out
+  or written off. Unless the pickup clears the site, no piece without notice is counted as back while
+  one with notice is out or written off.
 - **Notices (3).** A notice for N pieces gives its date to N that are out and not yet under notice, or
   to all of them if there are fewer. No later ticket changes that date, except by cancelling it. Of the
   pieces that are out, those under notice come back first, earliest notice first. Once back, even after
   a write-off, they're charged for no day from their notice on, apart from the one-day minimum.
 - **Cancelled notices (3, 9).** A withdrawal or a failed collection for N pieces takes the notice off N
-  that are out and under notice, or off all of them if there are fewer. It leaves none under a later
-  notice, or from a newer delivery, than one that it took. The pieces keep no trace of that notice for
-  a bill to go by, and nothing else changes, so none is returned or lost.
+  that are out and under notice, or off all of them if there are fewer. It takes the latest notice and
+  the newest delivery first. Those pieces' rent takes no account of that notice. Nothing else
+  changes, so no piece is returned or lost.
 - **Write-offs.** A write-off for N pieces loses N that are out, or all of them if there are fewer, on
-  its own date. It takes overdue pieces first, and pieces under a recent notice last.
-- **Due as lost.** The number and value are those of the pieces that are still out 28 days after their
-  notice or were left behind by a clearing, once as many of the oldest as are waiting at the yard are
-  set aside. With none waiting, writing that number off today loses just those pieces.
+  its own date. It takes overdue pieces first, and pieces under a recent notice last. A piece is overdue
+  if it's still out 28 days after its notice, or a clearing left it behind.
+- **Due as lost.** The number and value are those of the overdue pieces. Any that are waiting at the
+  yard are taken to be the oldest that are out, and aren't listed. With none waiting, writing that
+  number off today loses just the listed pieces.
 - **Rent (4).** A piece's rent is the price of a mix of periods that covers its time out, and no other
   mix that covers it is cheaper. That an invoice's lines name those periods is only tested.
-- **Invoices (5).** A new invoice's lines and those billed before add up to exactly that rent, plus the
-  price of what's been written off. That's true of the whole site, and of each batch.
+- **Invoices (5).** A new invoice's lines and those billed before add up to exactly the rent up to its
+  date, plus the price of the pieces that were written off by then and haven't come back. That's true of
+  the whole site, and of each batch.
 
-For every route, it's also proved that only the office writes an invoice or a write-off, that a
-contractor can record no ticket but a notice or a withdrawal (6), that only the office records a
-delivery or a pickup that's more than 28 days old (8), and that only the office cancels a notice as of
-an earlier day. That takes the caller's role and the yard's date on trust, and covers the tickets that
-go through `tickets.record`. No other file may write one.
+src/pieces.stet states the matching rules for one piece at a time, the code is proved to follow them,
+and src/guarantees.stet proves what that means for a contractor.
 
-The proofs of the billing start from lists of deliveries, events and billed lines, and end at the
-stock and an invoice's lines. They don't see SQL or JSON, and say nothing of a call that overflows.
+What comes before and after that working is only tested. That includes leaving out voided tickets,
+giving a count its pickup's date and a batch its prices, reading what was billed before, refusing a
+ticket that has too few pieces, and storing and showing the answers. The proofs also assume that no
+total is too large to hold.
+
+It's also proved, for every route, that:
+- Only the office issues an invoice or enters a write-off.
+- A contractor can enter no ticket but a notice or a withdrawal (6).
+- Only the office enters a delivery or a pickup that's more than 28 days old (8).
+- Only the office backdates a withdrawal or a failed collection.
+
+Those four take the caller's role and the yard's date on trust. They cover tickets that are entered
+through `tickets.record`, which every route uses. They don't cover voiding a ticket, backdating a notice
+or whose site it is, which are only tested.
 
 ### Checked by the database at each write
 - An invoice's total equals its lines. Neither is updated or deleted, and no line is added later. Nor
