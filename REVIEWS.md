@@ -48,3 +48,68 @@ the part costs 1.00 a day, 4.00 a week, 12.00 a month and 50.00 to replace.
    just a space or a line break is taken too.
 8. **Is it all right that one contractor can affect others?** README.md names both ways: the gaps in
    ids show how busy others are, and a very large site holds up a core for seconds.
+
+## 2027-01-07, at b15479b: one small bug
+
+Dates are in 2026, and the part costs 1.00 a day, 4.00 a week, 12.00 a month and 50.00 to replace.
+
+### Bug: a backdated write-off takes pieces that are waiting at the yard, if another load came later
+- **Input.** Deliver 100 on 1 June. Pick up 100 on 29 June, and leave them uncounted. Deliver 100 more
+  on 1 July. Then write off 100, dated 30 June, and issue an invoice through 30 June.
+- **The right answer** is 409 `too_many` for the write-off, and an invoice of 1,400.00. NOTES.md says
+  that pieces which a driver has listed and the yard hasn't counted can't be written off, and that a
+  late write-off needs its pieces on its own date. Even by number, there were none on 30 June: 100 were
+  out, and the driver had listed all 100. The write-off does get 409 without July's load, or with the
+  pickup counted.
+- **The program** answered 201, and issued an invoice of 6,300.00, of which 5,000.00 is for pieces that
+  are in the yard. The stock shows 100 lost. After the count, the next invoice credits that, but the
+  first can't be changed, and the write-off stays on record with no pieces.
+
+Question 5 above is a different case. There the pickup came after the write-off's date, and enough
+other pieces were on the site.
+
+### Tried
+All of it was over HTTP, on Postgres, though psql entered the bulk of the largest histories. But for the
+bug and the questions below, all was as it should be.
+- Putting mistakes right by voiding, a count of the wrong part, a pickup dated before its delivery, two
+  trucks on a clearing's day, and misspelled, repeated or misplaced fields.
+- An upgrade from 115e988 while the old copy was issuing invoices, and then a dump and a restore. Every
+  report and invoice was the same afterward.
+- Two copies, with four callers retrying while the database's connections were cut 21 times. Nothing was
+  lost or doubled. A token that's revoked on one copy fails at once on the other.
+- An invoice of 200,000 lines with names of 100 emoji (9 s). Two years of weekly invoices on a full site,
+  which made 7 million lines (about 6 s each by the end). A site with 49,000 parts and 4,800 clearings
+  (13 s for a write-off). The collection list's pages over 10,000 sites.
+- Writes to a very large site while other sites were busy. See question 14.
+
+### For the owner to decide
+These go on from the list above. The likeliest come first.
+
+9. **Should correcting a delivery change its prices?** The only way to correct one is to void it and
+   enter it again, and the new ticket takes today's prices. Deliver 100 on 1 June, get them back on
+   29 June, and bill 1,200.00. Double the rates, and then enter that delivery again unchanged. The next
+   invoice charges 1,200.00 more for the finished hire, with no warning.
+10. **Should lost pieces pay rent until the office gets round to them?** Deliver 100 on 1 June, give
+    notice on 8 June, and clear the site on 10 June with 90 counted. A write-off with no `date`, made on
+    7 January 2027, leaves the missing 10 costing 960.00 in rent as well as 500.00 to replace. The stock
+    doesn't say since when they've been due as lost.
+11. **Should voiding a withdrawn notice cancel a good one?** Deliver 100 on 1 June, and give notice on 40
+    on 8 June. On 10 June that notice is sent again by mistake, and 40 are withdrawn. All come back on
+    27 July, for 1,600.00. If the office tidies up by voiding the repeat alone, the withdrawal falls on
+    the real notice, and 800.00 more is billed.
+12. **Should a clearing that found nothing wait for the yard?** Deliver 100, get 90 back, and record a
+    clearing with no lines. The missing 10 stay on rent, and aren't due as lost until the yard counts a
+    truck that was empty. Only `GET /uncounted-pickups` shows it.
+13. **Should a date in the query be refused?** A misspelled field in the body is, but
+    `POST …/invoices?through=2026-06-01` with `{}` bills through today. That invoice is final, and no
+    later one can end before it. `?date=` on a delivery is ignored too.
+14. **Must a very large site be billed by itself?** With about 100 invoices in the database, another site
+    was billed every 2 s. A site of 40,000 batches got 503 three times running, after 10 to 18 s each,
+    and was billed in 5 s once the others stopped. One of 20,000 failed once, and one of 10,000 didn't.
+    A notice that takes 4 s failed likewise beside one delivery a second elsewhere. And some 400
+    deliveries during one such invoice used up Postgres's default room for locks, so it and the rest got
+    503. README.md gives only the times for a site on its own.
+15. **Should cancelling a notice move a write-off?** Deliver 40 on 1 June, and 60 on 2 June at 80.00 to
+    replace. Give notice on 40 on 8 June, write off 10 on 9 June, and withdraw all 40 on 10 June. June
+    costs 2,050.00, and would cost 1,750.00 had there been no notice, since the write-off passed over the
+    cheaper pieces. Rule 9 can be read either way.
