@@ -1219,6 +1219,33 @@ test "when two renamings and a new part want one name at once, just one gets it"
   })
 }
 
+// ## Pickups that are waiting for their count
+
+test "a late write-off can't take pieces that are at the yard, even if another load came later" {
+  with_server(() => {
+    job = start_june_job(noticed: 0)
+    all = [(job.tube, 100)]
+    pickup_id = job.pick_up("2026-06-29", all)
+    _ = job.deliver("2026-07-01", all)
+    expect is_too_many(job.write_off("2026-06-30", all))
+    expect job.bill("2026-06-30").json_at("total") == "1400.00"
+    expect job.write_off("2026-07-01", all).status() == 201
+
+    _ = job.count(pickup_id, all)
+    expect job.stock(["returned", "lost", "out"]) == [100, 100, 0]
+  })
+}
+
+test "a late write-off can't take pieces that a driver has since picked up" {
+  with_server(() => {
+    job = start_june_job(noticed: 40)
+    _ = job.pick_up("2026-08-03", [(job.tube, 40)])
+    expect is_too_many(job.write_off("2026-07-31", [(job.tube, 40)]))
+    expect is_too_many(job.write_off("2026-08-03", [(job.tube, 61)]))
+    expect job.write_off("2026-08-03", [(job.tube, 60)]).status() == 201
+  })
+}
+
 // ## Drawn histories, against the model
 
 // With so few dates, tickets often share one, or are exactly a week or a month apart.
