@@ -1531,6 +1531,21 @@ fn Trial.check_batches(self) {
   expect seen == expected
 }
 
+// Two loads are out, and a notice may be overdue.
+fn start_trial(job: Job, noticed: Load?) -> Trial {
+  prices = json.decode<Prices>(list_prices)
+  var trial = Trial {
+    job,
+    prices: Map.of_pairs([(job.tube, prices), (job.board, prices)]),
+    names: Map.of_pairs([(job.tube, "ann's tube"), (job.board, "ann's board")]),
+  }
+
+  trial.act(:deliver(:older, :both(6, 6)))
+  trial.act(:deliver(:month, :more_tubes(6)))
+  if noticed is some(load) { trial.act(:give_notice(:month, load)) }
+  trial
+}
+
 test "the stock and the invoices follow the model through any history" (
   noticed: Load?,
   actions: [Action; 40],
@@ -1538,16 +1553,7 @@ test "the stock and the invoices follow the model through any history" (
   set_time_limit(10m)
   with_server(() => {
     job = start_job()
-    prices = json.decode<Prices>(list_prices)
-    var trial = Trial {
-      job,
-      prices: Map.of_pairs([(job.tube, prices), (job.board, prices)]),
-      names: Map.of_pairs([(job.tube, "ann's tube"), (job.board, "ann's board")]),
-    }
-
-    trial.act(:deliver(:older, :both(6, 6)))
-    trial.act(:deliver(:month, :more_tubes(6)))
-    if noticed is some(load) { trial.act(:give_notice(:month, load)) }
+    var trial = start_trial(job, noticed)
     for action in actions {
       trial.act(action)
       trial.check_stock()
@@ -1562,6 +1568,37 @@ test "the stock and the invoices follow the model through any history" (
     for at, first_sent in trial.invoices {
       expect job.contractor.get("{job.site}/invoices/{at + 1}").body == first_sent
     }
+  })
+}
+
+// ## Drawn histories, before and after the yard's count
+
+// Tries that write-off on each date, and voids it again. It also tries one that's far too large,
+// whose refusal says how many could be written off.
+fn Trial.try_write_offs(self, load: Load) -> List<Text> {
+  Age.all.flat_map(age => [@lines(load), [(@job.tube, 1_000)]].map(lines => {
+    reply = @job.write_off(date_text(@today - age.days), lines)
+    if is_too_many(reply) { return reply.text_at("error") }
+    expect @job.void(reply.int_at("id")).status() == 200
+    "taken"
+  }))
+}
+
+test "a count that agrees with the driver doesn't change what can be written off" (
+  noticed: Load?,
+  actions: [Action; 8],
+  pickups: [(Age, Load, Bool); 2],
+  listed: Load,
+) {
+  set_time_limit(10m)
+  with_server(() => {
+    var trial = start_trial(start_job(), noticed)
+    for (age, load, clears_site) in pickups { trial.act(:pick_up(age, load, clears_site)) }
+    for action in actions { trial.act(action) }
+
+    while_waiting = trial.try_write_offs(listed)
+    for _ in 0..office().get("/uncounted-pickups").int_at("items.size") { trial.count(0, none) }
+    expect trial.try_write_offs(listed) == while_waiting
   })
 }
 

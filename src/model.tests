@@ -207,17 +207,17 @@ fn gain(before: Part, after: Part, fits: fn(Piece) -> Bool) -> Int {
 // A notice or a write-off is accepted only if it has its pieces on its own day, and at least that
 // many more end up under notice, or lost. A cancellation only needs its pieces on its own day.
 pub fn Site.accepts(self, ticket: Ticket) -> Bool {
-  with_ticket = Site { tickets: @tickets + [ticket] }
-  until_then = Site { tickets: @tickets.filter(each => each.day <= ticket.day) }
+  site = if ticket.kind is :write_off { @as_listed() } else { self }
+  with_ticket = Site { tickets: site.tickets + [ticket] }
+  until_then = Site { tickets: site.tickets.filter(each => each.day <= ticket.day) }
   ticket.lines.all(((part_id, pieces)) => {
-    (before, after) = (@part(part_id), with_ticket.part(part_id))
+    (before, after) = (site.part(part_id), with_ticket.part(part_id))
     out_then = until_then.part(part_id).pieces.filter(piece => piece.fate is :out)
     match ticket.kind {
       :notice => gain(before, after, piece => piece.notice_on == ticket.day) == pieces
         and gain(before, after, piece => piece.notice_on is not none) >= pieces
-      :write_off => out_then.size >= pieces
-        and gain(before, after, piece => piece.fate is :lost(_)) >= pieces
-        and before.on_site().size >= pieces
+      :write_off =>
+        out_then.size >= pieces and gain(before, after, piece => piece.fate is :lost(_)) >= pieces
       :withdrawal | :failed_collection =>
         until_then.as_listed().part(part_id).under_notice().size >= pieces
       :delivery | :pickup | :count => true
