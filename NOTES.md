@@ -22,6 +22,8 @@
    no piece and loses none.
 10. Renaming a part changes no count of pieces, and no amount that I owe.
 11. No two parts have the same name at once, and only the office renames one.
+12. While pickups wait to be counted, the office can write off just what it could if they'd been
+    counted as listed.
 
 ## Other rules
 - A month is 28 days, and not a calendar month.
@@ -75,11 +77,10 @@
 - A written-off piece that comes back has its replacement price credited, and its rent stops at its
   notice, or else at the write-off.
 - A write-off takes the pieces that are due as lost, then those with no notice, and then the rest,
-  each oldest first. Pieces that a driver has listed and the yard hasn't counted can't be written
-  off, and aren't due as lost.
-- A write-off doesn't wait for the yard's count. Until a pickup is counted, its pieces are held back by
-  number only. So a write-off may be billed at an older batch's prices than the report showed, and too
-  few pieces may be listed as due. The count puts both right, and the next invoice has the difference.
+  each oldest first. Pieces that a driver has listed and the yard hasn't counted aren't due as lost.
+- A write-off doesn't wait for the yard's count, but the billing does. So a write-off may be billed at
+  an older batch's prices than the report showed, and too few pieces may be listed as due. The count
+  puts both right, and the next invoice has the difference.
 - A notice or a write-off that's entered late is refused unless it has its pieces on its own date, and
   leaves at least that many more under notice, or lost. So pieces that have since come back can't be
   written off. Pieces whose notice a later ticket cancels still count as under notice for this, so a

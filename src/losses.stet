@@ -19,10 +19,10 @@ fn write_off(at: At<OfficeOnly>, edit tx: Tx, new: NewWriteOff) -> Created<FullT
   draft = Draft { kind: :write_off, date: calendar.today_or_earlier(new.date), lines: new.lines }
 
   // Its effect is measured on the whole history, so a backdated write-off can't take pieces that
-  // came back later. A refusal rolls the ticket back.
-  before = history.load(edit tx, at.site)
+  // were picked up later, counted or not. A refusal rolls the ticket back.
+  before = history.load_on_site(edit tx, at.site)
   recorded = tickets.record(edit tx, at.site, draft)
-  after = history.load(edit tx, at.site)
+  after = history.load_on_site(edit tx, at.site)
   for line in new.lines {
     // That effect includes what it does to later tickets, so it's also held to what was out.
     newly_lost = left_on_site(before, line.part_id) - left_on_site(after, line.part_id)
@@ -38,10 +38,9 @@ fn write_off(at: At<OfficeOnly>, edit tx: Tx, new: NewWriteOff) -> Created<FullT
   Created(recorded)
 }
 
-// A driver may have listed more pieces than were out.
 fn left_on_site(parts: [PartStock], part_id: Int) -> Int {
   part = parts.first_where(each => each.part_id == part_id) else return 0
-  max(part.stock.tally().out - part.uncounted, 0)
+  part.stock.tally().out
 }
 
 fn out_after(parts: [PartStock], part_id: Int, day: Day) -> Int {
