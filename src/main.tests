@@ -1246,6 +1246,50 @@ test "a late write-off can't take pieces that a driver has since picked up" {
   })
 }
 
+// How many of the site's first part are due as lost, and their value.
+fn Job.due_as_lost(self) -> Text {
+  reply = @contractor.get("{@site}/stock")
+  "{reply.int_at("parts.0.due_as_lost.pieces")} for {reply.json_at("parts.0.due_as_lost.value")}"
+}
+
+test "pieces that get notice after an uncounted pickup fall due as lost" {
+  with_server(() => {
+    job = start_job()
+    _ = job.deliver("2027-02-18", [(job.tube, 100)])
+    _ = job.pick_up("2027-02-28", [(job.tube, 60)])
+    _ = job.give_notice([(job.tube, 40)])
+    move_clock(day * 27)
+    expect job.due_as_lost() == "0 for 0.00"
+    move_clock(day)
+    expect job.due_as_lost() == "40 for 2000.00"
+  })
+}
+
+test "a count that agrees with the driver leaves the same pieces due as lost" {
+  with_server(() => {
+    job = start_june_job(noticed: 0)
+    pickup_id = job.pick_up("2026-06-11", [(job.tube, 60)])
+    _ = job.backdate_notice("2026-06-12", [(job.tube, 40)])
+    expect job.stock(["returned", "out", "awaiting_count"]) == [0, 100, 60]
+    expect job.due_as_lost() == "40 for 2000.00"
+    expect office().get("/stock").int_at("items.0.parts.0.due_as_lost.pieces") == 40
+
+    _ = job.count(pickup_id, [(job.tube, 60)])
+    expect job.stock(["returned", "out", "awaiting_count"]) == [60, 40, 0]
+    expect job.due_as_lost() == "40 for 2000.00"
+  })
+}
+
+test "a clearing makes nothing due as lost until it's counted" {
+  with_server(() => {
+    job = start_june_job(noticed: 0)
+    pickup_id = job.pick_up_last("2026-06-15", [(job.tube, 90)])
+    expect job.due_as_lost() == "0 for 0.00"
+    _ = job.count(pickup_id, [(job.tube, 90)])
+    expect job.due_as_lost() == "10 for 500.00"
+  })
+}
+
 // ## Drawn histories, against the model
 
 // With so few dates, tickets often share one, or are exactly a week or a month apart.
