@@ -11,6 +11,7 @@ import server/two_worlds
 import ./calendar { Day }
 import ./model
 import ./money { Money, Prices }
+import ./stock
 import ./tickets { Kind }
 
 with scenarios
@@ -1385,22 +1386,28 @@ fn Trial.enter(edit self, take ticket: model.Ticket) {
 }
 
 fn Trial.count(edit self, back: Back, load: Load?) {
-  pickups = @site.tickets.filter(ticket => ticket.kind is :pickup)
-  waiting = pickups.filter(ticket => @site.count_of(ticket.id) is none)
+  waiting = @site.uncounted()
   if waiting.is_empty() { return }
   pickup = waiting.reversed()[back % waiting.size]
   lines = if load is some(found) { @lines(found) } else { copy pickup.lines }
   due_before = @due_as_lost()
   @enter(model.Ticket { ..pickup, kind: :count, lines, pickup_id: pickup.id })
 
-  // The harm: the office was told to bill for pieces that were only waiting to be counted.
-  if load is none { expect @due_as_lost() >= due_before }
+  // The harm: while the count was awaited, the office was told to bill for pieces that were at the
+  // yard, or wasn't told of some that are missing. Only a clearing's count brings any news.
+  if load is not none { return }
+  due = @due_as_lost()
+  if pickup.clears_site { expect due.pieces >= due_before.pieces } else { expect due == due_before }
 }
 
-fn Trial.due_as_lost(self) -> Int {
+fn Trial.due_as_lost(self) -> stock.Loss {
   reply = office().get("{@job.site}/stock")
-  var due = 0
-  for at in 0..reply.int_at("parts.size") { due += reply.int_at("parts.{at}.due_as_lost.pieces") }
+  var due = stock.Loss {}
+  for at in 0..reply.int_at("parts.size") {
+    due.pieces += reply.int_at("parts.{at}.due_as_lost.pieces")
+    due.value += money_at(reply, "parts.{at}.due_as_lost.value")
+  }
+
   due
 }
 
@@ -1501,7 +1508,7 @@ fn Trial.check_stock(self) {
   for at, part_id in listed {
     part = @site.part(part_id)
     out = part.pieces.filter(piece => piece.fate is :out)
-    due = part.due_as_lost(@today)
+    due = @site.due_as_lost(part_id, @today)
     for (field, expected) in [
       ("part_id", part_id),
       ("delivered", part.pieces.size),
@@ -1628,7 +1635,7 @@ fn Trial.try_write_offs(self, load: Load) -> List<Text> {
   }))
 }
 
-test "a count that agrees with the driver doesn't change what can be written off" (
+test "a count that agrees with the driver doesn't change what's due or can be written off" (
   noticed: Load?,
   actions: [Action; 8],
   pickups: [(Age, Load, Bool); 2],
@@ -1641,7 +1648,7 @@ test "a count that agrees with the driver doesn't change what can be written off
     for action in actions { trial.act(action) }
 
     while_waiting = trial.try_write_offs(listed)
-    for _ in 0..office().get("/uncounted-pickups").int_at("items.size") { trial.count(0, none) }
+    for _ in trial.site.uncounted() { trial.count(0, none) }
     expect trial.try_write_offs(listed) == while_waiting
   })
 }

@@ -140,7 +140,8 @@ pub data Part {
   uncounted: Int = 0,
 }
 
-pub fn Site.part(self, part_id: Int) -> Part {
+// `unconfirmed` has the ids of any clearings that are to leave nothing behind.
+pub fn Site.part(self, part_id: Int, unconfirmed: [Int] = []) -> Part {
   var part = Part {}
   for ticket in @tickets.sorted_by(each => (each.day, each.kind is not :delivery)) {
     (day, listed) = (ticket.day, ticket.pieces(part_id))
@@ -158,7 +159,9 @@ pub fn Site.part(self, part_id: Int) -> Part {
           part.surplus += step(edit part.pieces, day, :returned(counted, ticket.clears_site))
         }
 
-        if ticket.clears_site { _ = step(edit part.pieces, day, :cleared) }
+        if ticket.clears_site and not unconfirmed.has(ticket.id) {
+          _ = step(edit part.pieces, day, :cleared)
+        }
       } else {
         part.uncounted += listed
       }
@@ -169,10 +172,13 @@ pub fn Site.part(self, part_id: Int) -> Part {
   part
 }
 
+pub fn Site.uncounted(self) -> List<Ticket> {
+  @tickets.filter(ticket => ticket.kind is :pickup and @count_of(ticket.id) is none)
+}
+
 // As if the yard had counted just what the driver listed, for each pickup that it hasn't counted.
 fn Site.as_listed(self) -> Site {
-  waiting = @tickets.filter(ticket => ticket.kind is :pickup and @count_of(ticket.id) is none)
-  counts = waiting.map(pickup => Ticket { ..pickup, kind: :count, pickup_id: pickup.id })
+  counts = @uncounted().map(pickup => Ticket { ..pickup, kind: :count, pickup_id: pickup.id })
   Site { tickets: @tickets + counts }
 }
 
@@ -189,14 +195,10 @@ pub fn Site.to_collect(self, part_id: Int) -> List<Day> {
   })
 }
 
-// The pieces that are out, less the oldest of them if some are waiting at the yard.
-pub fn Part.on_site(self) -> List<Piece> {
-  out = @pieces.filter(piece => piece.fate is :out)
-  copy out[min(@uncounted, out.size)..]
-}
-
-pub fn Part.due_as_lost(self, today: Day) -> List<Piece> {
-  @on_site().filter(piece => piece.is_missing(today))
+// As listed, but a clearing leaves nothing behind until it really is counted.
+pub fn Site.due_as_lost(self, part_id: Int, today: Day) -> List<Piece> {
+  part = @as_listed().part(part_id, unconfirmed: @uncounted().map(pickup => pickup.id))
+  part.pieces.filter(piece => piece.is_missing(today))
 }
 
 // Pieces whose notice was cancelled still count toward it.
