@@ -4,6 +4,10 @@
 - Should an invoice that was issued before a part was renamed show the new name? The ticket asks for it
   "in the billing", but rule 5 says that an invoice never changes. So for now it keeps the name that it
   was issued with, even a mistyped one. What's unbilled and every later invoice have the new name.
+- Should a write-off take what an uncounted clearing seems to have left behind? For now it doesn't,
+  since such a clearing leaves nothing behind. Say 100 are under notice, a clearing lists 90, 50 more
+  are delivered, and 10 are written off before the notice is 28 days old. Until the count, the write-off
+  falls on the new load, so the missing 10 still fall due, and could be written off a second time.
 
 ## Rules that must always hold
 1. Every piece that was delivered is returned, lost or still out, and only one of those.
@@ -34,6 +38,8 @@
 - A piece is due as lost when it's still out 28 days after its notice, or after a pickup that the
   driver says cleared the site. The service only lists such pieces. They're billed when the office
   writes them off.
+- What's due as lost takes each uncounted pickup as counted just as listed, except that a clearing
+  leaves nothing behind until it really is counted. The stock's other figures wait for the count.
 - A lost piece costs its replacement price, and rent up to the write-off, even if it was under notice.
 - Invoices are issued when the office asks for one, and not on a schedule. There's one currency, prices
   are in whole cents, and there's no tax and no record of payments.
@@ -77,10 +83,10 @@
 - A written-off piece that comes back has its replacement price credited, and its rent stops at its
   notice, or else at the write-off.
 - A write-off takes the pieces that are due as lost, then those with no notice, and then the rest,
-  each oldest first. Pieces that a driver has listed and the yard hasn't counted aren't due as lost.
+  each oldest first.
 - A write-off doesn't wait for the yard's count, but the billing does. So a write-off may be billed at
-  an older batch's prices than the report showed, and too few pieces may be listed as due. The count
-  puts both right, and the next invoice has the difference.
+  an older batch's prices than the report showed. The count puts that right, and the next invoice has
+  the difference.
 - A notice or a write-off that's entered late is refused unless it has its pieces on its own date, and
   leaves at least that many more under notice, or lost. So pieces that have since come back can't be
   written off. Pieces whose notice a later ticket cancels still count as under notice for this, so a

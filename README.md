@@ -95,9 +95,9 @@ change which pieces the others took. A piece that's waiting for the yard's count
 - **Write-offs.** A write-off for N pieces loses N that are out, or all of them if there are fewer, on
   its own date. It takes overdue pieces first, and pieces under a recent notice last. A piece is overdue
   if it's still out 28 days after its notice, or a clearing left it behind.
-- **Due as lost.** The number and value are those of the overdue pieces. Any that are waiting at the
-  yard are taken to be the oldest that are out, and aren't listed. With none waiting, writing that
-  number off today loses just the listed pieces.
+- **Due as lost.** The number and value are those of the overdue pieces, and writing that number off
+  today loses just those. While a pickup waits for its count, that's of the history in which it was
+  counted as listed. Making that history is only tested.
 - **Rent (4).** A piece's rent is the price of a mix of periods that covers its time out, and no other
   mix that covers it is cheaper. That an invoice's lines name those periods is only tested.
 - **Invoices (5).** A new invoice's lines and those billed before add up to exactly the rent up to its

@@ -103,32 +103,24 @@ pub proof fn write_off_loses_its_pieces(before: Ledger, listed: Pieces, day: Day
 
 // ## What's due as lost
 
-// A piece is only listed if it's overdue, and the list leaves room for all that wait at the yard.
-pub proof fn only_the_missing_are_due(all: [Piece], today: Day, at_yard: Size) {
-  spec due = pieces.due_as_lost(all, today, at_yard)
-  spec out = pieces.count_out(all)
-  spec overdue = all.count(piece => is_overdue(piece, today))
+// A piece is only listed if it's overdue, and none that's overdue is left off.
+pub proof fn only_the_missing_are_due(all: [Piece], today: Day) {
+  spec due = pieces.due_as_lost(all, today)
 
   claim every piece in due { is_overdue(piece, today) }
-  claim overdue - min(at_yard, out) <= due.size <= min(overdue, max(out - at_yard, 0))
-
-  if all.last() is some(last) {
-    spec earlier = all[..all.size - 1]
-    only_the_missing_are_due(earlier, today, at_yard)
-    pieces.due_with_one_more(earlier, last, today, at_yard)
-  }
+  claim due.size == all.count(piece => is_overdue(piece, today))
 }
 
-// With nothing at the yard, writing off the number that's listed loses just the overdue pieces.
+// Writing off the number that's listed loses just the overdue pieces.
 pub proof fn writing_off_loses_what_is_due(before: Ledger, listed: Pieces, today: Day) {
-  require listed == pieces.due_as_lost(before.pieces, today, 0).size
+  require listed == pieces.due_as_lost(before.pieces, today).size
   require every piece in before.pieces { piece.delivery.day <= today }
 
   claim after(before, :written_off(listed), today).pieces == before.pieces.map(piece => {
     if is_overdue(piece, today) { Piece { ..piece, fate: :lost(today) } } else { piece }
   })
 
-  only_the_missing_are_due(before.pieces, today, 0)
+  only_the_missing_are_due(before.pieces, today)
   prove listed == pieces.fitting(before.pieces, :lose_missing, today)
   spec first = pieces.mark_first(before.pieces, :lose_missing, today, listed)
   pieces.mark_each(before.pieces, :lose_missing, today, listed)

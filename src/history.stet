@@ -3,9 +3,9 @@ import sql { Row }
 import server/db { Tx }
 import ./access { Site }
 import ./batch { Delivery }
-import ./calendar
+import ./calendar { Day }
 import ./money { Prices }
-import ./stock { Event, Stock }
+import ./stock { Event, Loss, Stock }
 import ./tickets { Ticket, TicketLine }
 
 pub data PartStock {
@@ -24,6 +24,23 @@ data Records { live: List<Ticket>, lines: List<StoredLine>, prices: Map<Int, Pri
 // Has each part that's on any of the site's live tickets, in the order of their ids.
 pub fn load(edit tx: Tx, site: Site) -> List<PartStock> {
   replay(read_records(edit tx, site), :still_out)
+}
+
+// What `load` gives, with what's due as lost of each part.
+pub fn load_with_due(edit tx: Tx, site: Site, today: Day) -> List<(PartStock, Loss)> {
+  var records = read_records(edit tx, site)
+  parts = replay(records, :still_out)
+
+  // Only a part that has pieces at the yard needs a second replay.
+  at_yard =
+    Set.of(parts.filter_map(part => if part.uncounted > 0 { some(part.part_id) } else { none }))
+  records.lines.retain(stored => at_yard.has(stored.line.part_id))
+  due = Map.of(
+    replay(records, :leaves_nothing_behind),
+    part => (part.part_id, part.stock.due_as_lost(today)),
+  )
+
+  parts.map(part => (copy part, due.get(part.part_id) else part.stock.due_as_lost(today)))
 }
 
 // What's on the site, so without the pieces that are waiting at the yard.
@@ -51,8 +68,9 @@ fn read_records(edit tx: Tx, site: Site) -> Records {
 fn turn_of(ticket: Ticket) -> Int { ticket.pickup_id else ticket.id }
 
 // What to make of a pickup that the yard hasn't counted. Its pieces are billed as still out, but
-// they've left the site.
-type Uncounted = still_out | counted_as_listed
+// they've left the site. The last is like `counted_as_listed`, but doesn't take the driver's word
+// that whatever a clearing didn't list is missing.
+type Uncounted = still_out | counted_as_listed | leaves_nothing_behind
 
 fn replay(records: Records, uncounted: Uncounted) -> List<PartStock> {
   Records { live, lines, prices } = records
@@ -76,7 +94,7 @@ fn replay(records: Records, uncounted: Uncounted) -> List<PartStock> {
       :pickup if counted.has(ticket.id) => {}
       :pickup => match uncounted {
         :still_out => history.uncounted += pieces
-        :counted_as_listed =>
+        :counted_as_listed | :leaves_nothing_behind =>
           history.events.push(Event { day, turn, change: :returned(pieces, ticket.clears_site) })
       }
       :count => {

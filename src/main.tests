@@ -1291,6 +1291,18 @@ test "a clearing makes nothing due as lost until it's counted" {
   })
 }
 
+test "an uncounted clearing has left nothing behind for a later write-off to take" {
+  with_server(() => {
+    job = start_june_job(noticed: 100)
+    pickup_id = job.pick_up_last("2026-06-15", [(job.tube, 90)])
+    _ = job.deliver("2026-06-20", [(job.tube, 50)])
+    expect job.write_off("2026-06-21", [(job.tube, 10)]).status() == 201
+    expect job.due_as_lost() == "10 for 500.00"
+    _ = job.count(pickup_id, [(job.tube, 90)])
+    expect job.due_as_lost() == "0 for 0.00"
+  })
+}
+
 // ## Drawn histories, against the model
 
 // With so few dates, tickets often share one, or are exactly a week or a month apart.
@@ -1394,10 +1406,18 @@ fn Trial.count(edit self, back: Back, load: Load?) {
   @enter(model.Ticket { ..pickup, kind: :count, lines, pickup_id: pickup.id })
 
   // The harm: while the count was awaited, the office was told to bill for pieces that were at the
-  // yard, or wasn't told of some that are missing. Only a clearing's count brings any news.
+  // yard, or wasn't told of some that are missing. Only a clearing's count brings any news, and a
+  // later write-off may then take what it left behind.
   if load is not none { return }
   due = @due_as_lost()
-  if pickup.clears_site { expect due.pieces >= due_before.pieces } else { expect due == due_before }
+  is_written_off_since = @site.tickets.any(
+    ticket => ticket.kind is :write_off and (ticket.day, ticket.id) > (pickup.day, pickup.id)
+  )
+  if not pickup.clears_site {
+    expect due == due_before
+  } else if not is_written_off_since {
+    expect due.pieces >= due_before.pieces
+  }
 }
 
 fn Trial.due_as_lost(self) -> stock.Loss {

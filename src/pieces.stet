@@ -219,10 +219,8 @@ pub spec fn count_noticed(all: [Piece]) -> Int {
 
 // ## What's due as lost
 
-// The pieces that are waiting at the yard are taken to be the oldest that are out.
-pub spec fn due_as_lost(pieces: [Piece], today: Day, at_yard: Int) -> [Piece] {
-  out = pieces.filter(piece => piece.fate is :out)
-  out[at_yard.clamp(0, out.size)..].filter(piece => is_overdue(piece, today))
+pub spec fn due_as_lost(pieces: [Piece], today: Day) -> [Piece] {
+  pieces.filter(piece => is_overdue(piece, today))
 }
 
 pub spec fn count_out(pieces: [Piece]) -> Int { pieces.count(piece => piece.fate is :out) }

@@ -54,16 +54,16 @@ fn list_stock(office: Office, edit tx: Tx, paging: owned.Wanted<20>) -> Page<Sto
 }
 
 fn stock_view(edit tx: Tx, site: Site) -> StockView {
-  stocks = history.load(edit tx, site)
-  names = parts.names(edit tx, stocks.map(part => part.part_id))
-  views = stocks.map(part => {
-    part_view(part, names.get(part.part_id) else panic("a part is never deleted"))
+  stocks = history.load_with_due(edit tx, site, calendar.day_of(calendar.today()))
+  names = parts.names(edit tx, stocks.map(((part, _)) => part.part_id))
+  views = stocks.map(((part, due)) => {
+    part_view(part, due, names.get(part.part_id) else panic("a part is never deleted"))
   })
 
   StockView { site_id: site.id, parts: views }
 }
 
-fn part_view(part: PartStock, name: Str) -> PartView {
+fn part_view(part: PartStock, due_as_lost: Loss, name: Str) -> PartView {
   PartView {
     part_id: part.part_id,
     name,
@@ -71,7 +71,7 @@ fn part_view(part: PartStock, name: Str) -> PartView {
     under_notice: part.stock.under_notice(),
     awaiting_count: part.uncounted,
     surplus: part.stock.surplus,
-    due_as_lost: part.stock.due_as_lost(calendar.day_of(calendar.today()), part.uncounted),
+    due_as_lost,
   }
 }
 

@@ -273,12 +273,11 @@ pub fn Stock.tally(self) -> Tally {
 
 pub data Loss { pieces: Int = 0, value: Money = 0 }
 
-// What should be billed as lost. The `uncounted` pieces that are waiting at the yard may be
-// matched to the oldest that are out, so those are left out.
-pub fn Stock.due_as_lost(self, today: Day, uncounted: Size) -> Loss {
-  claim is_loss_of(result, pieces.due_as_lost(in_batches(@batches), today, uncounted))
+// What should be billed as lost.
+pub fn Stock.due_as_lost(self, today: Day) -> Loss {
+  claim is_loss_of(result, pieces.due_as_lost(in_batches(@batches), today))
 
-  var loss = Loss {}, at_yard = uncounted
+  var loss = Loss {}
   spec var seen: [pieces.Piece] = []
   for batch_at, each in @batches {
     invariant seen == in_batches(@batches[..batch_at])
@@ -286,19 +285,15 @@ pub fn Stock.due_as_lost(self, today: Day, uncounted: Size) -> Loss {
     for lot_at, lot in each.lots {
       invariant seen
         == in_batches(@batches[..batch_at]) + in_lots(each.delivery, each.lots[..lot_at])
-      invariant at_yard == max(uncounted - pieces.count_out(seen), 0)
-      invariant is_loss_of(loss, pieces.due_as_lost(seen, today, uncounted))
+      invariant is_loss_of(loss, pieces.due_as_lost(seen, today))
 
       spec piece = pieces.piece_of(each.delivery, lot)
-      proof pieces.due_with_copies(seen, piece, lot.pieces, today, uncounted)
+      proof pieces.due_with_copies(seen, piece, lot.pieces, today)
       spec seen = seen + pieces.copies(piece, lot.pieces)
 
-      if lot.fate is not :out { continue }
-      collected = min(at_yard, lot.pieces)
-      at_yard -= collected
       if lot.is_missing(today) {
-        loss.pieces += lot.pieces - collected
-        loss.value += each.delivery.prices.replacement * (lot.pieces - collected)
+        loss.pieces += lot.pieces
+        loss.value += each.delivery.prices.replacement * lot.pieces
       }
     }
   }

@@ -301,38 +301,18 @@ pub proof fn stays_queued(ledger: Ledger, change: Change, day: Day) {
   }
 }
 
-pub proof fn due_with_one_more(earlier: [Piece], last: Piece, today: Day, at_yard: Int) {
-  require at_yard >= 0
-
-  spec is_due = is_overdue(last, today) and count_out(earlier) >= at_yard
-  claim due_as_lost(earlier + [last], today, at_yard)
-    == due_as_lost(earlier, today, at_yard) + if is_due { [last] } else { [] }
-
-  spec out = earlier.filter(piece => piece.fate is :out)
-  if last.fate is :out {
-    prove if at_yard <= out.size { (out + [last])[at_yard..] == out[at_yard..] + [last] }
-  }
-}
-
-pub proof fn due_with_copies(earlier: [Piece], piece: Piece, count: Int, today: Day, at_yard: Int) {
-  require count >= 0, at_yard >= 0
+pub proof fn due_with_copies(earlier: [Piece], piece: Piece, count: Int, today: Day) {
+  require count >= 0
 
   spec all = earlier + copies(piece, count)
-  spec (was, now) = (due_as_lost(earlier, today, at_yard), due_as_lost(all, today, at_yard))
-  spec added = if is_overdue(piece, today) {
-    max(count - max(at_yard - count_out(earlier), 0), 0)
-  } else {
-    0
-  }
-
-  claim count_out(all) == count_out(earlier) + if piece.fate is :out { count } else { 0 }
+  spec (was, now) = (due_as_lost(earlier, today), due_as_lost(all, today))
+  spec added = if is_overdue(piece, today) { count } else { 0 }
   claim now.size == was.size + added
   claim replacement(now) == replacement(was) + piece.delivery.prices.replacement.units * added
 
   if count > 0 {
-    due_with_copies(earlier, piece, count - 1, today, at_yard)
+    due_with_copies(earlier, piece, count - 1, today)
     prove all == earlier + copies(piece, count - 1) + [piece]
-    due_with_one_more(earlier + copies(piece, count - 1), piece, today, at_yard)
   }
 }
 
