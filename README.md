@@ -107,10 +107,10 @@ change which pieces the others took. A piece that's waiting for the yard's count
 src/pieces.stet states the matching rules for one piece at a time, the code is proved to follow them,
 and src/guarantees.stet proves what that means for a contractor.
 
-What comes before and after that working is only tested. That includes leaving out voided tickets,
-giving a count its pickup's date and a batch its prices, reading what was billed before, refusing a
-ticket that has too few pieces, and storing and showing the answers. The proofs also assume that no
-total is too large to hold.
+What comes before and after that working is only tested. That includes leaving out voided tickets and
+clearings that can change nothing, giving a count its pickup's date and a batch its prices, reading what
+was billed before, refusing a ticket that has too few pieces, and storing and showing the answers. The
+proofs also assume that no total is too large to hold.
 
 It's also proved, for every route, that:
 - Only the office issues an invoice or enters a write-off.

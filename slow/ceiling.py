@@ -33,7 +33,7 @@ with serve() as server:
 
     wind_up(server, site, few, len(few) * sum(cheapest(days) for days in range(1, age + 1)))
 
-    # A site that's full of deliveries is cleared again and again. Each clearing looks at every batch.
+    # A site that's full of deliveries is cleared again and again.
     site, _ = server.add_site()
     for _ in range(100):
         server.ok(f"{site}/deliveries", ticket(38, [(part, 200) for part in parts]))

@@ -111,13 +111,25 @@ fn replay(records: Records, uncounted: Uncounted) -> List<PartStock> {
       ticket => ticket.clears_site and (counted.has(ticket.id) or uncounted is :counted_as_listed)
     )
     .map(ticket => Event { day: calendar.day_of(ticket.date), turn: ticket.id, change: :cleared })
+    .sorted_by(event => (event.day, event.turn))
 
   var parts = histories.map((part_id, history) => PartStock {
     part_id,
-    stock: stock.replay(history.deliveries, history.events + copy clearings),
+    stock: stock.replay(
+      history.deliveries,
+      history.events + clearings_that_matter(clearings, history.deliveries),
+    ),
     uncounted: history.uncounted,
   })
 
   parts.sort_by(part => part.part_id)
   parts
+}
+
+// Each clearing looks at every batch, and a site can have thousands. Only the first after a load
+// can leave any more of it behind, and the collection list needs the last. They're given in order.
+fn clearings_that_matter(clearings: [Event], deliveries: [Delivery]) -> List<Event> {
+  if clearings.is_empty() { return [] }
+  firsts = deliveries.map(load => clearings.partition_point(clearing => clearing.day <= load.day))
+  Set.of(firsts + [clearings.size - 1]).filter_map(at => clearings.get(at))
 }
