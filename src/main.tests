@@ -1303,6 +1303,71 @@ test "an uncounted clearing has left nothing behind for a later write-off to tak
   })
 }
 
+// ## Correcting a delivery
+
+fn body_priced_from(delivery_id: Int, date: Str?, lines: [(Int, Int)]) -> Text {
+  ticket_body(date, lines).replace(`"lines"`, "\"prices_from\":{delivery_id},\"lines\"")
+}
+
+fn Job.deliver_priced_from(self, delivery_id: Int, date: Str?, lines: [(Int, Int)]) -> Reply {
+  office().post("{@site}/deliveries", body_priced_from(delivery_id, date, lines))
+}
+
+fn double_prices(part_id: Int) {
+  doubled = `{"daily":2,"weekly":8,"monthly":24,"replacement":100}`
+  expect office().put("/parts/{part_id}/prices", doubled).status() == 200
+}
+
+test "a delivery that's entered again keeps its prices if it names the voided one" {
+  (date, names_it, unbilled) = each(
+    ("2026-06-01", true, "0.00"),
+    ("2026-06-15", true, "-400.00"),
+    ("2026-06-01", false, "1200.00"),
+  )
+  with_server(() => {
+    job = start_old_job()
+    all = [(job.tube, 100)]
+    id = job.deliver("2026-06-01", all).int_at("id")
+    job.bring_back("2026-06-29", all)
+    expect job.bill("2026-06-30").json_at("total") == "1200.00"
+    double_prices(job.tube)
+    _ = job.void(id)
+
+    reply = if names_it { job.deliver_priced_from(id, date, all) } else { job.deliver(date, all) }
+    expect reply.status() == 201
+    expect office().get("{job.site}/unbilled").json_at("total") == unbilled
+  })
+}
+
+test "parts that weren't on the named delivery take today's prices, and it still stands" {
+  with_server(() => {
+    job = start_old_job()
+    id = job.deliver("2026-06-01", [(job.tube, 10)]).int_at("id")
+    for part_id in [job.tube, job.board] { double_prices(part_id) }
+    both = [(job.tube, 10), (job.board, 10)]
+    expect job.deliver_priced_from(id, "2026-06-01", both).status() == 201
+    expect summary(job.bill("2026-06-01")) == "10 daily, 10 daily, 10 daily = 40.00"
+  })
+}
+
+test "only the office names a delivery for its prices, and only one on the same site" {
+  with_server(() => {
+    (job, other) = (start_job(), start_job("bo"))
+    lines = [(job.tube, 10)]
+    id = job.deliver(none, lines).int_at("id")
+    for named in [id, 99] {
+      expect job.driver.post("{job.site}/deliveries", body_priced_from(named, none, lines)).status()
+        == 403
+    }
+
+    for named in [job.pick_up(none, lines), other.deliver(none, lines).int_at("id"), 99, 0, -1] {
+      expect job.deliver_priced_from(named, none, lines).status() == 422
+    }
+
+    expect office().get("{job.site}/tickets").int_at("items.size") == 2
+  })
+}
+
 // ## Drawn histories, against the model
 
 // With so few dates, tickets often share one, or are exactly a week or a month apart.
