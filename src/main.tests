@@ -1388,6 +1388,7 @@ type Name = tube | board | pole      // So few that one is often taken, or has b
 
 type Action =
   | deliver(Age, Load)
+  | deliver_priced_from(Back, Age, Load)
   | give_notice(Age, Load)
   | withdraw(Age, Load)
   | fail_to_collect(Age, Load)
@@ -1409,7 +1410,8 @@ data Trial {
   prices: Map<Int, Prices>,
   names: Map<Int, Text>,
   site: model.Site = model.Site {},
-  invoices: List<Text> = [],  // As they were first sent.
+  deliveries: List<model.Ticket> = [],  // Even those that were voided.
+  invoices: List<Text> = [],            // As they were first sent.
   billed_through: Day? = none,
   billed: Money = 0,
 }
@@ -1442,6 +1444,7 @@ fn Trial.send_as_driver(self, route: Str, dated: Day, body: Str) -> Reply {
 fn Trial.enter(edit self, take ticket: model.Ticket) {
   (date, lines) = (date_text(ticket.day), copy ticket.lines)
   reply = match ticket.kind {
+    :delivery if ticket.prices_from is some(id) => @job.deliver_priced_from(id, date, lines)
     :delivery => @send_as_driver("deliveries", ticket.day, ticket_body(date, lines))
     :notice if ticket.day == @today => @job.give_notice(lines)
     :notice => @job.backdate_notice(date, lines)
@@ -1458,7 +1461,9 @@ fn Trial.enter(edit self, take ticket: model.Ticket) {
 
   expect reply.status() == if @site.accepts(ticket) { 201 } else { 409 }
   if reply.status() == 201 {
-    @site.tickets.push(model.Ticket { ..ticket, id: reply.int_at("id") })
+    entered = model.Ticket { ..ticket, id: reply.int_at("id") }
+    if entered.kind is :delivery { @deliveries.push(entered) }
+    @site.tickets.push(entered)
   }
 }
 
@@ -1549,6 +1554,10 @@ fn Trial.bill(edit self, through: Day) {
 fn Trial.act(edit self, action: Action) {
   match action {
     :deliver(age, load) => @enter(@draft(:delivery, age, load))
+    :deliver_priced_from(back, age, load) => {
+      named = @deliveries.reversed()[back % @deliveries.size]
+      @enter(@draft(:delivery, age, load).priced_from(named))
+    }
     :give_notice(age, load) => @enter(@draft(:notice, age, load))
     :withdraw(age, load) => @enter(@draft(:withdrawal, age, load))
     :fail_to_collect(age, load) => @enter(@draft(:failed_collection, age, load))

@@ -115,13 +115,24 @@ pub data Ticket {
   kind: Kind,
   day: Day,
   lines: List<(Int, Int)>,   // Each is a part and its pieces.
-  prices: Map<Int, Prices>,  // The price list when it was entered.
+  prices: Map<Int, Prices>,  // What a delivery's parts go out at.
   clears_site: Bool = false,
   pickup_id: Int? = none,
+  prices_from: Int? = none,
 }
 
 fn Ticket.pieces(self, part_id: Int) -> Int {
   @lines.sum(((listed, pieces)) => if listed == part_id { pieces } else { 0 })
+}
+
+// The parts that were on the named delivery take its prices, and the others keep today's.
+pub fn Ticket.priced_from(self, named: Ticket) -> Ticket {
+  var prices = copy @prices
+  for part_id, agreed in named.prices {
+    if named.pieces(part_id) > 0 { prices[part_id] = agreed }
+  }
+
+  Ticket { ..self, prices, prices_from: named.id }
 }
 
 // What's on record for a site, in the order that it was entered. A voided ticket is just removed.
