@@ -28,6 +28,7 @@
 11. No two parts have the same name at once, and only the office renames one.
 12. While pickups wait to be counted, the office can write off just what it could if they'd been
     counted as listed.
+13. A corrected delivery that names the old one keeps my prices, however the price list has changed.
 
 ## Other rules
 - A month is 28 days, and not a calendar month.
@@ -51,7 +52,8 @@
   takes its pickup's date and place.
 - A ticket and its lines never change, and are never deleted. It can only be voided, once. A site
   keeps its contractor.
-- A batch keeps the prices that its part had when the delivery was entered.
+- A batch keeps the prices that its part had when the delivery was entered, unless that took them from
+  another by `prices_from`. The ticket doesn't record which one it named.
 - A part's name has 1 to 100 characters, and is compared exactly, so "Tube" and "tube" are two names.
   A renamed part's old name is free at once.
 - The price list, the stock, the collection list and what's unbilled give a part's present name. An

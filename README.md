@@ -54,7 +54,7 @@ A driver's `date` may be at most 28 days before today, and an earlier one gets 4
 | `POST /parts`, `PUT /parts/:id/prices`, `POST /sites` | | Sets up the price list and the sites. A rate can be 0 only if all three are. To leave a period out, give it the highest price, 100000 |
 | `PUT /parts/:id/name` | | Takes a `name` that no other part has. It's used at once, except on invoices that have already been issued |
 | `GET /parts`, `/sites`, `/sites/:site` | Everyone | |
-| `POST /sites/:site/deliveries` | Driver | `date` and `lines`. Each line becomes a batch |
+| `POST /sites/:site/deliveries` | Driver | `date` and `lines`. Each line becomes a batch. The office may add `prices_from`, the id of one of the site's deliveries, voided or not. Parts that were on that one take its prices, and others today's. It voids nothing, and any other id gets 422 |
 | `POST /sites/:site/notices` | Contractor | `lines`, and from the office a `date` |
 | `POST /sites/:site/withdrawals` | Contractor | The same. Cancels the notice on pieces that are being kept after all |
 | `GET /collections` | Driver, yard | The sites that have something to collect, with each part's `pieces` and `since`, their earliest notice |

@@ -1,29 +1,61 @@
 // Drivers record what they take to a site.
+import error
 import json { Json }
+import sql { Row }
 import server/db { Tx }
 import server/http { Created }
 import server/verbs { Verbs }
-import ./access { At, Driver }
+import ./access { At, Driver, Site }
 import ./calendar { WorkDate }
+import ./money { Prices }
 import ./tickets { Draft, FullTicket, TicketLines }
 
 pub fn add_routes(edit router: http.Router<Text>) {
   router.change("POST /sites/:site/deliveries", deliver)
 }
 
-data NewDelivery is Json { date: WorkDate? = none, lines: TicketLines }
+// `prices_from` is the id of an earlier delivery, such as the one that this corrects.
+data NewDelivery is Json { date: WorkDate? = none, lines: TicketLines, prices_from: Int? = none }
+
+data PricedLine is Row { id: Int, part_id: Int, prices: Prices }
+data StoredBatch is Row { id: Int, site_id: Int, prices: Prices }
 
 fn deliver(at: At<Driver>, edit tx: Tx, new: NewDelivery) -> Created<FullTicket> {
+  agreed = if new.prices_from is some(id) { prices_on(edit tx, at.site, id) } else { Map() }
   draft = Draft { kind: :delivery, date: calendar.today_or_earlier(new.date), lines: new.lines }
   recorded = tickets.record(edit tx, at.site, draft)
 
-  // Each line is a batch, which keeps today's prices for as long as it's out.
-  tx.execute("""
-    insert into {access.batches(at.site)} (id, site_id, daily, weekly, monthly, replacement)
-    select ticket_line.id, ticket_line.site_id, part.daily, part.weekly, part.monthly, part.replacement
+  // Each line is a batch, which keeps its prices for as long as it's out.
+  listed = tx.all<PricedLine>("""
+    select ticket_line.id, ticket_line.part_id, part.daily, part.weekly, part.monthly, part.replacement
     from {access.ticket_lines(at.site)} join {access.parts()} on part.id = ticket_line.part_id
     where ticket_line.ticket_id = {recorded.ticket.value.id}
     """)
+  batches = listed.map(line => StoredBatch {
+    id: line.id,
+    site_id: at.site.id,
+    prices: agreed.get(line.part_id) else line.prices,
+  })
 
+  _ = tx.insert_all(access.batches(at.site), batches)
   Created(recorded)
+}
+
+// The prices of each part that was on that delivery, even if it has been voided.
+fn prices_on(edit tx: Tx, site: Site, delivery_id: Int) -> Map<Int, Prices> {
+  if not site.is_office() {
+    fail error.forbidden("Only the office can give a delivery another's prices.")
+  }
+
+  // Only a delivery's lines are batches, and it has at least one.
+  found = tx.all<PricedLine>("""
+    select batch.id, ticket_line.part_id, batch.daily, batch.weekly, batch.monthly, batch.replacement
+    from {access.ticket_lines(site)} join {access.batches(site)} on batch.id = ticket_line.id
+    where ticket_line.ticket_id = {delivery_id}
+    """)
+  if found.is_empty() {
+    fail error.new(422, "This site has no delivery {delivery_id}.", code: "unknown_delivery")
+  }
+
+  Map.of(found, line => (line.part_id, line.prices))
 }
