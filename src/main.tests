@@ -1368,6 +1368,22 @@ test "only the office names a delivery for its prices, and only one on the same 
   })
 }
 
+// ## A query in the address
+
+test "a date in the address is refused, and not ignored" {
+  with_server(() => {
+    job = start_june_job(noticed: 0)
+    expect office().post("{job.site}/invoices?through=2026-06-01", "\{}").status() == 400
+    lines = ticket_body(none, [(job.tube, 100)])
+    expect office().post("{job.site}/deliveries?date=2026-06-01", lines).status() == 400
+
+    invoice = job.bill("2026-06-01")
+    expect invoice.int_at("number") == 1 and invoice.json_at("total") == "100.00"
+    page = office().get("{job.site}/tickets?limit=1")
+    expect page.status() == 200 and page.body == office().get("{job.site}/tickets").body
+  })
+}
+
 // ## Drawn histories, against the model
 
 // With so few dates, tickets often share one, or are exactly a week or a month apart.
