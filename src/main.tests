@@ -1384,6 +1384,33 @@ test "a date in the address is refused, and not ignored" {
   })
 }
 
+const all_that_is_saved: Sql = """
+  select concat(account, part, site, ticket, invoice) from account, part, site, ticket, invoice
+  order by 1
+  """
+
+// This finds each route by itself, so it covers those that are added later.
+test "every write refuses any query and changes nothing, and no read minds one" {
+  query = each("date=2026-06-01", "limit=1", "x", "=", "&", "%3F", "?")
+  with_server(() => {
+    job = start_june_job(noticed: 10)
+    _ = job.bill("2026-06-01")
+    before = test_db.rows(all_that_is_saved)
+    for (method, pattern) in scenarios.served_routes() {
+      for path in scenarios.fill_in_path(pattern, ["1", "2"]) {
+        if method == "GET" {
+          expect office().get("{path}?{query}").status() == office().get(path).status()
+        } else {
+          reply = office().call(method, "{path}?{query}", "\{}")
+          expect (path, reply.status(), reply.contains("query_on_write")) == (path, 400, true)
+        }
+      }
+    }
+
+    expect test_db.rows(all_that_is_saved) == before
+  })
+}
+
 // ## Drawn histories, against the model
 
 // With so few dates, tickets often share one, or are exactly a week or a month apart.
