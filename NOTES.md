@@ -97,6 +97,7 @@
 - A pickup can't be voided until its count has been.
 - An invoice can't end before the site's last one did, and isn't issued if it would have no lines.
   Invoices are numbered within each site.
+- A write's query is refused before its token or role is judged. A `?` with nothing after it is no query.
 - A price is at most 100,000.00. A ticket has at most 500 lines, of up to 1,000,000 pieces each.
 - A site's quota is 5,000 tickets, 50,000 lines and 10,000,000 pieces delivered, counting voided ones.
   A contractor's own notices count too. A full site takes no more deliveries, and notices and

@@ -46,6 +46,7 @@ reaches only their own sites. A `date` or a `through` is today if it's left out.
 `Idempotency-Key` header to make a retry within a day safe. If the first reply was over 1 MiB, as a
 very large invoice is, the retry gets 409 in its place. Lists with `items` take `limit` and `after`.
 A driver's `date` may be at most 28 days before today, and an earlier one gets 403 `backdated`.
+A write with a query in its address gets 400 `query_on_write`, and changes nothing.
 
 | Route | Who else | What it does |
 |-|-|-|

@@ -2,6 +2,7 @@
 // database. NOTES.md lists the rules that must always hold.
 
 import cores
+import error
 import keys
 import settings
 import system
@@ -48,6 +49,26 @@ fn add_routes(edit router: http.Router<Text>) {
   router.health("/healthz", () => true)
 }
 
+// The library's usual order of refusals, with one more. No write reads its query, so anything in
+// one would be ignored.
+data NoQueryOnWrites {}
+
+NoQueryOnWrites is http.Order<Text> {
+  fn answer(self, edit arrived: http.Arrived<Text>, steps: http.OrderSteps<Text>) -> http.Response {
+    arrived.require_path()
+    route = arrived.require_route()
+    (_, query) = arrived.request().target().cut('?')
+    if route.writes and query is some(given) and not given.is_empty() {
+      fail error.bad_request(
+        "A write takes nothing after a ? in its address. Put that in the body.",
+        code: "query_on_write",
+      )
+    }
+
+    arrived.run(steps, route)
+  }
+}
+
 // HOSTS lists the names that the server answers to, and DATABASE_URL names the database.
 fn main() {
   system.private_file_modes()  // so that this machine's other users can't read what it saves
@@ -84,6 +105,7 @@ fn main() {
           request => access.sign_in(request, admin_token),
           http.json_errors,
           add_routes,
+          order: NoQueryOnWrites {},
         )
       }
     })

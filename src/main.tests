@@ -1381,6 +1381,16 @@ test "a date in the address is refused, and not ignored" {
     expect invoice.int_at("number") == 1 and invoice.json_at("total") == "100.00"
     page = office().get("{job.site}/tickets?limit=1")
     expect page.status() == 200 and page.body == office().get("{job.site}/tickets").body
+    expect office().post("{job.site}/deliveries?", lines).status() == 201
+  })
+}
+
+test "a path that's unreadable or has no route is refused for that, with a query or without" {
+  query = each("", "?x=1")
+  with_server(() => {
+    expect office().get("/sites/%zz{query}").status() == 400
+    expect office().post("/nowhere{query}", "").status() == 404
+    expect office().put("/sites{query}", "").status() == 405
   })
 }
 
