@@ -11,3 +11,6 @@ limits src/main.stet
 
   // So each new ticket goes through `record`, whose callers prove that their role may enter it.
   only src/tickets may use src/access.editable_tickets
+
+  // A serializable write is run again if it conflicts with another site's, so a long one may never finish.
+  nobody may use db.all_serializable, db.serializable

@@ -1943,6 +1943,15 @@ test "the dearest site that's allowed can be billed for a century, and credited"
   })
 }
 
+test "deliveries at once can't take a site past its quota" {
+  with_server(() => {
+    job = start_job()
+    for _ in 0..9 { _ = job.deliver(none, [(job.tube, 1_000_000)]) }
+    statuses = tasks.map_index(3, _ => job.deliver(none, [(job.tube, 1_000_000)]).status())
+    expect statuses.sorted() == [201, 409, 409]
+  })
+}
+
 // Every way to enter a ticket of this kind, which has one line.
 fn Job.enter(self, kind: Kind, by_office: Bool, pickup_id: Int) -> Reply {
   (path, sender) = match kind {
