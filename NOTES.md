@@ -29,6 +29,8 @@
 12. While pickups wait to be counted, the office can write off just what it could if they'd been
     counted as listed.
 13. A corrected delivery that names the old one keeps my prices, however the price list has changed.
+14. Simultaneous requests act as if they came one at a time, and every site within the limits can be
+    read and billed, however busy the others are.
 
 ## Other rules
 - A month is 28 days, and not a calendar month.

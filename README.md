@@ -38,7 +38,8 @@ the notice, which comes to 100.00 more.
 
 If you upgrade from a version that couldn't rename parts, stop its copies before you rename one, or they
 will show the new name on old invoices. Once this version has started, they can't issue an invoice or
-start again.
+start again. If you upgrade from any version that has no `prices_from`, stop its copies before this one
+takes a write. They don't lock a site as this one does, so the two could both take the same pieces.
 
 ## Routes
 Every call but `GET /healthz` takes a bearer token. The office may call every route, and a contractor

@@ -86,21 +86,47 @@ pub fn Employee.site(self, id: Int) -> Site { Site { id, caller_id: @caller_id, 
 pub fn Site.is_office(self) -> Bool { @role is :office }
 
 // A caller who has the duty D at the site that the path names. Another contractor's site gets 404,
-// as if it didn't exist. Only this module can make one.
+// as if it didn't exist. Only this module can make one, and only a route that reads can take one.
 pub type At<D: Duty> { pub readonly site: Site }
+  claim D.roles.has(@site.role)
+
+// The same, for a route that writes. The site is locked until the commit, so its writes take turns
+// on all copies of the server, and what one has checked is still true when it's saved.
+pub type Editing<D: Duty> { pub readonly site: Site }
   claim D.roles.has(@site.role)
 
 data SitePath { site: Int }
 
 pub At<D: Duty> is verbs.Caller<Text> {
-  checks = Role.all.filter(role => not D.roles.has(role)).map(role => role.name)
+  checks = names_of_others(D.roles)
+  may_write = false
 
   fn admit(take by: SignedIn<Text>, given: SitePath, edit tx: Tx) -> At<D> {
-    role = role_of(by)
-    if not D.roles.has(role) { fail error.forbidden() }
-    id = error.found(tx.one<Int>("select id from {visible_sites(by)} where id = {given.site}"))
-    At { site: Site { id, caller_id: account_id(by.id), role } }
+    At { site: find_site(edit tx, by, D.roles, given.site) }
   }
+}
+
+pub Editing<D: Duty> is verbs.Caller<Text> {
+  checks = names_of_others(D.roles)
+
+  fn admit(take by: SignedIn<Text>, given: SitePath, edit tx: Tx) -> Editing<D> {
+    site = find_site(edit tx, by, D.roles, given.site)
+    _ = error.found(tx.one<Int>("select id from {Sites.rows()} where id = {site.id} for update"))
+    Editing { site }
+  }
+}
+
+fn names_of_others(roles: [Role]) -> List<Str> {
+  Role.all.filter(role => not roles.has(role)).map(role => role.name)
+}
+
+fn find_site(edit tx: Tx, by: SignedIn<Text>, roles: [Role], site_id: Int) -> Site {
+  claim if succeeds { roles.has(result.role) }
+
+  role = role_of(by)
+  if not roles.has(role) { fail error.forbidden() }
+  id = error.found(tx.one<Int>("select id from {visible_sites(by)} where id = {site_id}"))
+  Site { id, caller_id: account_id(by.id), role }
 }
 
 // ## Tables

@@ -5,7 +5,7 @@ import json { Json }
 import server/db { Tx }
 import server/http { Created }
 import server/verbs { Verbs }
-import ./access { At, Customer, Driver, Site }
+import ./access { Customer, Driver, Editing, Site }
 import ./calendar { WorkDate }
 import ./history
 import ./tickets { Draft, FullTicket, Kind, TicketLines }
@@ -17,11 +17,11 @@ pub fn add_routes(edit router: http.Router<Text>) {
 
 data NewCancellation is Json { date: WorkDate? = none, lines: TicketLines }
 
-fn withdraw(at: At<Customer>, edit tx: Tx, new: NewCancellation) -> Created<FullTicket> {
+fn withdraw(at: Editing<Customer>, edit tx: Tx, new: NewCancellation) -> Created<FullTicket> {
   cancel(edit tx, at.site, :withdrawal, new)
 }
 
-fn report_not_ready(at: At<Driver>, edit tx: Tx, new: NewCancellation) -> Created<FullTicket> {
+fn report_not_ready(at: Editing<Driver>, edit tx: Tx, new: NewCancellation) -> Created<FullTicket> {
   cancel(edit tx, at.site, :failed_collection, new)
 }
 

@@ -5,7 +5,7 @@ import sql { Row }
 import server/db { Tx }
 import server/http { Created }
 import server/verbs { Verbs }
-import ./access { At, Driver, Site }
+import ./access { Driver, Editing, Site }
 import ./calendar { WorkDate }
 import ./money { Prices }
 import ./tickets { Draft, FullTicket, TicketLines }
@@ -20,7 +20,7 @@ data NewDelivery is Json { date: WorkDate? = none, lines: TicketLines, prices_fr
 data PricedLine is Row { id: Int, part_id: Int, prices: Prices }
 data StoredBatch is Row { id: Int, site_id: Int, prices: Prices }
 
-fn deliver(at: At<Driver>, edit tx: Tx, new: NewDelivery) -> Created<FullTicket> {
+fn deliver(at: Editing<Driver>, edit tx: Tx, new: NewDelivery) -> Created<FullTicket> {
   agreed = if new.prices_from is some(id) { prices_on(edit tx, at.site, id) } else { Map() }
   draft = Draft { kind: :delivery, date: calendar.today_or_earlier(new.date), lines: new.lines }
   recorded = tickets.record(edit tx, at.site, draft)

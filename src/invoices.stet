@@ -10,7 +10,7 @@ import server/owned
 import server/row
 import server/row_ids { Id }
 import server/verbs { Verbs }
-import ./access { At, Customer, OfficeOnly, Parts, Site }
+import ./access { At, Customer, Editing, OfficeOnly, Parts, Site }
 import ./billing { Charge, Line }
 import ./calendar { WorkDate }
 import ./history
@@ -33,7 +33,7 @@ data StoredLine is Row { site_id: Int, invoice_number: Int, line: Line }
 // An invoice keeps the names that it was issued with, since a part can be renamed.
 data StoredPart is Row { site_id: Int, invoice_number: Int, part_id: Id<Parts>, name: Text }
 
-fn issue(at: At<OfficeOnly>, edit tx: Tx, new: NewInvoice) -> Created<FullInvoice> {
+fn issue(at: Editing<OfficeOnly>, edit tx: Tx, new: NewInvoice) -> Created<FullInvoice> {
   site = at.site
   through = calendar.today_or_earlier(new.through)
   last = tx.one<Invoice>("select * from {access.invoices(site)} order by number desc limit 1")

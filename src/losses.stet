@@ -4,7 +4,7 @@ import json { Json }
 import server/db { Tx }
 import server/http { Created }
 import server/verbs { Verbs }
-import ./access { At, OfficeOnly }
+import ./access { Editing, OfficeOnly }
 import ./calendar { Day, WorkDate }
 import ./history { PartStock }
 import ./tickets { Draft, FullTicket, TicketLines }
@@ -15,7 +15,7 @@ pub fn add_routes(edit router: http.Router<Text>) {
 
 data NewWriteOff is Json { date: WorkDate? = none, lines: TicketLines }
 
-fn write_off(at: At<OfficeOnly>, edit tx: Tx, new: NewWriteOff) -> Created<FullTicket> {
+fn write_off(at: Editing<OfficeOnly>, edit tx: Tx, new: NewWriteOff) -> Created<FullTicket> {
   draft = Draft { kind: :write_off, date: calendar.today_or_earlier(new.date), lines: new.lines }
 
   // Its effect is measured on the whole history, so a backdated write-off can't take pieces that

@@ -87,9 +87,9 @@ fn main() {
   // Check the settings first, since a migration can't be undone.
   http_config.validate(host)
 
-  // Transactions behave as if they ran one at a time, across all copies of the server. So what a
-  // handler has checked is still true when it commits.
-  var opened = db.open_from_settings(db.all_serializable())
+  // A write to a site first locks it (`access.Editing`), so it never conflicts with another site's.
+  // Every other write is one statement, and depends on nothing that can change.
+  var opened = db.open_from_settings(db.all_read_committed())
   opened.idle_transaction_timeout = history_time_limit  // A history is replayed between statements.
   opened.migrate<database.Migrations>()
 

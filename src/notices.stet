@@ -4,7 +4,7 @@ import json { Json }
 import server/db { Tx }
 import server/http { Created }
 import server/verbs { Verbs }
-import ./access { At, Customer }
+import ./access { Customer, Editing }
 import ./calendar { Day, WorkDate }
 import ./history { PartStock }
 import ./tickets { Draft, FullTicket, TicketLines }
@@ -15,7 +15,7 @@ pub fn add_routes(edit router: http.Router<Text>) {
 
 data NewNotice is Json { date: WorkDate? = none, lines: TicketLines }
 
-fn give_notice(at: At<Customer>, edit tx: Tx, new: NewNotice) -> Created<FullTicket> {
+fn give_notice(at: Editing<Customer>, edit tx: Tx, new: NewNotice) -> Created<FullTicket> {
   date = calendar.today_or_earlier(new.date)
 
   // A notice stops rent, so a contractor can't choose its date.

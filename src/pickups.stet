@@ -8,7 +8,7 @@ import server/db { Page, Tx }
 import server/http { Created, SignedIn }
 import server/owned
 import server/verbs { Verbs }
-import ./access { At, Driver, Yard }
+import ./access { Driver, Editing, Yard }
 import ./calendar { WorkDate }
 import ./tickets { Draft, FullTicket, Ticket, TicketLines }
 
@@ -21,7 +21,7 @@ pub fn add_routes(edit router: http.Router<Text>) {
 // `clears_site` is the driver's word that nothing is left there.
 data NewPickup is Json { date: WorkDate? = none, lines: TicketLines, clears_site: Bool = false }
 
-fn pick_up(at: At<Driver>, edit tx: Tx, new: NewPickup) -> Created<FullTicket> {
+fn pick_up(at: Editing<Driver>, edit tx: Tx, new: NewPickup) -> Created<FullTicket> {
   date = calendar.today_or_earlier(new.date)
   draft = Draft { kind: :pickup, date, lines: new.lines, clears_site: new.clears_site }
   Created(tickets.record(edit tx, at.site, draft))
@@ -30,7 +30,7 @@ fn pick_up(at: At<Driver>, edit tx: Tx, new: NewPickup) -> Created<FullTicket> {
 data NewCount is Json { lines: TicketLines }
 
 // The yard reports what's on the truck, so a count isn't refused for being more than was expected.
-fn count(at: At<Yard>, edit tx: Tx, id: Int, new: NewCount) -> Created<FullTicket> {
+fn count(at: Editing<Yard>, edit tx: Tx, id: Int, new: NewCount) -> Created<FullTicket> {
   pickup = error.found(tx.find<Ticket>(access.live_tickets(at.site).where("kind = 'pickup'"), id))
   if tickets.is_counted(edit tx, at.site, id) {
     fail error.conflict("That pickup has been counted.", code: "already_counted")

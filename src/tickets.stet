@@ -8,7 +8,7 @@ import server/http
 import server/owned
 import server/row
 import server/verbs { Verbs }
-import ./access { AnyRole, At, OfficeOnly, Role, Site }
+import ./access { AnyRole, At, Editing, OfficeOnly, Role, Site }
 import ./batch { Pieces }
 import ./calendar { WorkDate }
 
@@ -52,7 +52,7 @@ fn show_ticket(at: At<AnyRole>, edit tx: Tx, id: Int) -> FullTicket {
 }
 
 // A mistake is put right by voiding its ticket and entering another. The ticket stays on record.
-fn void(at: At<OfficeOnly>, edit tx: Tx, id: Int) -> Ticket {
+fn void(at: Editing<OfficeOnly>, edit tx: Tx, id: Int) -> Ticket {
   ticket = error.found(tx.find<Ticket>(access.tickets(at.site), id))
   if ticket.voided_at is not none { return ticket }
   if is_counted(edit tx, at.site, id) {
