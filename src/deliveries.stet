@@ -41,21 +41,25 @@ fn deliver(at: Editing<Driver>, edit tx: Tx, new: NewDelivery) -> Created<FullTi
   Created(recorded)
 }
 
+data LinePart is Row { id: Int, part_id: Int }
+
 // The prices of each part that was on that delivery, even if it has been voided.
 fn prices_on(edit tx: Tx, site: Site, delivery_id: Int) -> Map<Int, Prices> {
   if not site.is_office() {
     fail error.forbidden("Only the office can give a delivery another's prices.")
   }
 
-  // Only a delivery's lines are batches, and it has at least one.
-  found = tx.all<PricedLine>("""
-    select batch.id, ticket_line.part_id, batch.daily, batch.weekly, batch.monthly, batch.replacement
-    from {access.ticket_lines(site)} join {access.batches(site)} on batch.id = ticket_line.id
-    where ticket_line.ticket_id = {delivery_id}
-    """)
-  if found.is_empty() {
+  // Only a delivery's lines are batches, and it has at least one. Postgres may plan a join as a
+  // search of all the site's batches for each line, so they're read apart.
+  lines = tx.all<LinePart>(
+    "select id, part_id from {access.ticket_lines(site)} where ticket_id = {delivery_id}"
+  )
+  part_ids = Map.of(lines, line => (line.id, line.part_id))
+  batches =
+    tx.all<StoredBatch>("select * from {access.batches(site)} where id = any({part_ids.keys()})")
+  if batches.is_empty() {
     fail error.new(422, "This site has no delivery {delivery_id}.", code: "unknown_delivery")
   }
 
-  Map.of(found, line => (line.part_id, line.prices))
+  Map.of(batches, batch => (part_ids.get(batch.id) else panic("it was asked for"), batch.prices))
 }

@@ -6,8 +6,11 @@ with serve() as server:
     timed = server.timed
     site, contractor = server.add_site()
     parts = [server.add_part(f"{n:3} " + "x" * 96) for n in range(500)]
-    for _ in range(100):
-        server.ok(f"{site}/deliveries", ticket(99, [(part, 200) for part in parts]))
+    load = ticket(99, [(part, 200) for part in parts])
+    for _ in range(99):
+        last = server.ok(f"{site}/deliveries", load)["id"]
+
+    timed(f"{site}/deliveries", {**load, "prices_from": last})
 
     one = ticket(0, [(parts[0], 1)])
     assert server.call(f"{site}/deliveries", one)[1]["code"] == "site_full"
