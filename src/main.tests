@@ -1947,6 +1947,9 @@ test "deliveries at once can't take a site past its quota" {
   with_server(() => {
     job = start_job()
     for _ in 0..9 { _ = job.deliver(none, [(job.tube, 1_000_000)]) }
+
+    // This opens enough connections that none of the deliveries has a head start.
+    _ = tasks.map_index(8, _ => job.deliver(none, []).status())
     statuses = tasks.map_index(3, _ => job.deliver(none, [(job.tube, 1_000_000)]).status())
     expect statuses.sorted() == [201, 409, 409]
   })

@@ -33,6 +33,28 @@ with serve(0) as first, serve(1) as second:
     assert sum(each["total"] for each in invoices) == owed, (invoices, owed)
     assert first.ok(f"{site}/unbilled")["lines"] == []
 
+    # Eight callers want the same pieces, or the last of a site's quota, and just one gets them.
+    def only_one(path, body, refusal):
+        with ThreadPoolExecutor(8) as pool:
+            replies = list(pool.map(lambda server: server.call(path, body), [first, second] * 4))
+        outcomes = sorted((status, reply.get("code")) for status, reply in replies)
+        assert outcomes == [(201, None)] + [(409, refusal)] * 7, (path, outcomes)
+
+    million = ticket(0, [(tube, 1_000_000)])
+    for _ in range(5):
+        contested, _ = first.add_site()
+        for _ in range(9):
+            first.ok(f"{contested}/deliveries", million)
+
+        only_one(f"{contested}/deliveries", million, "site_full")
+        for _ in range(9):
+            first.ok(f"{contested}/write-offs", million)
+
+        for route in ["notices", "withdrawals", "write-offs"]:
+            only_one(f"{contested}/{route}", million, "too_many")
+
+        only_one(f"{contested}/invoices", {"through": days_ago(0)}, "nothing_to_bill")
+
     # Each copy remembers what's to be collected, and has to see what the other has entered.
     def listed():
         lists = [server.ok("/collections")["items"] for server in (first, second)]
