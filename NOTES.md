@@ -1,9 +1,6 @@
 # Notes
 
 ## Open questions for the owner
-- Should an invoice that was issued before a part was renamed show the new name? The ticket asks for it
-  "in the billing", but rule 5 says that an invoice never changes. So for now it keeps the name that it
-  was issued with, even a mistyped one. What's unbilled and every later invoice have the new name.
 - Should a write-off take what an uncounted clearing seems to have left behind? For now it doesn't,
   since such a clearing leaves nothing behind. Say 100 are under notice, a clearing lists 90, 50 more
   are delivered, and 10 are written off before the notice is 28 days old. Until the count, the write-off
@@ -23,7 +20,7 @@
    stands is still out or billed as lost.
 8. Only the office can enter a delivery or a pickup that's more than 28 days old.
 9. A piece whose notice is cancelled is billed as if it had never had that notice. Cancelling returns
-   no piece and loses none.
+   no piece and loses none, and doesn't change which pieces an earlier count or write-off took.
 10. Renaming a part changes no count of pieces, and no amount that I owe.
 11. No two parts have the same name at once, and only the office renames one.
 12. While pickups wait to be counted, the office can write off just what it could if they'd been

@@ -11,6 +11,9 @@ site, written-off pieces that had notice are taken to be back before any that ar
 really were lost, and others come back with neither a notice nor a clearing, that many stay out and on
 rent until the office writes them off again. Date that write-off on or after the pickup.
 
+Likewise, pieces that a clearing left behind drop off the lost list when a later load comes back, unless
+they were written off first or that pickup clears the site too.
+
 ## Running it
 
     stet build

@@ -951,6 +951,19 @@ test "what a clearing left behind stays due as lost when its notice is withdrawn
   })
 }
 
+test "cancelling a notice doesn't change which pieces an earlier write-off took" {
+  with_server(() => {
+    job = start_old_job()
+    _ = job.deliver("2026-06-01", [(job.tube, 40)])
+    _ = office().put("/parts/{job.tube}/prices", list_prices.replace("50.00", "80.00"))
+    _ = job.deliver("2026-06-02", [(job.tube, 60)])
+    _ = job.backdate_notice("2026-06-08", [(job.tube, 40)])
+    _ = job.write_off("2026-06-09", [(job.tube, 10)])
+    expect job.withdraw("2026-06-10", [(job.tube, 40)]).status() == 201
+    expect job.bill("2026-06-30").json_at("total") == "2050.00"
+  })
+}
+
 test "a late notice can't take a withdrawn notice's pieces, until that one is voided" {
   with_server(() => {
     job = start_june_job(noticed: 0)
@@ -1300,6 +1313,21 @@ test "an uncounted clearing has left nothing behind for a later write-off to tak
     expect job.due_as_lost() == "10 for 500.00"
     _ = job.count(pickup_id, [(job.tube, 90)])
     expect job.due_as_lost() == "0 for 0.00"
+  })
+}
+
+test "what a clearing left behind drops off the lost list when a later load comes back" {
+  (is_written_off, clears_site, lost_and_due) =
+    each((false, false, [0, 0]), (true, false, [10, 0]), (false, true, [0, 10]))
+  with_server(() => {
+    job = start_june_job(noticed: 0)
+    job.clear("2026-06-15", [(job.tube, 90)])
+    if is_written_off { _ = job.write_off("2026-06-16", [(job.tube, 10)]) }
+
+    later = [(job.tube, 50)]
+    _ = job.deliver("2026-07-01", later)
+    if clears_site { job.clear("2026-07-10", later) } else { job.bring_back("2026-07-10", later) }
+    expect job.stock(["lost", "due_as_lost.pieces"]) == lost_and_due
   })
 }
 
