@@ -120,8 +120,8 @@ pub proof fn writing_off_loses_what_is_due(before: Ledger, listed: Pieces, today
     if is_overdue(piece, today) { Piece { ..piece, fate: :lost(today) } } else { piece }
   })
 
-  only_the_missing_are_due(before.pieces, today)
   prove listed == pieces.fitting(before.pieces, :lose_missing, today)
+
   spec first = pieces.mark_first(before.pieces, :lose_missing, today, listed)
   pieces.mark_each(before.pieces, :lose_missing, today, listed)
   pieces.mark_nothing(first, :lose_in_use, today, 0)
