@@ -31,5 +31,10 @@ with serve() as server:
 
     server.timed(f"{site}/failed-collections", everything)
     assert all(part["under_notice"] == 0 for part in server.timed(f"{site}/stock")["parts"])
+
+    # With pieces of each part at the yard, the stock replays the history twice.
+    server.ok(f"{site}/pickups", ticket(0, [(part, 1) for part in parts]))
+    assert all(part["awaiting_count"] == 1 for part in server.timed(f"{site}/stock")["parts"])
+
     owed = len(parts) * LOADS * cheapest(10)
     assert server.timed(f"{site}/invoices", {"through": days_ago(0)})["total"] == owed
