@@ -138,11 +138,14 @@ or whose site it is, which are only tested.
 
 ### Only tested
 - **From stored tickets to the proved code, and from its answers to replies.** One test draws histories
-  of 40 steps through the routes, with late and voided tickets, clearings, price changes, renamed parts
-  and invoices at odd times. After each step it compares the stock, the batches, the collection list,
-  and the invoices plus what's unbilled with a model that follows each piece. It also checks that a
-  notice, a cancellation or a write-off is refused just when there are too few pieces for it. Telling
-  which counts are of a clearing (7) is part of this.
+  of 40 steps through the routes, with late and voided tickets, clearings, price changes, deliveries that
+  take another's prices (13), renamed parts and invoices at odd times. After each step it compares the
+  stock, the batches, the collection list, and the invoices plus what's unbilled with a model that
+  follows each piece. It also checks that a notice, a cancellation or a write-off is refused just when
+  there are too few pieces for it. Telling which counts are of a clearing (7) is part of this.
+- **Pickups that wait for their count (12).** Another drawn test has the yard agree with each driver, and
+  checks that the same write-offs are taken before and after. The same amount is due as lost too, unless
+  the pickup cleared the site.
 - **Renaming (5, 10, 11).** The same test shows that a new name changes no count, no amount and no
   issued invoice, and appears everywhere else. Others check that only the office renames a part, and
   that the invoices from before an upgrade keep their names.
@@ -158,12 +161,17 @@ or whose site it is, which are only tested.
     ids, a contractor can tell how many sites, tickets and lines others have entered, and roughly when,
     but not whose or what. The test evens the counters out. Accounts are numbered in one run too.
   - It doesn't compare how long a reply takes, and a busy site can slow down the others.
-- The other refusals, such as of a rate of 0; sign-in, who may read what, and who may void a ticket or
-  backdate a notice; that the dates which are allowed are taken; retries, crashes and simultaneous
-  requests; and that totals fit at the limits.
-- **That any site can be read and billed.** No kind of ticket takes a site past its ceiling, and
+- The other refusals, such as of a rate of 0 or of a write with a query; sign-in, who may read what, and
+  who may void a ticket, backdate a notice or send `prices_from`; that the dates which are allowed are
+  taken; retries and crashes; and that totals fit at the limits.
+- **Simultaneous requests (14).** A site's writes take turns on a lock, and tests race them on one copy
+  and on two. A script bills a large site and enters each kind of ticket there while a hundred others
+  are billed. If a dozen or more writes queue for one site, they hold a copy's connections to the
+  database, so other sites' requests wait too. Waiting counts toward a request's 30 s.
+- **That any site can be read and billed (14).** No kind of ticket takes a site past its ceiling, and
   scripts wind up the slowest histories that we know of. At the quota, a report takes about a second,
-  and an invoice of 150,000 lines about seven. At the ceiling, a report takes up to 15 s, and a notice,
-  a cancellation, a write-off or an invoice up to 27 s, during which one core serves nobody else. A
-  request may take 30 s, so `GET /stock` needs a lower `limit` if a page has several such sites. If
-  several have changed, `GET /collections` may need a retry, which goes on from where it stopped.
+  and an invoice of 150,000 lines about seven. At the ceiling, a report takes up to 3 s, or the stock
+  twice that while pickups wait for their count. A notice, a cancellation, a write-off or an invoice
+  takes up to 8 s, during which one core serves nobody else. On a busy machine we've seen four times as
+  long. A request may take 30 s, so `GET /stock` needs a lower `limit` if a page has several such sites.
+  If several have changed, `GET /collections` may need a retry, which goes on from where it stopped.
