@@ -27,7 +27,7 @@
     counted as listed.
 13. A corrected delivery that names the old one keeps my prices, however the price list has changed.
 14. Simultaneous requests act as if they came one at a time, and every site within the limits can be
-    read and billed, however busy the others are.
+    read and billed, even while others are.
 
 ## Other rules
 - A month is 28 days, and not a calendar month.

@@ -88,7 +88,7 @@ fn main() {
   http_config.validate(host)
 
   // A write to a site first locks it (`access.Editing`), so it never conflicts with another site's.
-  // Every other write is one statement, and depends on nothing that can change.
+  // Every other write changes one row, and a unique index keeps parts' names apart.
   var opened = db.open_from_settings(db.all_read_committed())
   opened.idle_transaction_timeout = history_time_limit  // A history is replayed between statements.
   opened.migrate<database.Migrations>()
