@@ -1,11 +1,5 @@
 # Notes
 
-## Open questions for the owner
-- Should a write-off take what an uncounted clearing seems to have left behind? For now it doesn't,
-  since such a clearing leaves nothing behind. Say 100 are under notice, a clearing lists 90, 50 more
-  are delivered, and 10 are written off before the notice is 28 days old. Until the count, the write-off
-  falls on the new load, so the missing 10 still fall due, and could be written off a second time.
-
 ## Rules that must always hold
 1. Every piece that was delivered is returned, lost or still out, and only one of those.
 2. What comes back is taken off my oldest deliveries first.

@@ -1,83 +1,151 @@
 # Scaffold rental billing
 
-An HTTP service on Postgres that matches piecemeal returns of scaffolding to earlier deliveries, and
-bills each batch at the best mix of daily, weekly and monthly rates. Each invoice bills the difference
-between what a site owes to date and what it has been billed, so earlier charges are credited when a
-longer rate becomes cheaper, a notice takes effect or a mistake is put right. NOTES.md has the
-billing rules that the spec left open.
+This is an HTTP service for a firm that hires out scaffolding, and it keeps its data in Postgres.
+Scaffolding goes out to a building site in several loads, and comes back a little at a time. The service
+matches what comes back to the oldest deliveries, and charges each piece the cheapest mix of daily,
+weekly and monthly rates that covers its time out. It also shows what's still on each site, what's ready
+to be collected, and what should be billed as lost.
 
-Pieces look alike, so the order in which a count takes them is a guess. Unless the pickup clears the
-site, written-off pieces that had notice are taken to be back before any that are in use. If they
-really were lost, and others come back with neither a notice nor a clearing, that many stay out and on
-rent until the office writes them off again. Date that write-off on or after the pickup.
+## How a hire works
+A **part** is one kind of scaffolding on the price list, such as a tube, and it's counted in **pieces**.
+Each thing that happens on a site is recorded as a **ticket**, which has a date, and a line for each part.
 
-Likewise, pieces that a clearing left behind drop off the lost list when a later load comes back, unless
-they were written off first or that pickup clears the site too.
+1. A driver records a **delivery**. Each of its lines is a **batch**, which keeps its own prices.
+2. The contractor gives **notice** on the pieces that they've finished with, which stops their rent if
+   they do come back. The notice is cancelled if the contractor **withdraws** it, or if a driver finds
+   that the pieces aren't ready and records a **failed collection**.
+3. A driver records a **pickup**. It's a **clearing** if the driver says that nothing is left on the site.
+4. The yard **counts** what really came back. Only that count returns any pieces.
+5. Pieces that should have come back, and haven't, are listed as **due as lost**. They're billed as lost
+   once the office **writes them off**.
 
-## Running it
+The office can issue an **invoice** at any point. It bills the difference between what the site owes to
+date and what it has been billed. So earlier charges are credited when a longer rate becomes cheaper, a
+notice takes effect or a mistake is put right. To put a mistake right, the office **voids** its ticket,
+which then has no effect, and enters another. NOTES.md has the billing rules in detail.
 
-    stet build
-    export ADMIN_TOKEN=$(openssl rand -hex 16)
-    kit/bin/with-database tmp/main &
+## Billing a first job
+You need `stet`, Postgres 14 or later, curl 7.82 or later and openssl. Paste this into a shell in the
+project's folder. It builds the service, starts it on a new development database, bills one hire of 100
+tubes, and stops it again.
 
-That serves http://127.0.0.1:8080 on a development database, and needs Postgres 14 or later to be
-installed. For a database of your own, set `DATABASE_URL` and run the program directly. `ADMIN_TOKEN`
+```sh
+stet build
+export ADMIN_TOKEN=$(openssl rand -hex 16)
+DATA=$(mktemp -d) kit/bin/with-database tmp/main &
+curl -fs -o /dev/null --retry 60 --retry-delay 1 --retry-all-errors 127.0.0.1:8080/healthz
+
+post() { curl -s "127.0.0.1:8080$1" -H "Authorization: Bearer $ADMIN_TOKEN" --json "$2"; echo; }
+post /accounts '{"name": "Ann Builds", "role": "contractor"}'
+post /sites '{"name": "Mill Lane", "contractor_id": 2}'
+post /parts '{"name": "Tube", "prices": {"daily": 1, "weekly": 4, "monthly": 12, "replacement": 50}}'
+post /sites/1/deliveries '{"date": "2026-06-01", "lines": [{"part_id": 1, "pieces": 100}]}'
+post /sites/1/invoices '{"through": "2026-06-03"}'
+post /sites/1/notices '{"date": "2026-06-08", "lines": [{"part_id": 1, "pieces": 100}]}'
+post /sites/1/pickups '{"date": "2026-06-12", "lines": [{"part_id": 1, "pieces": 100}]}'
+post /sites/1/pickups/3/count '{"lines": [{"part_id": 1, "pieces": 100}]}'
+post /sites/1/invoices '{}'
+
+kill $!
+```
+
+The first `curl` waits for the service to start, and each `post` prints its reply. The first invoice is
+300.00, for three days. The second credits those days and bills the one week up to the notice, which
+comes to 100.00 more.
+
+To run it on a database of your own, set `DATABASE_URL` and start the program directly. `ADMIN_TOKEN`
 signs in the first office account, and `TIME_ZONE` (UTC unless set, as in `Europe/London`) says when
 the yard's day changes. `HOST`, `PORT` and `HOSTS` set its address and the names that it answers to.
+Several copies can share one database.
 
-    post() { curl -s "127.0.0.1:8080$1" -H "Authorization: Bearer $ADMIN_TOKEN" --json "$2"; echo; }
-    post /accounts '{"name": "Ann Builds", "role": "contractor"}'
-    post /sites '{"name": "Mill Lane", "contractor_id": 2}'
-    post /parts '{"name": "Tube", "prices": {"daily": 1, "weekly": 4, "monthly": 12, "replacement": 50}}'
-    post /sites/1/deliveries '{"date": "2026-06-01", "lines": [{"part_id": 1, "pieces": 100}]}'
-    post /sites/1/invoices '{"through": "2026-06-03"}'
-    post /sites/1/notices '{"date": "2026-06-08", "lines": [{"part_id": 1, "pieces": 100}]}'
-    post /sites/1/pickups '{"date": "2026-06-12", "lines": [{"part_id": 1, "pieces": 100}]}'
-    post /sites/1/pickups/3/count '{"lines": [{"part_id": 1, "pieces": 100}]}'
-    post /sites/1/invoices '{}'
+## Before you upgrade or restore
+- **If the old version has no `prices_from`, stop its copies before this one takes a write.** They don't
+  lock a site as this one does, so the two could both take the same pieces.
+- **If the old version couldn't rename parts, stop its copies before you rename one,** or they will show
+  the new name on old invoices. Once this version has started, they can't issue an invoice or start again.
+- **Restart every copy if you restore the database from a backup.** Each remembers what's to be collected
+  from a site until a ticket is entered or voided there.
 
-The first invoice is 300.00, for three days. The second credits those and bills the one week up to
-the notice, which comes to 100.00 more.
+## Known limits
 
-If you upgrade from a version that couldn't rename parts, stop its copies before you rename one, or they
-will show the new name on old invoices. Once this version has started, they can't issue an invoice or
-start again. If you upgrade from any version that has no `prices_from`, stop its copies before this one
-takes a write. They don't lock a site as this one does, so the two could both take the same pieces.
+### Pieces that look alike
+The service can't tell one piece from another, so it has to guess which ones came back or were lost.
+- **A count can bring back pieces that really were lost.** Unless the pickup clears the site, written-off
+  pieces that had notice are taken to be back before any that are in use. If they really were lost, and
+  others come back with neither a notice nor a clearing, that many stay out and on rent. The office should
+  write them off again, with a date on or after the pickup.
+- **Pieces that a clearing left behind stop being due as lost when a later load comes back,** unless they
+  were written off first or that pickup clears the site too.
+
+### Pickups that are waiting for their count
+- **An uncounted clearing leaves nothing behind for a write-off to take.** Until the count, a write-off
+  can fall on a newer load, so the missing pieces still fall due and could be written off a second time.
+  The office should have a clearing counted before writing off after it.
+- **A notice can be given on pieces that are waiting for the yard's count,** since they're still out
+  until then.
+
+### The size of a site
+- **A site's quota** is 5,000 tickets, 50,000 lines and 10,000,000 pieces delivered, counting voided
+  tickets. A site that has used it is **full**, and takes only what's needed to wind it up. It refuses
+  deliveries, and takes notices and withdrawals only from the office.
+- **A site's ceiling** is 10,000 tickets and 100,000 lines, and no ticket of any kind takes it past that.
+  Voided tickets don't count toward the ceiling. A site that has reached it can't be wound up until the
+  office has voided some tickets, or replaced several by one.
+- **A very large site is slow.** At the quota, a report takes about a second, and an invoice of 150,000
+  lines about seven. At the ceiling, a report takes up to 3 s, or the stock twice that while pickups wait
+  for their count. A notice, a cancellation, a write-off or an invoice takes up to 8 s, during which one
+  core serves nobody else. On a busy machine we've seen four times as long.
+- **A request may take 30 s.** So `GET /stock` needs a lower `limit` if a page has several such sites. If
+  several have changed, `GET /collections` may need a retry, which goes on from where it stopped.
+
+### Correcting a delivery
+- **A delivery that's entered again goes after that day's other deliveries.** Returns may then be matched
+  differently, so the total can move if those deliveries' prices differ.
+- **A full site can't take a corrected delivery,** since the voided one still counts toward its quota.
+
+### What one site does to others
+- **A busy site can slow the others down.** If a dozen or more writes queue for one site, they hold a
+  copy's connections to the database, so other sites' requests wait too. That counts toward their 30 s.
+- **Ids show how busy others are.** All sites take their site, ticket and batch ids from the same counters.
+  From the gaps in their own ids, a contractor can tell how many sites, tickets and lines others have
+  entered, and roughly when, but not whose or what. Accounts are numbered in one run too.
 
 ## Routes
 Every call but `GET /healthz` takes a bearer token. The office may call every route, and a contractor
 reaches only their own sites. A `date` or a `through` is today if it's left out. Send an
 `Idempotency-Key` header to make a retry within a day safe. If the first reply was over 1 MiB, as a
 very large invoice is, the retry gets 409 in its place. Lists with `items` take `limit` and `after`.
-A driver's `date` may be at most 28 days before today, and an earlier one gets 403 `backdated`.
+Outside the office, a delivery or a pickup may be dated at most 28 days before today, and a notice, a
+withdrawal or a failed collection only today. An earlier date gets 403 `backdated`.
 A write with a query in its address gets 400 `query_on_write`, and changes nothing.
 
-| Route | Who else | What it does |
+| Route | Who besides the office | What it does |
 |-|-|-|
-| `GET`, `POST /accounts` | | The roles are `contractor`, `driver`, `yard` and `office` |
+| `GET`, `POST /accounts` | | Lists or adds accounts. The roles are `contractor`, `driver`, `yard` and `office` |
 | `POST`, `DELETE /accounts/:id/token` | | Issues a token in place of the last, or revokes it. The first account's is `ADMIN_TOKEN`, so change that setting instead |
-| `POST /parts`, `PUT /parts/:id/prices`, `POST /sites` | | Sets up the price list and the sites. A rate can be 0 only if all three are. To leave a period out, give it the highest price, 100000 |
-| `PUT /parts/:id/name` | | Takes a `name` that no other part has. It's used at once, except on invoices that have already been issued |
-| `GET /parts`, `/sites`, `/sites/:site` | Everyone | |
-| `POST /sites/:site/deliveries` | Driver | `date` and `lines`. Each line becomes a batch. The office may add `prices_from`, the id of one of the site's deliveries, voided or not. Parts that were on that one take its prices, and others today's. It voids nothing, and any other id gets 422 |
-| `POST /sites/:site/notices` | Contractor | `lines`, and from the office a `date` |
-| `POST /sites/:site/withdrawals` | Contractor | The same. Cancels the notice on pieces that are being kept after all |
-| `GET /collections` | Driver, yard | The sites that have something to collect, with each part's `pieces` and `since`, their earliest notice |
-| `POST /sites/:site/failed-collections` | Driver | Like a withdrawal, for pieces that weren't ready |
-| `POST /sites/:site/pickups` | Driver | `date`, `lines`, and `clears_site` if nothing is left there |
-| `GET /uncounted-pickups` | Driver, yard | What the yard has still to count |
-| `POST /sites/:site/pickups/:id/count` | Yard | The `lines` that really came back |
-| `POST /sites/:site/write-offs` | | `date`, and the `lines` to bill as lost |
-| `GET /sites/:site/tickets`, `…/tickets/:id` | Everyone | The record of each of those writes |
-| `POST /sites/:site/tickets/:id/void` | | Cancels one that was a mistake |
-| `GET /sites/:site/stock` | Everyone | Each part's pieces delivered, returned, lost and out, and what's `due_as_lost` |
-| `GET /stock` | | The same for every site, without the parts that are settled |
-| `GET /sites/:site/batches` | Everyone | What became of each batch, and when its rent stopped |
+| `POST /parts`, `PUT /parts/:id/prices`, `POST /sites` | | Sets up the price list and the sites. A new rate can be 0 only if all three are, which makes the part free to hire. To leave a period out, give it the highest price, 100000 |
+| `PUT /parts/:id/name` | | Gives a part a `name` that no other has |
+| `GET /parts`, `/sites`, `/sites/:site` | Everyone | Shows the price list and the sites |
+| `POST /sites/:site/deliveries` | Driver | Records a delivery, from its `date` and `lines`. The office may add `prices_from`, the id of one of the site's deliveries, voided or not. Parts that were on that one take its prices, and others today's. It voids nothing, and any other id gets 422 |
+| `POST /sites/:site/notices` | Contractor | Gives notice on the pieces in its `lines`, as of its `date` |
+| `POST /sites/:site/withdrawals` | Contractor | Takes the same, and cancels the notice on pieces that are being kept after all |
+| `GET /collections` | Driver, yard | Lists the sites that have something to collect, with each part's `pieces` and `since`, their earliest notice |
+| `POST /sites/:site/failed-collections` | Driver | Works like a withdrawal, for pieces that weren't ready |
+| `POST /sites/:site/pickups` | Driver | Records a pickup, from its `date` and `lines`. Set `clears_site` if nothing is left there |
+| `GET /uncounted-pickups` | Driver, yard | Lists what the yard has still to count |
+| `POST /sites/:site/pickups/:id/count` | Yard | Records the `lines` that really came back |
+| `POST /sites/:site/write-offs` | | Writes off the pieces in its `lines`, as of its `date` |
+| `GET /sites/:site/tickets`, `…/tickets/:id` | Everyone | Shows the site's tickets |
+| `POST /sites/:site/tickets/:id/void` | | Voids a ticket that was a mistake |
+| `GET /sites/:site/stock` | Everyone | Shows each part's pieces delivered, returned, lost and out, and what's `due_as_lost` |
+| `GET /stock` | | Shows the same for every site, without the parts that are settled |
+| `GET /sites/:site/batches` | Everyone | Shows what became of each batch, and when its rent stopped |
 | `POST /sites/:site/invoices` | | Bills the site up to and including `through` |
-| `GET /sites/:site/invoices`, `…/invoices/:number`, `…/unbilled` | Contractor | Invoices, and what one through today would say |
+| `GET /sites/:site/invoices`, `…/invoices/:number`, `…/unbilled` | Contractor | Shows the invoices, and what one through today would say |
 
 ## What's proved, and what isn't
-The numbers are those of the rules in NOTES.md.
+What's proved has been shown by the compiler to hold for every input. What's only tested has been tried on
+examples, and on histories that are drawn at random. The numbers are those of the rules in NOTES.md.
 
 ### Proved
 The service works out each part's stock afresh from a site's tickets, in order of date. These rules hold
@@ -149,29 +217,18 @@ or whose site it is, which are only tested.
 - **Renaming (5, 10, 11).** The same test shows that a new name changes no count, no amount and no
   issued invoice, and appears everywhere else. Others check that only the office renames a part, and
   that the invoices from before an upgrade keep their names.
-- **The collection list,** with its pages, and that it's never out of date. Each copy of the server
-  keeps every site's answer in memory, and replays a site again only once a ticket has been entered or
-  voided there. So restart the servers if you restore the database from a backup. Behind 2,000 finished
-  jobs of 20 tickets each, the first read after a start takes about a second. Later ones only count the
-  tickets, in about 40 ms.
+- **The collection list.** Tests check its pages, and that it's never out of date, though each copy of the
+  server keeps every site's answer in memory. Behind 2,000 finished jobs of 20 tickets each, the first
+  read after a start takes about a second. Later ones only count the tickets, in about 40 ms.
 - **Keeping contractors apart (6).** One test tries each route on another contractor's data. Another
   runs the service with and without a second contractor's busy site, and compares the first one's
-  replies byte for byte. That has two limits:
-  - All sites take their site, ticket and batch ids from the same counters. From the gaps in their own
-    ids, a contractor can tell how many sites, tickets and lines others have entered, and roughly when,
-    but not whose or what. The test evens the counters out. Accounts are numbered in one run too.
-  - It doesn't compare how long a reply takes, and a busy site can slow down the others.
-- The other refusals, such as of a rate of 0 or of a write with a query; sign-in, who may read what, and
-  who may void a ticket, backdate a notice or send `prices_from`; that the dates which are allowed are
-  taken; retries and crashes; and that totals fit at the limits.
+  replies byte for byte. It evens out the gaps in ids, and doesn't compare how long a reply takes.
 - **Simultaneous requests (14).** A site's writes take turns on a lock, and tests race them on one copy
   and on two. A script bills a large site and enters each kind of ticket there while a hundred others
-  are billed. If a dozen or more writes queue for one site, they hold a copy's connections to the
-  database, so other sites' requests wait too. Waiting counts toward a request's 30 s.
-- **That any site can be read and billed (14).** No kind of ticket takes a site past its ceiling, and
-  scripts wind up the slowest histories that we know of. At the quota, a report takes about a second,
-  and an invoice of 150,000 lines about seven. At the ceiling, a report takes up to 3 s, or the stock
-  twice that while pickups wait for their count. A notice, a cancellation, a write-off or an invoice
-  takes up to 8 s, during which one core serves nobody else. On a busy machine we've seen four times as
-  long. A request may take 30 s, so `GET /stock` needs a lower `limit` if a page has several such sites.
-  If several have changed, `GET /collections` may need a retry, which goes on from where it stopped.
+  are billed.
+- **That any site can be read and billed (14).** A test tries every kind of ticket at a site's ceiling,
+  and scripts wind up the slowest histories that we know of. Another test shows that totals fit at the
+  limits.
+- **The rest.** Tests also cover the other refusals, such as of a rate of 0 or of a write with a query,
+  and that the dates which are allowed are taken. They cover sign-in, who may read what, and who may void
+  a ticket, backdate a notice or send `prices_from`. Others try retries and crashes.
