@@ -161,7 +161,7 @@ change which pieces the others took. A piece that's waiting for the yard's count
   to all of them if there are fewer. No later ticket changes that date, except by cancelling it. Of the
   pieces that are out, those under notice come back first, earliest notice first. Once back, even after
   a write-off, they're charged for no day from their notice on, apart from the one-day minimum.
-- **Cancelled notices (3, 9).** A withdrawal or a failed collection for N pieces takes the notice off N
+- **Cancelled notices (3).** A withdrawal or a failed collection for N pieces takes the notice off N
   that are out and under notice, or off all of them if there are fewer. It takes the latest notice and
   the newest delivery first. Those pieces' rent takes no account of that notice. Nothing else
   changes, so no piece is returned or lost.
@@ -198,23 +198,23 @@ or whose site it is, which are only tested.
 ### Checked by the database at each write
 - An invoice's total equals its lines. Neither is updated or deleted, and no line is added later. Nor
   are the part names that it was issued with changed or deleted.
-- No two parts have the same name (11).
+- No two parts have the same name (9).
 - A ticket is never deleted, and changes only by being voided, once. Its lines are never updated,
   deleted or added to later.
-- Each line of a delivery has a batch, which keeps its prices and is never deleted.
+- Each line of a delivery has a batch, which keeps its prices and is never deleted (11).
 - A pickup has only one count that stands, and a site keeps its contractor.
 
 ### Only tested
 - **From stored tickets to the proved code, and from its answers to replies.** One test draws histories
   of 40 steps through the routes, with late and voided tickets, clearings, price changes, deliveries that
-  take another's prices (13), renamed parts and invoices at odd times. After each step it compares the
+  take another's prices (11), renamed parts and invoices at odd times. After each step it compares the
   stock, the batches, the collection list, and the invoices plus what's unbilled with a model that
   follows each piece. It also checks that a notice, a cancellation or a write-off is refused just when
   there are too few pieces for it. Telling which counts are of a clearing (7) is part of this.
-- **Pickups that wait for their count (12).** Another drawn test has the yard agree with each driver, and
+- **Pickups that wait for their count (10).** Another drawn test has the yard agree with each driver, and
   checks that the same write-offs are taken before and after. The same amount is due as lost too, unless
   the pickup cleared the site.
-- **Renaming (5, 10, 11).** The same test shows that a new name changes no count, no amount and no
+- **Renaming (5, 9).** The same test shows that a new name changes no count, no amount and no
   issued invoice, and appears everywhere else. Others check that only the office renames a part, and
   that the invoices from before an upgrade keep their names.
 - **The collection list.** Tests check its pages, and that it's never out of date, though each copy of the
@@ -223,10 +223,10 @@ or whose site it is, which are only tested.
 - **Keeping contractors apart (6).** One test tries each route on another contractor's data. Another
   runs the service with and without a second contractor's busy site, and compares the first one's
   replies byte for byte. It evens out the gaps in ids, and doesn't compare how long a reply takes.
-- **Simultaneous requests (14).** A site's writes take turns on a lock, and tests race them on one copy
+- **Simultaneous requests (12).** A site's writes take turns on a lock, and tests race them on one copy
   and on two. A script bills a large site and enters each kind of ticket there while a hundred others
   are billed.
-- **That any site can be read and billed (14).** A test tries every kind of ticket at a site's ceiling,
+- **That any site can be read and billed (12).** A test tries every kind of ticket at a site's ceiling,
   and scripts wind up the slowest histories that we know of. Another test shows that totals fit at the
   limits.
 - **The rest.** Tests also cover the other refusals, such as of a rate of 0 or of a write with a query,
