@@ -25,6 +25,29 @@ with Keys, KeyChecks =
 // The clock starts on 2027-03-01, just after 09:00 UTC.
 fn with_server(scene: fn()) { test_db.run(main, database.Migrations.steps, scene) }
 
+fn with_server_in(zone: Str, scene: fn()) {
+  test_db.run(main, database.Migrations.steps, settings: ["TIME_ZONE={zone}"], scene)
+}
+
+// Earlier versions, with how many of the migrations each had. The first stops before
+// "clear_admin_token", and the second before "create_invoice_part".
+table OldVersion     | migrations: Size {
+  stored_admin_token | 24
+  could_not_rename   | 25
+}
+
+// The server starts on a database in which that version had stored those rows.
+fn with_upgraded_server(version: OldVersion, old_rows: Sql, scene: fn()) {
+  test_db.run(main, database.Migrations.steps[..version.migrations], inserts: [old_rows], scene)
+}
+
+// Sends the statements straight to the database, as one transaction.
+fn run_sql(statements: [sql.Statement]) {
+  with db.Pool = db.new_pool(), Db = test_db.of_scene() {
+    db.transaction(tx => for statement in statements { tx.execute(statement) })
+  }
+}
+
 fn with_token(name: Str, token: Str) -> TestClient {
   as_user(name).with_header("authorization", "Bearer {token}")
 }
@@ -98,8 +121,7 @@ test "an account's token stops working just when the office is told that it has"
 }
 
 test "a token that an earlier version stored for the admin is revoked" {
-  earlier = database.Migrations.steps[..24]
-  test_db.run(main, earlier, inserts: ["update account set token_hash = 'old'"], () => {
+  with_upgraded_server(:stored_admin_token, "update account set token_hash = 'old'", () => {
     expect office().get("/parts").status() == 200
     expect test_db.rows("select token_hash from account")[0][0] is none
   })
@@ -158,26 +180,37 @@ data Job {
   board: Int,
 }
 
-fn start_job(name: Str = "ann") -> Job {
+fn start_job(name: Str = "ann", tube: Str? = none, board: Str? = none) -> Job {
   contractor = add_person(name, :contractor)
   Job {
     site: add_site("{name}'s site", contractor),
     contractor: contractor.client,
     driver: add_person("{name}'s driver", :driver).client,
     yard: add_person("{name}'s counter", :yard).client,
-    tube: add_part("{name}'s tube"),
-    board: add_part("{name}'s board"),
+    tube: add_part(tube else "{name}'s tube"),
+    board: add_part(board else "{name}'s board"),
   }
 }
 
 // The office enters its deliveries and pickups, so they can have any date.
 fn start_old_job() -> Job { Job { ..start_job(), driver: office() } }
 
-// Each line is a part and its pieces.
-fn ticket_body(date: Str?, lines: [(Int, Int)]) -> Text {
+data TicketBody is json.Json {
+  date: Text?,
+  lines: List<tickets.TicketLine>,
+  clears_site: Bool?,
+  prices_from: Int?,
+}
+
+// Each line is a part and its pieces. Whatever is none is left out.
+fn ticket_body(
+  date: Str?,
+  lines: [(Int, Int)],
+  clears_site: Bool? = none,
+  prices_from: Int? = none,
+) -> Text {
   listed = lines.map(((part_id, pieces)) => tickets.TicketLine { part_id, pieces })
-  body = json.object().put("lines", listed)
-  if date is some(given) { body.put("date", given).finish() } else { body.finish() }
+  json.encode(TicketBody { date, lines: listed, clears_site, prices_from })
 }
 
 fn Job.deliver(self, date: Str?, lines: [(Int, Int)]) -> Reply {
@@ -210,7 +243,7 @@ test "a delivery that makes no sense is refused, and leaves nothing behind" {
 }
 
 test "today is the yard's date, and not UTC's" {
-  test_db.run(main, database.Migrations.steps, settings: ["TIME_ZONE=Pacific/Honolulu"], () => {
+  with_server_in("Pacific/Honolulu", () => {
     job = start_job()
     expect job.deliver(none, [(job.tube, 1)]).text_at("date") == "2027-02-28"
   })
@@ -373,8 +406,7 @@ test "what a clearing leaves behind is due as lost, once it's counted" {
   with_server(() => {
     job = start_job()
     _ = job.deliver("2027-02-01", [(job.tube, 3), (job.board, 5)])
-    body = `{"date":"2027-02-20","clears_site":true,"lines":[]}`
-    pickup_id = job.driver.post("{job.site}/pickups", body).int_at("id")
+    pickup_id = job.pick_up_last("2027-02-20", [])
     _ = job.deliver("2027-02-20", [(job.tube, 50)])
     expect job.stock(["due_as_lost.pieces"]) == [0]
     _ = job.count(pickup_id, [(job.board, 5)])
@@ -519,7 +551,7 @@ test "an invoice keeps the names that it was issued with" {
 }
 
 test "the invoices that an earlier version issued keep their names too" {
-  test_db.run(main, database.Migrations.steps[..25], inserts: [old_invoices], () => {
+  with_upgraded_server(:could_not_rename, old_invoices, () => {
     expect rename(1, "Plank").status() == 200
     expect rename(2, "Tube 6ft").status() == 200
     expect names_on(office().get("/sites/1/invoices/1")) == ["Tueb", "Board"]
@@ -637,12 +669,12 @@ test "a part can be free to hire or to lose, or have a period left out" {
 // As an earlier version could have, whatever the rates are.
 fn store_prices(part_id: Int, prices: Prices) {
   Prices { daily, weekly, monthly, replacement } = prices
-  with db.Pool = db.new_pool(), Db = test_db.of_scene() {
-    db.transaction(tx => tx.execute("""
+  run_sql([
+    """
       update part set daily = {daily}, weekly = {weekly}, monthly = {monthly}, replacement = {replacement}
       where id = {part_id}
-      """))
-  }
+      """,
+  ])
 }
 
 test "a part that already has a rate of 0 is still listed, delivered and billed" {
@@ -695,8 +727,7 @@ fn start_june_job(noticed: Int) -> Job {
 
 // Enters a pickup that clears the site, and returns its id.
 fn Job.pick_up_last(self, date: Str, lines: [(Int, Int)]) -> Int {
-  body = ticket_body(date, lines).replace(`"date"`, `"clears_site":true,"date"`)
-  @driver.post("{@site}/pickups", body).int_at("id")
+  @driver.post("{@site}/pickups", ticket_body(date, lines, clears_site: true)).int_at("id")
 }
 
 fn Job.clear(self, date: Str, lines: [(Int, Int)]) {
@@ -811,7 +842,7 @@ test "a late write-off that would leave fewer pieces lost is refused" {
 test "a driver dates a ticket at most 28 days before the yard's today" {
   (zone, oldest, too_old) =
     each(("UTC", "2027-02-01", "2027-01-31"), ("Pacific/Honolulu", "2027-01-31", "2027-01-30"))
-  test_db.run(main, database.Migrations.steps, settings: ["TIME_ZONE={zone}"], () => {
+  with_server_in(zone, () => {
     job = start_job()
     for path in ["{job.site}/deliveries", "{job.site}/pickups"] {
       for date in [too_old, "2026-03-01"] {
@@ -1082,15 +1113,15 @@ test "the list pages through just the sites that have something to collect, for 
 test "the list reaches a site that's behind more finished jobs than one search reads" {
   with_server(() => {
     first = start_job()
-    with db.Pool = db.new_pool(), Db = test_db.of_scene() {
-      db.transaction(tx => tx.execute("""
+    run_sql([
+      """
         with added as (
           insert into site (name, contractor_id) select 'Done', 2 from generate_series(1, 501)
           returning id)
         insert into ticket (site_id, kind, date, recorded_by)
         select id, 'notice', '2027-02-01', 1 from added
-        """))
-    }
+        """,
+    ])
 
     bo = add_person("bo", :contractor)
     job = Job { ..first, site: add_site("Mill Lane", bo), contractor: bo.client }
@@ -1102,18 +1133,7 @@ test "the list reaches a site that's behind more finished jobs than one search r
 
 // ## Renaming a part
 
-// Its tube is named "Tueb", and its board "Board".
-fn start_mistyped_job() -> Job {
-  contractor = add_person("ann", :contractor)
-  Job {
-    site: add_site("Mill Lane", contractor),
-    contractor: contractor.client,
-    driver: add_person("dev", :driver).client,
-    yard: add_person("yan", :yard).client,
-    tube: add_part("Tueb"),
-    board: add_part("Board"),
-  }
-}
+fn start_mistyped_job() -> Job { start_job(tube: "Tueb", board: "Board") }
 
 fn price_list_names() -> List<Text> {
   reply = office().get("/parts")
@@ -1333,12 +1353,8 @@ test "what a clearing left behind drops off the lost list when a later load come
 
 // ## Correcting a delivery
 
-fn body_priced_from(delivery_id: Int, date: Str?, lines: [(Int, Int)]) -> Text {
-  ticket_body(date, lines).replace(`"lines"`, "\"prices_from\":{delivery_id},\"lines\"")
-}
-
 fn Job.deliver_priced_from(self, delivery_id: Int, date: Str?, lines: [(Int, Int)]) -> Reply {
-  office().post("{@site}/deliveries", body_priced_from(delivery_id, date, lines))
+  office().post("{@site}/deliveries", ticket_body(date, lines, prices_from: delivery_id))
 }
 
 fn double_prices(part_id: Int) {
@@ -1384,8 +1400,8 @@ test "only the office names a delivery for its prices, and only one on the same 
     lines = [(job.tube, 10)]
     id = job.deliver(none, lines).int_at("id")
     for named in [id, 99] {
-      expect job.driver.post("{job.site}/deliveries", body_priced_from(named, none, lines)).status()
-        == 403
+      body = ticket_body(none, lines, prices_from: named)
+      expect job.driver.post("{job.site}/deliveries", body).status() == 403
     }
 
     for named in [job.pick_up(none, lines), other.deliver(none, lines).int_at("id"), 99, 0, -1] {
@@ -1529,11 +1545,11 @@ fn Trial.enter(edit self, take ticket: model.Ticket) {
     :delivery => @send_as_driver("deliveries", ticket.day, ticket_body(date, lines))
     :notice if ticket.day == @today => @job.give_notice(lines)
     :notice => @job.backdate_notice(date, lines)
-    :pickup => {
-      body =
-        ticket_body(date, lines).replace(`"date"`, "\"clears_site\":{ticket.clears_site},\"date\"")
-      @send_as_driver("pickups", ticket.day, body)
-    }
+    :pickup => @send_as_driver(
+      "pickups",
+      ticket.day,
+      ticket_body(date, lines, clears_site: ticket.clears_site),
+    )
     :count => @job.count(ticket.pickup_id else panic("a count is of a pickup"), lines)
     :write_off => @job.write_off(date, lines)
     :withdrawal => @job.withdraw(date, lines)
@@ -1830,8 +1846,8 @@ test "a count that agrees with the driver doesn't change what's due or can be wr
 
 // ## Rules that the database keeps
 
-fn is_refused(change: fn(edit Tx)) -> Bool {
-  db.transaction(tx => change(edit tx)) catch _ { return true }
+fn is_refused(statements: [sql.Statement]) -> Bool {
+  run_sql(statements) catch _ { return true }
   false
 }
 
@@ -1841,25 +1857,22 @@ test "the database refuses to change an invoice, or to keep one that doesn't add
     _ = job.deliver("2027-02-01", [(job.tube, 10)])
     first = job.bill("2027-02-03")
 
-    with db.Pool = db.new_pool(), Db = test_db.of_scene() {
-      expect not is_refused(tx => tx.execute("update site set name = 'Renamed'"))
-      expect is_refused(tx => tx.execute("update invoice set through = '2027-02-04'"))
-      expect is_refused(tx => tx.execute("update invoice_line set charge = 'weekly'"))
-      expect is_refused(tx => tx.execute("update invoice_part set name = 'Renamed'"))
-      expect is_refused(tx => tx.execute("delete from invoice_part"))
-      expect is_refused(tx => tx.execute("update batch set daily = 2"))
-      expect is_refused(tx => tx.execute("delete from invoice_line"))
-      expect is_refused(tx => {
-        tx.execute("delete from invoice_line")
-        tx.execute("delete from invoice_part")
-        tx.execute("delete from invoice")
-      })
-
-      expect is_refused(tx => {
-        tx.execute("insert into invoice values (1, 2, '2027-02-04', 5, 1)")
-        tx.execute("insert into invoice_part values (1, 2, 1, 'Tube')")
-      })
-    }
+    expect not is_refused(["update site set name = 'Renamed'"])
+    expect is_refused(["update invoice set through = '2027-02-04'"])
+    expect is_refused(["update invoice_line set charge = 'weekly'"])
+    expect is_refused(["update invoice_part set name = 'Renamed'"])
+    expect is_refused(["delete from invoice_part"])
+    expect is_refused(["update batch set daily = 2"])
+    expect is_refused(["delete from invoice_line"])
+    expect is_refused([
+      "delete from invoice_line",
+      "delete from invoice_part",
+      "delete from invoice",
+    ])
+    expect is_refused([
+      "insert into invoice values (1, 2, '2027-02-04', 5, 1)",
+      "insert into invoice_part values (1, 2, 1, 'Tube')",
+    ])
 
     expect office().get("{job.site}/invoices/1").body == first.body
   })
@@ -1872,35 +1885,33 @@ test "the database refuses to add lines to an old invoice, even if they cancel o
     _ = job.bill("2027-02-03")
     move_clock(1s)
 
-    with db.Pool = db.new_pool(), Db = test_db.of_scene() {
-      expect is_refused(tx => tx.execute("""
+    expect is_refused([
+      """
         insert into invoice_line (site_id, invoice_number, batch_id, charge, unit_price, quantity)
         values (1, 1, 1, 'weekly', 4, 3), (1, 1, 1, 'monthly', 12, -1)
-        """))
-    }
+        """,
+    ])
   })
 }
 
 // Bills the first batch for a day, as an earlier version did.
-fn add_bare_invoice(edit tx: Tx) {
-  tx.execute("insert into invoice values (1, 1, '2027-02-01', 1, 1)")
-  tx.execute("""
-    insert into invoice_line (site_id, invoice_number, batch_id, charge, unit_price, quantity)
-    values (1, 1, 1, 'daily', 1, 1)
-    """)
+fn bare_invoice() -> List<sql.Statement> {
+  [
+    "insert into invoice values (1, 1, '2027-02-01', 1, 1)",
+    """
+      insert into invoice_line (site_id, invoice_number, batch_id, charge, unit_price, quantity)
+      values (1, 1, 1, 'daily', 1, 1)
+      """,
+  ]
 }
 
 test "the database refuses an invoice that comes without names" {
   with_server(() => {
     job = start_job()
     _ = job.deliver("2027-02-01", [(job.tube, 1)])
-    with db.Pool = db.new_pool(), Db = test_db.of_scene() {
-      expect is_refused(tx => add_bare_invoice(edit tx))
-      expect not is_refused(tx => {
-        add_bare_invoice(edit tx)
-        tx.execute("insert into invoice_part values (1, 1, 1, 'Tube')")
-      })
-    }
+    names: sql.Statement = "insert into invoice_part values (1, 1, 1, 'Tube')"
+    expect is_refused(bare_invoice())
+    expect not is_refused(bare_invoice() + [names])
   })
 }
 
@@ -1912,45 +1923,47 @@ test "the database refuses any change to a ticket but voiding it once" {
     _ = job.void(job.count(2, []).int_at("id"))
     move_clock(1s)
 
-    with db.Pool = db.new_pool(), Db = test_db.of_scene() {
-      expect is_refused(tx => tx.execute("update ticket_line set pieces = 9 where id = 1"))
-      expect is_refused(tx => tx.execute("delete from ticket_line where ticket_id = 2"))
-      expect is_refused(tx => tx.execute("""
+    expect is_refused(["update ticket_line set pieces = 9 where id = 1"])
+    expect is_refused(["delete from ticket_line where ticket_id = 2"])
+    expect is_refused([
+      """
         insert into ticket_line (site_id, ticket_id, part_id, pieces) values (1, 2, 2, 1)
-        """))
-      expect is_refused(tx => tx.execute("delete from batch"))
-      expect is_refused(tx => tx.execute("delete from ticket where id = 3"))
-      expect is_refused(tx => tx.execute("update ticket set date = '2027-02-02' where id = 1"))
-      expect is_refused(tx => tx.execute("update ticket set voided_at = now() where id = 2"))
-      expect is_refused(tx => tx.execute("update ticket set voided_by = 2 where id = 3"))
-      expect is_refused(tx => tx.execute("update ticket set voided_at = null where id = 3"))
-      expect is_refused(tx => tx.execute("""
+        """,
+    ])
+    expect is_refused(["delete from batch"])
+    expect is_refused(["delete from ticket where id = 3"])
+    expect is_refused(["update ticket set date = '2027-02-02' where id = 1"])
+    expect is_refused(["update ticket set voided_at = now() where id = 2"])
+    expect is_refused(["update ticket set voided_by = 2 where id = 3"])
+    expect is_refused(["update ticket set voided_at = null where id = 3"])
+    expect is_refused([
+      """
         update ticket set voided_at = now(), voided_by = 1, clears_site = true where id = 2
-        """))
-      expect not is_refused(tx => tx.execute("""
+        """,
+    ])
+    expect not is_refused([
+      """
         update ticket set voided_at = now(), voided_by = 1 where id = 2
-        """))
-    }
+        """,
+    ])
   })
 }
 
-fn add_bare_ticket(edit tx: Tx, kind: Kind) {
-  tx.execute("""
+fn bare_ticket(kind: Kind) -> sql.Statement {
+  """
     with added as (
       insert into ticket (site_id, kind, date, recorded_by) values (1, {kind}, '2027-02-01', 1)
       returning id)
     insert into ticket_line (site_id, ticket_id, part_id, pieces) select 1, id, 1, 5 from added
-    """)
+    """
 }
 
 test "the database refuses a delivery that has no prices, and a new contractor for a site" {
   with_server(() => {
     _ = start_job()
-    with db.Pool = db.new_pool(), Db = test_db.of_scene() {
-      expect not is_refused(tx => add_bare_ticket(edit tx, :pickup))
-      expect is_refused(tx => add_bare_ticket(edit tx, :delivery))
-      expect is_refused(tx => tx.execute("update site set contractor_id = 1"))
-    }
+    expect not is_refused([bare_ticket(:pickup)])
+    expect is_refused([bare_ticket(:delivery)])
+    expect is_refused(["update site set contractor_id = 1"])
   })
 }
 
@@ -2001,16 +2014,16 @@ fn Job.enter(self, kind: Kind, by_office: Bool, pickup_id: Int) -> Reply {
 
 // Puts pickups straight into the database, which is quicker than the route.
 fn add_pickups(count: Int, lines_each: Int) {
-  with db.Pool = db.new_pool(), Db = test_db.of_scene() {
-    db.transaction(tx => tx.execute("""
+  run_sql([
+    """
       with added as (
         insert into ticket (site_id, kind, date, recorded_by)
         select 1, 'pickup', '2027-02-01', 1 from generate_series(1, {count}::bigint) returning id)
       insert into ticket_line (site_id, ticket_id, part_id, pieces)
       select 1, added.id, spare.id, 1
       from added, (select id from part order by id desc limit {lines_each}) spare
-      """))
-  }
+      """,
+  ])
 }
 
 // The scripts show that a site of these sizes can be read and billed.
@@ -2154,9 +2167,7 @@ fn Job.work(self, since: Str, pieces: Int) -> Reply {
 // others have entered, as README.md says. This hides that, and nothing else.
 fn skip_ids() {
   for counter in ["site_id_seq", "ticket_id_seq", "ticket_line_id_seq"] {
-    with db.Pool = db.new_pool(), Db = test_db.of_scene() {
-      _ = db.transaction(tx => tx.one<Int>("select setval({counter}::text::regclass, 20)"))
-    }
+    run_sql(["select setval({counter}::text::regclass, 20)"])
   }
 }
 
