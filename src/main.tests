@@ -4,8 +4,8 @@ import keys { FakeKeys }
 import sql
 import tasks
 import server/access_test { Customer }
-import server/db { Db, Schema }
-import server/scenarios { Reply, TestClient, anonymous, as_user, becomes_true, day, move_clock }
+import server/db { Schema }
+import server/scenarios { Reply, anonymous, becomes_true, day, move_clock }
 import server/test_db
 import server/two_worlds
 import ./calendar { Day }
@@ -13,10 +13,13 @@ import ./model
 import ./money { Money, Prices }
 import ./stock
 import ./tickets { Kind }
+import ./tests/helpers {
+  Job, PartSeen, Person, add_part, add_person, add_site, admin_token, double_prices, is_name_taken,
+  is_too_many, list_prices, name_body, names_on, office, part_body, price_list_names, rename,
+  run_sql, site_body, start_job, start_june_job, start_old_job, store_prices, summary, ticket_body,
+}
 
 with scenarios
-
-const admin_token: Str = "the admin's token for tests"
 
 // The test database accepts any client, so its password is empty.
 with Keys, KeyChecks =
@@ -39,42 +42,6 @@ table OldVersion     | migrations: Size {
 // The server starts on a database in which that version had stored those rows.
 fn with_upgraded_server(version: OldVersion, old_rows: Sql, scene: fn()) {
   test_db.run(main, database.Migrations.steps[..version.migrations], inserts: [old_rows], scene)
-}
-
-// Sends the statements straight to the database, as one transaction.
-fn run_sql(statements: [sql.Statement]) {
-  with db.Pool = db.new_pool(), Db = test_db.of_scene() {
-    db.transaction(tx => for statement in statements { tx.execute(statement) })
-  }
-}
-
-fn with_token(name: Str, token: Str) -> TestClient {
-  as_user(name).with_header("authorization", "Bearer {token}")
-}
-
-fn office() -> TestClient { with_token("admin", admin_token) }
-
-data Person { id: Int, client: TestClient }
-
-fn add_person(name: Str, role: Role) -> Person {
-  body = json.object().put("name", name).put("role", role).finish()
-  id = office().post("/accounts", body).int_at("id")
-  token = office().post("/accounts/{id}/token", "").text_at("token")
-  Person { id, client: with_token(name, token) }
-}
-
-const list_prices = `{"daily":1.00,"weekly":4.00,"monthly":12.00,"replacement":50.00}`
-
-fn part_body(name: Str, prices: Str = list_prices) -> Text {
-  "\{\"name\":{json.quote(name)},\"prices\":{prices}}"
-}
-
-fn add_part(name: Str) -> Int { office().post("/parts", part_body(name)).int_at("id") }
-
-fn name_body(name: Str) -> Text { json.object().put("name", name).finish() }
-
-fn rename(part_id: Int, name: Str) -> Reply {
-  office().put("/parts/{part_id}/name", name_body(name))
 }
 
 // ## Accounts and parts
@@ -145,15 +112,6 @@ test "the office keeps the price list, and everyone reads it" {
 
 // ## Sites
 
-fn site_body(name: Str, contractor_id: Int) -> Text {
-  json.object().put("name", name).put("contractor_id", contractor_id).finish()
-}
-
-// Returns the site's path.
-fn add_site(name: Str, contractor: Person) -> Text {
-  "/sites/{office().post("/sites", site_body(name, contractor.id)).int_at("id")}"
-}
-
 test "a contractor sees only their own sites, and staff see them all" {
   with_server(() => {
     (ann, bo, dev) =
@@ -169,53 +127,6 @@ test "a contractor sees only their own sites, and staff see them all" {
 }
 
 // ## Deliveries
-
-// A site with one of each kind of person, and two parts at the list prices.
-data Job {
-  site: Text,
-  contractor: TestClient,
-  driver: TestClient,
-  yard: TestClient,
-  tube: Int,
-  board: Int,
-}
-
-fn start_job(name: Str = "ann", tube: Str? = none, board: Str? = none) -> Job {
-  contractor = add_person(name, :contractor)
-  Job {
-    site: add_site("{name}'s site", contractor),
-    contractor: contractor.client,
-    driver: add_person("{name}'s driver", :driver).client,
-    yard: add_person("{name}'s counter", :yard).client,
-    tube: add_part(tube else "{name}'s tube"),
-    board: add_part(board else "{name}'s board"),
-  }
-}
-
-// The office enters its deliveries and pickups, so they can have any date.
-fn start_old_job() -> Job { Job { ..start_job(), driver: office() } }
-
-data TicketBody is json.Json {
-  date: Text?,
-  lines: List<tickets.TicketLine>,
-  clears_site: Bool?,
-  prices_from: Int?,
-}
-
-// Each line is a part and its pieces. Whatever is none is left out.
-fn ticket_body(
-  date: Str?,
-  lines: [(Int, Int)],
-  clears_site: Bool? = none,
-  prices_from: Int? = none,
-) -> Text {
-  listed = lines.map(((part_id, pieces)) => tickets.TicketLine { part_id, pieces })
-  json.encode(TicketBody { date, lines: listed, clears_site, prices_from })
-}
-
-fn Job.deliver(self, date: Str?, lines: [(Int, Int)]) -> Reply {
-  @driver.post("{@site}/deliveries", ticket_body(date, lines))
-}
 
 test "a driver records a delivery, and the contractor sees its ticket" {
   with_server(() => {
@@ -261,15 +172,6 @@ test "a driver's retry doesn't deliver twice, even if a reply is lost" {
 
 // ## Pickups and counts
 
-// Returns the pickup's id.
-fn Job.pick_up(self, date: Str?, lines: [(Int, Int)]) -> Int {
-  @driver.post("{@site}/pickups", ticket_body(date, lines)).int_at("id")
-}
-
-fn Job.count(self, pickup_id: Int, lines: [(Int, Int)]) -> Reply {
-  @yard.post("{@site}/pickups/{pickup_id}/count", ticket_body(none, lines))
-}
-
 test "a pickup waits for the yard, whose count takes the pickup's date" {
   with_server(() => {
     job = start_job()
@@ -297,16 +199,6 @@ test "when two people count a pickup at once, only one count is kept" {
 }
 
 // ## Stock
-
-fn Job.bring_back(self, date: Str?, lines: [(Int, Int)]) {
-  expect @count(@pick_up(date, lines), lines).status() == 201
-}
-
-// The named numbers for the site's first part.
-fn Job.stock(self, fields: [Str]) -> List<Int> {
-  reply = @contractor.get("{@site}/stock")
-  fields.map(field => reply.int_at("parts.0.{field}"))
-}
 
 test "pieces are out until the yard counts them, and its number is the one that's used" {
   with_server(() => {
@@ -338,14 +230,6 @@ test "a return is matched again when an older delivery is entered late" {
 }
 
 // ## Notices
-
-fn Job.give_notice(self, lines: [(Int, Int)]) -> Reply {
-  @contractor.post("{@site}/notices", ticket_body(none, lines))
-}
-
-fn Job.backdate_notice(self, date: Str, lines: [(Int, Int)]) -> Reply {
-  office().post("{@site}/notices", ticket_body(date, lines))
-}
 
 test "a notice covers only pieces that are out, and each only once" {
   with_server(() => {
@@ -379,10 +263,6 @@ test "two notices at once can't both have the same pieces" {
 }
 
 // ## Losses
-
-fn Job.write_off(self, date: Str?, lines: [(Int, Int)]) -> Reply {
-  office().post("{@site}/write-offs", ticket_body(date, lines))
-}
 
 test "pieces are due as lost 28 days after their notice, unless they're waiting at the yard" {
   with_server(() => {
@@ -433,19 +313,6 @@ test "pieces that came back, or are waiting for their count, can't be written of
 }
 
 // ## Invoices
-
-fn Job.bill(self, through: Str) -> Reply {
-  office().post("{@site}/invoices", json.object().put("through", through).finish())
-}
-
-// An invoice's lines and total, as in "30 daily, 2 weekly = 38.00".
-fn summary(invoice: Reply) -> Text {
-  lines = List.filled_by(
-    invoice.int_at("lines.size"),
-    i => "{invoice.int_at("lines.{i}.quantity")} {invoice.text_at("lines.{i}.charge")}",
-  )
-  "{lines.join(", ")} = {invoice.json_at("total")}"
-}
 
 test "a job is billed from its first load to its last lost piece" {
   with_server(() => {
@@ -505,11 +372,6 @@ test "an invoice is issued whole and once, whatever fails" {
   })
 }
 
-// The name on each line of an invoice, or of what's unbilled.
-fn names_on(invoice: Reply) -> List<Text> {
-  List.filled_by(invoice.int_at("lines.size"), i => invoice.text_at("lines.{i}.part"))
-}
-
 // The first site is billed for both parts and then for one, and the second for boards alone. It's
 // one statement, since lines have to come with their ticket or invoice.
 const old_invoices: Sql = """
@@ -562,8 +424,6 @@ test "the invoices that an earlier version issued keep their names too" {
 }
 
 // ## Putting mistakes right
-
-fn Job.void(self, ticket_id: Int) -> Reply { office().post("{@site}/tickets/{ticket_id}/void", "") }
 
 test "a voided delivery is credited in full, and its invoice stays as it was" {
   with_server(() => {
@@ -666,17 +526,6 @@ test "a part can be free to hire or to lose, or have a period left out" {
   })
 }
 
-// As an earlier version could have, whatever the rates are.
-fn store_prices(part_id: Int, prices: Prices) {
-  Prices { daily, weekly, monthly, replacement } = prices
-  run_sql([
-    """
-      update part set daily = {daily}, weekly = {weekly}, monthly = {monthly}, replacement = {replacement}
-      where id = {part_id}
-      """,
-  ])
-}
-
 test "a part that already has a rate of 0 is still listed, delivered and billed" {
   with_server(() => {
     job = start_job()
@@ -713,26 +562,6 @@ test "a write-off that's billed before the yard's count comes to the listed valu
 }
 
 // ## Written-off pieces that come back
-
-// 100 tubes went out on 1 June 2026, and some had notice a week later.
-fn start_june_job(noticed: Int) -> Job {
-  job = start_old_job()
-  expect job.deliver("2026-06-01", [(job.tube, 100)]).status() == 201
-  if noticed > 0 {
-    expect job.backdate_notice("2026-06-08", [(job.tube, noticed)]).status() == 201
-  }
-
-  job
-}
-
-// Enters a pickup that clears the site, and returns its id.
-fn Job.pick_up_last(self, date: Str, lines: [(Int, Int)]) -> Int {
-  @driver.post("{@site}/pickups", ticket_body(date, lines, clears_site: true)).int_at("id")
-}
-
-fn Job.clear(self, date: Str, lines: [(Int, Int)]) {
-  expect @count(@pick_up_last(date, lines), lines).status() == 201
-}
 
 fn Job.outcome(self) -> Text {
   [returned, lost, out] = @stock(["returned", "lost", "out"]) else panic("three were asked for")
@@ -868,33 +697,7 @@ test "anyone in the office enters older tickets, and the yard counts a pickup of
 
 // ## Cancelled notices
 
-fn Job.withdraw(self, date: Str, lines: [(Int, Int)]) -> Reply {
-  office().post("{@site}/withdrawals", ticket_body(date, lines))
-}
-
-fn Job.fail_to_collect(self, date: Str, lines: [(Int, Int)]) -> Reply {
-  office().post("{@site}/failed-collections", ticket_body(date, lines))
-}
-
-fn is_too_many(reply: Reply) -> Bool {
-  reply.status() == 409 and reply.text_at("code") == "too_many"
-}
-
 fn Job.july_total(self) -> Text { @bill("2026-07-31").json_at("total") }
-
-data PartSeen { part_id: Int, name: Text, pieces: Int, since: Text }
-data CollectionSeen is json.Json { site_id: Int, parts: List<PartSeen> }
-
-// The site's parts on the collection list, or none if it isn't listed.
-fn Job.collection(self) -> List<PartSeen>? {
-  items = json.decode<List<CollectionSeen>>(@driver.get("/collections").json_at("items"))
-  items.first_where(item => "/sites/{item.site_id}" == @site).map(item => copy item.parts)
-}
-
-fn Job.listed(self) -> Text {
-  seen = @collection() else return "not listed"
-  seen.map(part => "{part.pieces} since {part.since}").join(", ")
-}
 
 test "a failed collection puts its pieces back on hire, even if it's entered after they're back" {
   with_server(() => {
@@ -1135,15 +938,6 @@ test "the list reaches a site that's behind more finished jobs than one search r
 
 fn start_mistyped_job() -> Job { start_job(tube: "Tueb", board: "Board") }
 
-fn price_list_names() -> List<Text> {
-  reply = office().get("/parts")
-  List.filled_by(reply.int_at("items.size"), i => reply.text_at("items.{i}.name"))
-}
-
-fn is_name_taken(reply: Reply) -> Bool {
-  reply.status() == 409 and reply.text_at("code") == "name_taken"
-}
-
 test "a renamed part keeps its id and its prices" {
   with_server(() => {
     id = add_part("Tueb")
@@ -1280,12 +1074,6 @@ test "a late write-off can't take pieces that a driver has since picked up" {
   })
 }
 
-// How many of the site's first part are due as lost, and their value.
-fn Job.due_as_lost(self) -> Text {
-  reply = @contractor.get("{@site}/stock")
-  "{reply.int_at("parts.0.due_as_lost.pieces")} for {reply.json_at("parts.0.due_as_lost.value")}"
-}
-
 test "pieces that get notice after an uncounted pickup fall due as lost" {
   with_server(() => {
     job = start_job()
@@ -1352,15 +1140,6 @@ test "what a clearing left behind drops off the lost list when a later load come
 }
 
 // ## Correcting a delivery
-
-fn Job.deliver_priced_from(self, delivery_id: Int, date: Str?, lines: [(Int, Int)]) -> Reply {
-  office().post("{@site}/deliveries", ticket_body(date, lines, prices_from: delivery_id))
-}
-
-fn double_prices(part_id: Int) {
-  doubled = `{"daily":2,"weekly":8,"monthly":24,"replacement":100}`
-  expect office().put("/parts/{part_id}/prices", doubled).status() == 200
-}
 
 test "a delivery that's entered again keeps its prices if it names the voided one" {
   (date, names_it, unbilled) = each(
