@@ -1,10 +1,8 @@
-// These tests run the real server beside an empty database, on a simulated network and clock.
+// Tests of the whole server. There are more in src/tests.
 import json
-import keys { FakeKeys }
 import sql
 import tasks
 import server/access_test { Customer }
-import server/db { Schema }
 import server/scenarios { Reply, anonymous, becomes_true, day, move_clock }
 import server/test_db
 import server/two_worlds
@@ -14,101 +12,12 @@ import ./money { Money, Prices }
 import ./stock
 import ./tickets { Kind }
 import ./tests/helpers {
-  Job, PartSeen, Person, add_part, add_person, add_site, admin_token, double_prices, is_name_taken,
-  is_too_many, list_prices, name_body, names_on, office, part_body, price_list_names, rename,
-  run_sql, site_body, start_job, start_june_job, start_old_job, store_prices, summary, ticket_body,
+  Job, PartSeen, add_part, add_person, add_site, double_prices, is_name_taken, is_too_many,
+  list_prices, office, price_list_names, rename, run_sql, site_body, start_job, start_june_job,
+  start_old_job, store_prices, summary, ticket_body,
 }
 
-with scenarios
-
-// The test database accepts any client, so its password is empty.
-with Keys, KeyChecks =
-  FakeKeys.with_keys([("DATABASE_URL", "".bytes), ("ADMIN_TOKEN", admin_token.bytes)])
-
-// The clock starts on 2027-03-01, just after 09:00 UTC.
-fn with_server(scene: fn()) { test_db.run(main, database.Migrations.steps, scene) }
-
-fn with_server_in(zone: Str, scene: fn()) {
-  test_db.run(main, database.Migrations.steps, settings: ["TIME_ZONE={zone}"], scene)
-}
-
-// Earlier versions, with how many of the migrations each had. The first stops before
-// "clear_admin_token", and the second before "create_invoice_part".
-table OldVersion     | migrations: Size {
-  stored_admin_token | 24
-  could_not_rename   | 25
-}
-
-// The server starts on a database in which that version had stored those rows.
-fn with_upgraded_server(version: OldVersion, old_rows: Sql, scene: fn()) {
-  test_db.run(main, database.Migrations.steps[..version.migrations], inserts: [old_rows], scene)
-}
-
-// ## Accounts and parts
-
-test "only the office hands out tokens, and a new token ends the last one" {
-  with_server(() => {
-    ann = add_person("ann", :yard)
-    expect ann.client.get("/parts").status() == 200 and anonymous().get("/parts").status() == 401
-    expect ann.client.post("/accounts/{ann.id}/token", "").status() == 403
-    expect office().post("/accounts/{ann.id}/token", "").status() == 201
-    expect ann.client.get("/parts").status() == 401
-  })
-}
-
-test "the office lists accounts, and shuts out someone who has left" {
-  with_server(() => {
-    ann = add_person("ann", :driver)
-    expect office().get("/accounts").json_at("items.1") == `{"id":2,"name":"ann","role":"driver"}`
-    expect ann.client.get("/accounts").status() == 403
-    expect office().delete("/accounts/{ann.id}/token").status() == 204
-    expect ann.client.get("/parts").status() == 401
-  })
-}
-
-test "the office isn't told that the admin's token is revoked, since that's a setting" {
-  with_server(() => {
-    expect office().delete("/accounts/1/token").status() == 409
-    expect office().get("/parts").status() == 200
-  })
-}
-
-test "an account's token stops working just when the office is told that it has" {
-  is_replaced = each(false, true)
-  with_server(() => {
-    clerk = add_person("clerk", :office).client
-    admin = Person { id: 1, client: office() }
-    for person in Role.all.map(role => add_person(role.name, role)) + [admin] {
-      path = "/accounts/{person.id}/token"
-      reply = if is_replaced { clerk.post(path, "") } else { clerk.delete(path) }
-      is_shut_out = person.client.get("/parts").status() == 401
-      expect (person.id, is_shut_out) == (person.id, reply.status() < 300)
-    }
-  })
-}
-
-test "a token that an earlier version stored for the admin is revoked" {
-  with_upgraded_server(:stored_admin_token, "update account set token_hash = 'old'", () => {
-    expect office().get("/parts").status() == 200
-    expect test_db.rows("select token_hash from account")[0][0] is none
-  })
-}
-
-test "the office keeps the price list, and everyone reads it" {
-  with_server(() => {
-    ann = add_person("ann", :contractor).client
-    _ = add_part("Tube")
-    expect ann.get("/parts").json_at("items.0.prices") == list_prices
-    expect ann.post("/parts", part_body("Board")).status() == 403
-    expect office().post("/parts", part_body("Tube")).text_at("code") == "name_taken"
-    for daily in ["-1", "0.001", "100000.01"] {
-      expect office()
-          .post("/parts", part_body("Board", list_prices.replace("1.00", daily)))
-          .status()
-        == 400
-    }
-  })
-}
+with main
 
 // ## Sites
 
@@ -372,57 +281,6 @@ test "an invoice is issued whole and once, whatever fails" {
   })
 }
 
-// The first site is billed for both parts and then for one, and the second for boards alone. It's
-// one statement, since lines have to come with their ticket or invoice.
-const old_invoices: Sql = """
-  do $$ begin
-  insert into account (name, role) values ('ann', 'contractor');
-  insert into site (name, contractor_id) values ('Mill Lane', 2), ('Quay', 2);
-  insert into part (name, daily, weekly, monthly, replacement)
-  values ('Board', 1, 4, 12, 50), ('Tueb', 1, 4, 12, 50);
-  insert into ticket (site_id, kind, date, recorded_by)
-  values (1, 'delivery', '2026-06-01', 1), (2, 'delivery', '2026-06-01', 1);
-  insert into ticket_line (site_id, ticket_id, part_id, pieces)
-  values (1, 1, 2, 1), (1, 1, 1, 1), (2, 2, 1, 1);
-  insert into batch select id, site_id, 1, 4, 12, 50 from ticket_line;
-  insert into invoice (site_id, number, through, total, issued_by)
-  values (1, 1, '2026-06-07', 8, 1), (1, 2, '2026-06-08', 1, 1), (2, 1, '2026-06-08', 5, 1);
-  insert into invoice_line (site_id, invoice_number, batch_id, charge, unit_price, quantity)
-  values (1, 1, 1, 'weekly', 4, 1), (1, 1, 2, 'weekly', 4, 1), (1, 2, 1, 'daily', 1, 1),
-    (2, 1, 3, 'daily', 1, 1), (2, 1, 3, 'weekly', 4, 1);
-  end $$
-  """
-
-test "an invoice keeps the names that it was issued with" {
-  with_server(() => {
-    job = start_job()
-    _ = job.deliver("2027-02-01", [(job.tube, 10), (job.board, 1)])
-    first = job.bill("2027-02-03")
-    expect rename(job.tube, "Tube 6ft").status() == 200
-
-    // Even the credit for what the first one charged has the new name.
-    second = job.bill("2027-02-07")
-    expect names_on(first) == ["ann's tube", "ann's board"]
-    expect names_on(second) == ["Tube 6ft", "Tube 6ft", "ann's board", "ann's board"]
-
-    expect rename(job.tube, "Pole").status() == 200
-    expect rename(job.board, "Tube 6ft").status() == 200
-    expect job.contractor.get("{job.site}/invoices/1").body == first.body
-    expect job.contractor.get("{job.site}/invoices/2").body == second.body
-  })
-}
-
-test "the invoices that an earlier version issued keep their names too" {
-  with_upgraded_server(:could_not_rename, old_invoices, () => {
-    expect rename(1, "Plank").status() == 200
-    expect rename(2, "Tube 6ft").status() == 200
-    expect names_on(office().get("/sites/1/invoices/1")) == ["Tueb", "Board"]
-    expect names_on(office().get("/sites/1/invoices/2")) == ["Tueb"]
-    expect names_on(office().get("/sites/2/invoices/1")) == ["Board", "Board"]
-    expect names_on(office().get("/sites/2/unbilled")) == ["Plank", "Plank", "Plank"]
-  })
-}
-
 // ## Putting mistakes right
 
 test "a voided delivery is credited in full, and its invoice stays as it was" {
@@ -471,74 +329,6 @@ test "a pickup that's voided as it's counted is either void or counted" {
 }
 
 // ## Price changes
-
-test "a new price applies only to deliveries that are recorded after it" {
-  with_server(() => {
-    job = start_job()
-    _ = job.deliver("2027-02-01", [(job.tube, 1)])
-    dearer = list_prices.replace("1.00", "1.25")
-    expect job.contractor.put("/parts/{job.tube}/prices", dearer).status() == 403
-    expect office().put("/parts/99/prices", dearer).status() == 404
-    expect office().put("/parts/{job.tube}/prices", dearer).json_at("prices") == dearer
-
-    _ = job.deliver("2027-02-02", [(job.tube, 1)])
-    expect summary(job.bill("2027-02-02")) == "2 daily, 1 daily = 3.25"
-  })
-}
-
-test "one or two rates of 0 are refused, and the error says how to leave a period out" {
-  with_server(() => {
-    path = "/parts/{add_part("Tube")}/prices"
-    listed = office().get("/parts").body
-    for (daily, weekly, monthly) in [
-      (1, 4, 0),
-      (1, 0, 12),
-      (0, 4, 12),
-      (1, 0, 0),
-      (0, 4, 0),
-      (0, 0, 12),
-    ] {
-      prices = "\{\"daily\":{daily},\"weekly\":{weekly},\"monthly\":{monthly},\"replacement\":50}"
-      for reply in [
-        office().post("/parts", part_body("Board", prices)),
-        office().put(path, prices),
-      ] {
-        expect reply.status() == 400
-        expect reply.text_at("error").contains("To leave a period out, give it the highest price")
-      }
-    }
-
-    expect office().get("/parts").body == listed
-  })
-}
-
-test "a part can be free to hire or to lose, or have a period left out" {
-  with_server(() => {
-    path = "/parts/{add_part("Tube")}/prices"
-    for at, prices in [
-      `{"daily":0.00,"weekly":0.00,"monthly":0.00,"replacement":50.00}`,
-      `{"daily":1.00,"weekly":4.00,"monthly":12.00,"replacement":0.00}`,
-      `{"daily":0.01,"weekly":0.04,"monthly":100000.00,"replacement":50.00}`,
-    ] {
-      expect office().post("/parts", part_body("Board {at}", prices)).json_at("prices") == prices
-      expect office().put(path, prices).json_at("prices") == prices
-    }
-  })
-}
-
-test "a part that already has a rate of 0 is still listed, delivered and billed" {
-  with_server(() => {
-    job = start_job()
-    prices = list_prices.replace("12.00", "0.00")
-    store_prices(job.tube, json.decode<Prices>(prices))
-    expect office().get("/parts").json_at("items.0.prices") == prices
-    expect job.deliver("2027-02-01", [(job.tube, 10)]).status() == 201
-
-    expect office().put("/parts/{job.tube}/prices", list_prices).status() == 200
-    expect office().get("{job.site}/batches").json_at("batches.0.prices") == prices
-    expect summary(job.bill("2027-02-03")) == "10 monthly = 0.00"
-  })
-}
 
 test "a write-off that's billed before the yard's count comes to the listed value after it" {
   with_server(() => {
@@ -931,119 +721,6 @@ test "the list reaches a site that's behind more finished jobs than one search r
     _ = job.deliver(none, [(job.tube, 5)])
     _ = job.give_notice([(job.tube, 5)])
     expect job.listed() == "5 since 2027-03-01"
-  })
-}
-
-// ## Renaming a part
-
-fn start_mistyped_job() -> Job { start_job(tube: "Tueb", board: "Board") }
-
-test "a renamed part keeps its id and its prices" {
-  with_server(() => {
-    id = add_part("Tueb")
-    reply = rename(id, "Tube 6ft")
-    expect reply.status() == 200
-    expect reply.body == "\{\"id\":{id},\"name\":\"Tube 6ft\",\"prices\":{list_prices}}"
-    expect office().get("/parts").json_at("items") == "[{reply.body}]"
-  })
-}
-
-test "the collection list and the stock have a new name at once" {
-  with_server(() => {
-    job = Job { ..start_mistyped_job(), driver: office() }
-    _ = job.deliver("2026-06-01", [(job.tube, 100)])
-    _ = job.backdate_notice("2026-06-08", [(job.tube, 40)])
-    expect office().get("/collections").text_at("items.0.parts.0.name") == "Tueb"
-    expect job.listed() == "40 since 2026-06-08"
-
-    expect rename(job.tube, "Tube 6ft").status() == 200
-    expect office().get("/collections").text_at("items.0.parts.0.name") == "Tube 6ft"
-    expect job.listed() == "40 since 2026-06-08"
-    for (path, part) in [("{job.site}/stock", "parts.0"), ("/stock", "items.0.parts.0")] {
-      reply = office().get(path)
-      expect reply.text_at("{part}.name") == "Tube 6ft"
-      expect reply.int_at("{part}.out") == 100 and reply.int_at("{part}.under_notice") == 40
-    }
-  })
-}
-
-test "pieces that came back before a renaming are billed the same, under the new name" {
-  with_server(() => {
-    job = Job { ..start_mistyped_job(), driver: office() }
-    _ = job.deliver("2026-06-01", [(job.tube, 100)])
-    job.bring_back("2026-06-08", [(job.tube, 100)])
-    expect office().get("{job.site}/unbilled").json_at("total") == "400.00"
-
-    expect rename(job.tube, "Tube 6ft").status() == 200
-    for reply in [office().get("{job.site}/unbilled"), job.bill("2026-06-30")] {
-      expect summary(reply) == "100 weekly = 400.00" and names_on(reply) == ["Tube 6ft"]
-      expect reply.json_at("lines.0.unit_price") == "4.00"
-    }
-  })
-}
-
-test "a part can't take another's name until that one has given it up" {
-  with_server(() => {
-    job = start_mistyped_job()
-    expect is_name_taken(rename(job.tube, "Board"))
-    expect price_list_names() == ["Tueb", "Board"]
-
-    expect rename(job.tube, "Tueb").status() == 200
-    expect rename(job.tube, "Tube").status() == 200
-    expect rename(job.board, "Tueb").status() == 200
-    expect office().post("/parts", part_body("Board")).status() == 201
-    expect price_list_names() == ["Tube", "Tueb", "Board"]
-  })
-}
-
-test "a new name has 1 to 100 characters, and needs a part" {
-  letter = each("x", "é")
-  with_server(() => {
-    id = add_part("Tueb")
-    expect rename(id, "").status() == 400 and rename(id, letter.repeat(101)).status() == 400
-    expect price_list_names() == ["Tueb"]
-
-    expect rename(99, "Tube").status() == 404 and rename(99, "Tueb").status() == 404
-    expect rename(id, letter.repeat(100)).status() == 200
-    expect price_list_names() == [letter.repeat(100)]
-  })
-}
-
-test "an odd name is judged as it is for a new part" {
-  with_server(() => {
-    job = start_mistyped_job()
-    for name in [" ", "board", "Board ", `6' "x" \`, "a{Char(u8(0))}b"] {
-      status = rename(job.tube, name).status()
-      expect rename(job.tube, "Tueb").status() == 200
-      added = office().post("/parts", part_body(name)).status()
-      expect (status, added) is (200, 201) | (400, 400)
-    }
-  })
-}
-
-test "only the office renames a part" {
-  with_server(() => {
-    job = start_mistyped_job()
-    for client in [job.contractor, job.driver, job.yard] {
-      expect client.put("/parts/{job.tube}/name", name_body("Tube")).status() == 403
-    }
-
-    expect price_list_names() == ["Tueb", "Board"]
-  })
-}
-
-test "when two renamings and a new part want one name at once, just one gets it" {
-  first = each(0..3)
-  with_server(() => {
-    job = start_mistyped_job()
-    replies = tasks.map_index(3, turn => match (first + turn) % 3 {
-      0 => rename(job.tube, "Pole")
-      1 => rename(job.board, "Pole")
-      else => office().post("/parts", part_body("Pole"))
-    })
-
-    expect replies.count(reply => reply.status() < 300) == 1 and replies.count(is_name_taken) == 2
-    expect price_list_names().count(name => name == "Pole") == 1
   })
 }
 

@@ -6,12 +6,11 @@ import server/db { Db }
 import server/scenarios { Reply, TestClient, as_user }
 import server/test_db
 import ../access { Role }
+import ../main { admin_token }
 import ../money { Prices }
 import ../tickets
 
 // ## People
-
-pub const admin_token: Str = "the admin's token for tests"
 
 fn with_token(name: Str, token: Str) -> TestClient {
   as_user(name).with_header("authorization", "Bearer {token}")
