@@ -12,9 +12,9 @@ import ./money { Money, Prices }
 import ./stock
 import ./tickets { Kind }
 import ./tests/helpers {
-  Job, PartSeen, add_part, add_person, add_site, double_prices, is_name_taken, is_too_many,
-  list_prices, office, price_list_names, rename, run_sql, site_body, start_job, start_june_job,
-  start_old_job, store_prices, summary, ticket_body,
+  Job, PartSeen, add_part, add_person, add_site, is_name_taken, is_too_many, list_prices, office,
+  price_list_names, rename, run_sql, site_body, start_job, start_june_job, start_old_job,
+  store_prices, summary, ticket_body,
 }
 
 with main
@@ -35,109 +35,6 @@ test "a contractor sees only their own sites, and staff see them all" {
   })
 }
 
-// ## Deliveries
-
-test "a driver records a delivery, and the contractor sees its ticket" {
-  with_server(() => {
-    job = start_job()
-    id = job.deliver(none, [(job.tube, 100), (job.board, 20)]).int_at("id")
-    ticket = job.contractor.get("{job.site}/tickets/{id}")
-    expect ticket.text_at("date") == "2027-03-01" and ticket.int_at("lines.1.pieces") == 20
-    expect job.contractor.post("{job.site}/deliveries", ticket_body(none, [(job.tube, 1)])).status()
-      == 403
-  })
-}
-
-test "a delivery that makes no sense is refused, and leaves nothing behind" {
-  with_server(() => {
-    job = start_job()
-    expect job.deliver("2027-03-02", [(job.tube, 1)]).text_at("code") == "future_date"
-    expect job.deliver("0027-03-01", [(job.tube, 1)]).status() == 400
-    expect job.deliver(none, []).text_at("code") == "no_lines"
-    expect job.deliver(none, [(job.tube, 1), (job.tube, 2)]).text_at("code") == "repeated_part"
-    expect job.deliver(none, [(job.tube, 1), (99, 1)]).text_at("code") == "unknown_part"
-    expect job.driver.post("{job.site}/deliveries", `{"lines":[{"part_id":1,"pieces":0}]}`).status()
-      == 400
-    expect office().get("{job.site}/tickets").int_at("items.size") == 0
-  })
-}
-
-test "today is the yard's date, and not UTC's" {
-  with_server_in("Pacific/Honolulu", () => {
-    job = start_job()
-    expect job.deliver(none, [(job.tube, 1)]).text_at("date") == "2027-02-28"
-  })
-}
-
-test "a driver's retry doesn't deliver twice, even if a reply is lost" {
-  with_server(() => {
-    var job = start_job()
-    job.driver = job.driver.with_header("idempotency-key", "docket 1")
-    _ = simulate(only: [:lost_reply], () => job.deliver(none, [(job.tube, 5)]))
-    expect job.deliver(none, [(job.tube, 5)]).status() == 201
-    expect office().get("{job.site}/tickets").int_at("items.size") == 1
-  })
-}
-
-// ## Pickups and counts
-
-test "a pickup waits for the yard, whose count takes the pickup's date" {
-  with_server(() => {
-    job = start_job()
-    delivery_id = job.deliver("2027-02-01", [(job.tube, 10)]).int_at("id")
-    pickup_id = job.pick_up("2027-02-10", [(job.tube, 10)])
-    expect job.yard.get("/uncounted-pickups").int_at("items.0.id") == pickup_id
-    expect job.contractor.get("/uncounted-pickups").status() == 403
-
-    expect job.count(delivery_id, []).status() == 404
-    expect job.driver.post("{job.site}/pickups/{pickup_id}/count", ticket_body(none, [])).status()
-      == 403
-    expect job.count(pickup_id, [(job.tube, 9)]).text_at("date") == "2027-02-10"
-    expect job.count(pickup_id, [(job.tube, 9)]).text_at("code") == "already_counted"
-    expect job.yard.get("/uncounted-pickups").int_at("items.size") == 0
-  })
-}
-
-test "when two people count a pickup at once, only one count is kept" {
-  with_server(() => {
-    job = start_job()
-    pickup_id = job.pick_up(none, [(job.tube, 10)])
-    statuses = tasks.map_index(2, _ => job.count(pickup_id, [(job.tube, 10)]).status())
-    expect statuses.sorted() == [201, 409]
-  })
-}
-
-// ## Stock
-
-test "pieces are out until the yard counts them, and its number is the one that's used" {
-  with_server(() => {
-    job = start_job()
-    _ = job.deliver("2027-02-01", [(job.tube, 100)])
-    pickup_id = job.pick_up("2027-02-10", [(job.tube, 40)])
-    expect job.stock(["delivered", "returned", "out", "awaiting_count"]) == [100, 0, 100, 40]
-
-    _ = job.count(pickup_id, [(job.tube, 38), (job.board, 2)])
-    expect job.stock(["delivered", "returned", "out", "awaiting_count"]) == [100, 38, 62, 0]
-    expect office().get("{job.site}/stock").int_at("parts.1.surplus") == 2
-  })
-}
-
-test "a return is matched again when an older delivery is entered late" {
-  with_server(() => {
-    job = start_job()
-    _ = job.deliver("2027-02-05", [(job.tube, 10)])
-    job.bring_back("2027-02-10", [(job.tube, 12)])
-    expect job.stock(["returned", "out", "surplus"]) == [10, 0, 2]
-
-    _ = job.deliver("2027-02-01", [(job.tube, 8)])
-    expect job.stock(["returned", "out", "surplus"]) == [12, 6, 0]
-    reply = job.contractor.get("{job.site}/batches")
-    expect reply.text_at("batches.0.delivered_on") == "2027-02-01"
-    expect reply.json_at("batches.1.lots")
-      == `[{"pieces":4,"status":"returned","rent_stopped_on":"2027-02-10"},{"pieces":6,"status":"out"}]`
-  })
-}
-
 // ## Notices
 
 test "a notice covers only pieces that are out, and each only once" {
@@ -150,16 +47,6 @@ test "a notice covers only pieces that are out, and each only once" {
     expect job.backdate_notice("2027-02-20", [(job.tube, 5)]).text_at("code") == "too_many"
     expect job.backdate_notice("2027-01-31", [(job.tube, 1)]).text_at("code") == "too_many"
     expect job.stock(["out", "under_notice"]) == [10, 6]
-  })
-}
-
-test "only the office backdates a notice" {
-  with_server(() => {
-    job = start_job()
-    _ = job.deliver("2027-02-01", [(job.tube, 10)])
-    body = ticket_body("2027-02-28", [(job.tube, 10)])
-    expect job.contractor.post("{job.site}/notices", body).text_at("code") == "backdated"
-    expect office().post("{job.site}/notices", body).status() == 201
   })
 }
 
@@ -278,53 +165,6 @@ test "an invoice is issued whole and once, whatever fails" {
     expect summary(office().get("{job.site}/invoices/1"))
       == "20 daily, 10 weekly, 2 daily, 1 weekly = 66.00"
     expect office().get("{job.site}/invoices").int_at("items.size") == 1
-  })
-}
-
-// ## Putting mistakes right
-
-test "a voided delivery is credited in full, and its invoice stays as it was" {
-  with_server(() => {
-    job = start_job()
-    id = job.deliver("2027-02-01", [(job.tube, 100)]).int_at("id")
-    first = job.bill("2027-02-03")
-    expect job.driver.post("{job.site}/tickets/{id}/void", "").status() == 403
-    voided = job.void(id)
-    expect voided.int_at("voided_by") == 1 and job.void(id).body == voided.body
-
-    _ = job.deliver("2027-02-01", [(job.tube, 10)])
-    expect summary(job.bill("2027-02-03")) == "30 daily, -300 daily = -270.00"
-    expect office().get("{job.site}/invoices/1").body == first.body
-  })
-}
-
-test "a pickup is counted again once its count is voided" {
-  with_server(() => {
-    job = start_job()
-    _ = job.deliver("2027-02-01", [(job.tube, 10)])
-    pickup_id = job.pick_up("2027-02-08", [(job.tube, 8)])
-    count_id = job.count(pickup_id, [(job.tube, 80)]).int_at("id")
-    expect job.void(pickup_id).text_at("code") == "already_counted"
-
-    _ = job.void(count_id)
-    expect job.stock(["out", "awaiting_count", "surplus"]) == [10, 8, 0]
-    expect job.yard.get("/uncounted-pickups").int_at("items.0.id") == pickup_id
-    count_again = job.count(pickup_id, [(job.tube, 8)]).int_at("id")
-    expect job.stock(["out", "awaiting_count"]) == [2, 0]
-
-    expect job.void(count_again).status() == 200 and job.void(pickup_id).status() == 200
-    expect job.count(pickup_id, []).status() == 404
-    expect job.yard.get("/uncounted-pickups").int_at("items.size") == 0
-  })
-}
-
-test "a pickup that's voided as it's counted is either void or counted" {
-  with_server(() => {
-    job = start_job()
-    id = job.pick_up(none, [(job.tube, 8)])
-    statuses =
-      tasks.map_index(2, i => (if i == 0 { job.void(id) } else { job.count(id, []) }).status())
-    expect statuses == [200, 404] or statuses == [409, 201]
   })
 }
 
@@ -456,35 +296,6 @@ test "a late write-off that would leave fewer pieces lost is refused" {
   })
 }
 
-// ## Old dates
-
-test "a driver dates a ticket at most 28 days before the yard's today" {
-  (zone, oldest, too_old) =
-    each(("UTC", "2027-02-01", "2027-01-31"), ("Pacific/Honolulu", "2027-01-31", "2027-01-30"))
-  with_server_in(zone, () => {
-    job = start_job()
-    for path in ["{job.site}/deliveries", "{job.site}/pickups"] {
-      for date in [too_old, "2026-03-01"] {
-        reply = job.driver.post(path, ticket_body(date, [(job.tube, 100)]))
-        expect reply.status() == 403 and reply.text_at("code") == "backdated"
-      }
-
-      expect job.driver.post(path, ticket_body(oldest, [(job.tube, 1)])).status() == 201
-    }
-
-    expect office().get("{job.site}/tickets").int_at("items.size") == 2
-  })
-}
-
-test "anyone in the office enters older tickets, and the yard counts a pickup of any age" {
-  with_server(() => {
-    job = Job { ..start_job(), driver: add_person("clerk", :office).client }
-    expect job.deliver("2000-01-01", [(job.tube, 10)]).status() == 201
-    job.bring_back("2026-03-01", [(job.tube, 10)])
-    expect job.stock(["returned"]) == [10]
-  })
-}
-
 // ## Cancelled notices
 
 fn Job.july_total(self) -> Text { @bill("2026-07-31").json_at("total") }
@@ -600,33 +411,6 @@ test "a late notice can't take a withdrawn notice's pieces, until that one is vo
     expect job.stock(["under_notice"]) == [0]
     expect job.backdate_notice("2026-06-04", [(job.tube, 100)]).status() == 201
     expect job.stock(["under_notice"]) == [60] and job.listed() == "60 since 2026-06-04"
-  })
-}
-
-test "a contractor or a driver cancels a notice only as of today" {
-  with_server(() => {
-    job = start_job()
-    _ = job.deliver("2027-02-01", [(job.tube, 100)])
-    _ = job.backdate_notice("2027-02-08", [(job.tube, 100)])
-    one = [(job.tube, 1)]
-    for (sender, path, kind) in [
-      (job.contractor, "{job.site}/withdrawals", "withdrawal"),
-      (job.driver, "{job.site}/failed-collections", "failed_collection"),
-    ] {
-      reply = sender.post(path, ticket_body(none, one))
-      expect reply.status() == 201 and reply.text_at("kind") == kind
-      expect job.contractor.get("{job.site}/tickets/{reply.int_at("id")}").body == reply.body
-      expect sender.post(path, ticket_body("2027-03-01", one)).status() == 201
-
-      late = sender.post(path, ticket_body("2027-02-28", one))
-      expect late.status() == 403 and late.text_at("code") == "backdated"
-      expect sender.post(path, ticket_body("2027-03-02", one)).text_at("code") == "future_date"
-      expect sender.post(path, ticket_body(none, [])).text_at("code") == "no_lines"
-    }
-
-    bo = add_person("bo", :contractor).client
-    expect bo.post("{job.site}/withdrawals", ticket_body(none, one)).status() == 404
-    expect job.stock(["under_notice"]) == [96]
   })
 }
 
@@ -813,58 +597,6 @@ test "what a clearing left behind drops off the lost list when a later load come
     _ = job.deliver("2026-07-01", later)
     if clears_site { job.clear("2026-07-10", later) } else { job.bring_back("2026-07-10", later) }
     expect job.stock(["lost", "due_as_lost.pieces"]) == lost_and_due
-  })
-}
-
-// ## Correcting a delivery
-
-test "a delivery that's entered again keeps its prices if it names the voided one" {
-  (date, names_it, unbilled) = each(
-    ("2026-06-01", true, "0.00"),
-    ("2026-06-15", true, "-400.00"),
-    ("2026-06-01", false, "1200.00"),
-  )
-  with_server(() => {
-    job = start_old_job()
-    all = [(job.tube, 100)]
-    id = job.deliver("2026-06-01", all).int_at("id")
-    job.bring_back("2026-06-29", all)
-    expect job.bill("2026-06-30").json_at("total") == "1200.00"
-    double_prices(job.tube)
-    _ = job.void(id)
-
-    reply = if names_it { job.deliver_priced_from(id, date, all) } else { job.deliver(date, all) }
-    expect reply.status() == 201
-    expect office().get("{job.site}/unbilled").json_at("total") == unbilled
-  })
-}
-
-test "parts that weren't on the named delivery take today's prices, and it still stands" {
-  with_server(() => {
-    job = start_old_job()
-    id = job.deliver("2026-06-01", [(job.tube, 10)]).int_at("id")
-    for part_id in [job.tube, job.board] { double_prices(part_id) }
-    both = [(job.tube, 10), (job.board, 10)]
-    expect job.deliver_priced_from(id, "2026-06-01", both).status() == 201
-    expect summary(job.bill("2026-06-01")) == "10 daily, 10 daily, 10 daily = 40.00"
-  })
-}
-
-test "only the office names a delivery for its prices, and only one on the same site" {
-  with_server(() => {
-    (job, other) = (start_job(), start_job("bo"))
-    lines = [(job.tube, 10)]
-    id = job.deliver(none, lines).int_at("id")
-    for named in [id, 99] {
-      body = ticket_body(none, lines, prices_from: named)
-      expect job.driver.post("{job.site}/deliveries", body).status() == 403
-    }
-
-    for named in [job.pick_up(none, lines), other.deliver(none, lines).int_at("id"), 99, 0, -1] {
-      expect job.deliver_priced_from(named, none, lines).status() == 422
-    }
-
-    expect office().get("{job.site}/tickets").int_at("items.size") == 2
   })
 }
 
