@@ -3,7 +3,7 @@ import json
 import sql
 import tasks
 import server/access_test { Customer }
-import server/scenarios { Reply, anonymous, becomes_true, day, move_clock }
+import server/scenarios { Reply, anonymous, day, move_clock }
 import server/test_db
 import server/two_worlds
 import ./calendar { Day }
@@ -14,7 +14,7 @@ import ./tickets { Kind }
 import ./tests/helpers {
   Job, PartSeen, add_part, add_person, add_site, is_name_taken, is_too_many, list_prices, office,
   price_list_names, rename, run_sql, site_body, start_job, start_june_job, start_old_job,
-  store_prices, summary, ticket_body,
+  store_prices, ticket_body,
 }
 
 with main
@@ -32,324 +32,6 @@ test "a contractor sees only their own sites, and staff see them all" {
     expect ann.client.post("/sites", site_body("Mine", ann.id)).status() == 403
     expect office().post("/sites", site_body("Depot", dev.id)).text_at("code")
       == "unknown_contractor"
-  })
-}
-
-// ## Losses
-
-test "pieces are due as lost 28 days after their notice, unless they're waiting at the yard" {
-  with_server(() => {
-    job = start_job()
-    _ = job.deliver("2027-02-01", [(job.tube, 100), (job.board, 5)])
-    job.bring_back(none, [(job.board, 5)])
-    _ = job.give_notice([(job.tube, 30)])
-    move_clock(day * 27)
-    expect job.stock(["due_as_lost.pieces"]) == [0]
-    move_clock(day)
-    expect job.stock(["due_as_lost.pieces"]) == [30]
-
-    _ = job.pick_up(none, [(job.tube, 26)])
-    overview = office().get("/stock")
-    expect overview.int_at("items.0.parts.size") == 1
-    expect overview.json_at("items.0.parts.0.due_as_lost") == `{"pieces":4,"value":200.00}`
-  })
-}
-
-test "what a clearing leaves behind is due as lost, once it's counted" {
-  with_server(() => {
-    job = start_job()
-    _ = job.deliver("2027-02-01", [(job.tube, 3), (job.board, 5)])
-    pickup_id = job.pick_up_last("2027-02-20", [])
-    _ = job.deliver("2027-02-20", [(job.tube, 50)])
-    expect job.stock(["due_as_lost.pieces"]) == [0]
-    _ = job.count(pickup_id, [(job.board, 5)])
-    expect job.stock(["out", "due_as_lost.pieces"]) == [53, 3]
-
-    expect job.write_off(none, [(job.tube, 3)]).status() == 201
-    expect job.stock(["out", "lost", "due_as_lost.pieces"]) == [50, 3, 0]
-  })
-}
-
-test "pieces that came back, or are waiting for their count, can't be written off" {
-  with_server(() => {
-    job = start_job()
-    _ = job.deliver("2027-02-01", [(job.tube, 10)])
-    job.bring_back("2027-02-10", [(job.tube, 5)])
-    _ = job.pick_up("2027-02-20", [(job.tube, 3)])
-    expect job.write_off(none, [(job.tube, 3)]).contains("Only 2 of part {job.tube}")
-    expect job.write_off("2027-02-05", [(job.tube, 3)]).text_at("code") == "too_many"
-    expect job.write_off("2027-01-05", [(job.tube, 1)]).text_at("code") == "too_many"
-    expect tasks.map_index(2, _ => job.write_off(none, [(job.tube, 2)]).status()).sorted()
-      == [201, 409]
-    expect job.stock(["delivered", "returned", "lost", "out"]) == [10, 5, 2, 3]
-  })
-}
-
-// ## Invoices
-
-test "a job is billed from its first load to its last lost piece" {
-  with_server(() => {
-    job = start_old_job()
-    _ = job.deliver("2027-01-04", [(job.tube, 100)])
-    expect summary(job.bill("2027-01-06")) == "300 daily = 300.00"
-
-    _ = job.deliver("2027-01-09", [(job.tube, 50)])
-    expect summary(job.bill("2027-01-10")) == "-300 daily, 100 weekly, 100 daily = 200.00"
-
-    // A notice changes nothing until its pieces are back.
-    _ = job.backdate_notice("2027-01-18", [(job.tube, 150)])
-    expect summary(job.bill("2027-01-31"))
-      == "-100 weekly, 100 monthly, -100 daily, 50 monthly = 1300.00"
-
-    // The first load was out for 14 days, and the second for 9. Two pieces stay on their month.
-    job.bring_back("2027-02-02", [(job.tube, 148)])
-    expect summary(job.bill("2027-02-02"))
-      == "200 weekly, -100 monthly, 96 daily, 48 weekly, -48 monthly = -688.00"
-
-    _ = job.write_off("2027-02-08", [(job.tube, 2)])
-    due = "4 daily, 2 replacement = 104.00"
-    expect summary(job.contractor.get("{job.site}/unbilled")) == due
-    last = job.bill("2027-03-01")
-    expect summary(last) == due and job.contractor.get("{job.site}/invoices/5").body == last.body
-    expect last.text_at("lines.0.delivered_on") == "2027-01-09"
-
-    // They turn up after all, so they're billed like the rest.
-    job.bring_back(none, [(job.tube, 2)])
-    expect summary(job.bill("2027-03-01")) == "2 weekly, -2 monthly, -2 replacement = -116.00"
-    expect test_db.rows("select sum(total) from invoice")[0][0] == "1100.00"
-  })
-}
-
-test "no day is billed twice, or before it has come" {
-  with_server(() => {
-    job = start_job()
-    _ = job.deliver("2027-02-01", [(job.tube, 1)])
-    expect job.bill("2027-01-31").text_at("code") == "nothing_to_bill"
-    expect job.bill("2027-03-02").text_at("code") == "future_date"
-    expect tasks.map_index(3, _ => job.bill("2027-02-03").status()).sorted() == [201, 409, 409]
-    expect job.bill("2027-02-02").text_at("code") == "already_billed"
-    expect job.contractor.get("{job.site}/invoices").int_at("items.size") == 1
-  })
-}
-
-test "an invoice is issued whole and once, whatever fails" {
-  set_time_limit(5m)
-  with_server(() => {
-    job = start_job()
-    _ = job.deliver("2027-02-01", [(job.tube, 10), (job.board, 1)])
-    _ = simulate(() => job.bill("2027-02-09"))
-    expect becomes_true(5m, () => job.bill("2027-02-09").end is :status(409))
-    expect summary(office().get("{job.site}/invoices/1"))
-      == "20 daily, 10 weekly, 2 daily, 1 weekly = 66.00"
-    expect office().get("{job.site}/invoices").int_at("items.size") == 1
-  })
-}
-
-// ## Price changes
-
-test "a write-off that's billed before the yard's count comes to the listed value after it" {
-  with_server(() => {
-    job = start_old_job()
-    for replacement in [Money.units(80_00), Money.units(50_00)] {
-      prices = Prices { daily: 0, weekly: 0, monthly: 0, replacement }
-      _ = office().put("/parts/{job.tube}/prices", json.encode(prices))
-      _ = job.deliver("2027-01-04", [(job.tube, 5)])
-    }
-
-    _ = job.backdate_notice("2027-01-05", [(job.tube, 10)])
-    pickup_id = job.pick_up("2027-02-20", [(job.tube, 5)])
-    expect office().get("{job.site}/stock").json_at("parts.0.due_as_lost")
-      == `{"pieces":5,"value":250.00}`
-
-    _ = job.write_off(none, [(job.tube, 5)])
-    expect job.bill("2027-03-01").json_at("total") == "400.00"
-    _ = job.count(pickup_id, [(job.tube, 5)])
-    expect job.bill("2027-03-01").json_at("total") == "-150.00"
-  })
-}
-
-// ## Written-off pieces that come back
-
-fn Job.outcome(self) -> Text {
-  [returned, lost, out] = @stock(["returned", "lost", "out"]) else panic("three were asked for")
-  "{returned} returned, {lost} lost, {out} out, {@bill("2026-07-26").json_at("total")}"
-}
-
-test "written-off pieces that had notice come back ahead of those in use" {
-  was_billed = each(false, true)
-  with_server(() => {
-    job = start_june_job(noticed: 10)
-    _ = job.write_off("2026-07-06", [(job.tube, 10)])
-    if was_billed { expect job.bill("2026-07-12").json_at("total") == "2460.00" }
-
-    job.bring_back("2026-07-13", [(job.tube, 10)])
-    total = if was_billed { "-260.00" } else { "2200.00" }
-    expect job.outcome() == "10 returned, 0 lost, 90 out, {total}"
-  })
-}
-
-test "a count takes pieces with notice before those without, and of each, those that are out first" {
-  (noticed, written_off, noticed_later, counted, outcome) = each(
-    (10, 10, 20, 23, "23 returned, 7 lost, 70 out, 2494.00"),
-    (60, 60, 0, 65, "65 returned, 0 lost, 35 out, 1180.00"),
-    (0, 10, 0, 10, "10 returned, 10 lost, 80 out, 2780.00"),
-  )
-  with_server(() => {
-    job = start_june_job(noticed)
-    _ = job.write_off("2026-07-06", [(job.tube, written_off)])
-    if noticed_later > 0 {
-      _ = job.backdate_notice("2026-07-07", [(job.tube, noticed_later)])
-    }
-
-    job.bring_back("2026-07-13", [(job.tube, counted)])
-    expect job.outcome() == outcome
-  })
-}
-
-test "a clearing's count takes all that are out before any that were written off" {
-  with_server(() => {
-    job = start_june_job(noticed: 10)
-    _ = job.write_off("2026-07-06", [(job.tube, 10)])
-    job.clear("2026-07-13", [(job.tube, 88)])
-    expect job.stock(["due_as_lost.pieces"]) == [2]
-    expect job.outcome() == "88 returned, 10 lost, 2 out, 2468.00"
-  })
-}
-
-test "pieces that really were lost are back on rent until they're written off again" {
-  with_server(() => {
-    job = start_june_job(noticed: 10)
-    _ = job.write_off("2026-07-06", [(job.tube, 10)])
-    job.bring_back("2026-07-13", [(job.tube, 90)])
-    expect job.stock(["returned", "lost", "out", "due_as_lost.pieces"]) == [90, 0, 10, 0]
-
-    expect job.write_off("2026-07-13", [(job.tube, 10)]).status() == 201
-    expect job.outcome() == "90 returned, 10 lost, 0 out, 2340.00"
-  })
-}
-
-test "a write-off that's entered late is refused if its pieces have come back" {
-  with_server(() => {
-    job = start_june_job(noticed: 10)
-    job.bring_back("2026-07-13", [(job.tube, 10)])
-    reply = job.write_off("2026-07-06", [(job.tube, 10)])
-    expect reply.status() == 409 and reply.text_at("code") == "too_many"
-    expect job.outcome() == "10 returned, 0 lost, 90 out, 2200.00"
-  })
-}
-
-test "a late write-off needs its pieces on its own date, even if it keeps a later one's lost" {
-  with_server(() => {
-    job = start_june_job(noticed: 10)
-    _ = job.deliver("2026-06-15", [(job.tube, 50)])
-    _ = job.write_off("2026-07-06", [(job.tube, 10)])
-    job.bring_back("2026-07-13", [(job.tube, 10)])
-    expect job.write_off("2026-06-02", [(job.tube, 101)]).contains("Only 100 of part")
-    expect job.write_off("2026-06-02", [(job.tube, 100)]).status() == 201
-  })
-}
-
-test "a late write-off that would leave fewer pieces lost is refused" {
-  with_server(() => {
-    job = start_june_job(noticed: 0)
-    _ = job.write_off("2026-06-02", [(job.tube, 90)])
-    _ = job.backdate_notice("2026-06-08", [(job.tube, 10)])
-    job.clear("2026-06-10", [(job.tube, 10)])
-    _ = job.deliver("2026-06-15", [(job.tube, 50)])
-    job.bring_back("2026-07-13", [(job.tube, 10)])
-    expect job.write_off("2026-06-09", [(job.tube, 10)]).contains("Only 0 of part")
-  })
-}
-
-// ## Pickups that are waiting for their count
-
-test "a late write-off can't take pieces that are at the yard, even if another load came later" {
-  with_server(() => {
-    job = start_june_job(noticed: 0)
-    all = [(job.tube, 100)]
-    pickup_id = job.pick_up("2026-06-29", all)
-    _ = job.deliver("2026-07-01", all)
-    expect is_too_many(job.write_off("2026-06-30", all))
-    expect job.bill("2026-06-30").json_at("total") == "1400.00"
-    expect job.write_off("2026-07-01", all).status() == 201
-
-    _ = job.count(pickup_id, all)
-    expect job.stock(["returned", "lost", "out"]) == [100, 100, 0]
-  })
-}
-
-test "a late write-off can't take pieces that a driver has since picked up" {
-  with_server(() => {
-    job = start_june_job(noticed: 40)
-    _ = job.pick_up("2026-08-03", [(job.tube, 40)])
-    expect is_too_many(job.write_off("2026-07-31", [(job.tube, 40)]))
-    expect is_too_many(job.write_off("2026-08-03", [(job.tube, 61)]))
-    expect job.write_off("2026-08-03", [(job.tube, 60)]).status() == 201
-  })
-}
-
-test "pieces that get notice after an uncounted pickup fall due as lost" {
-  with_server(() => {
-    job = start_job()
-    _ = job.deliver("2027-02-18", [(job.tube, 100)])
-    _ = job.pick_up("2027-02-28", [(job.tube, 60)])
-    _ = job.give_notice([(job.tube, 40)])
-    move_clock(day * 27)
-    expect job.due_as_lost() == "0 for 0.00"
-    move_clock(day)
-    expect job.due_as_lost() == "40 for 2000.00"
-  })
-}
-
-test "a count that agrees with the driver leaves the same pieces due as lost" {
-  with_server(() => {
-    job = start_june_job(noticed: 0)
-    pickup_id = job.pick_up("2026-06-11", [(job.tube, 60)])
-    _ = job.backdate_notice("2026-06-12", [(job.tube, 40)])
-    expect job.stock(["returned", "out", "awaiting_count"]) == [0, 100, 60]
-    expect job.due_as_lost() == "40 for 2000.00"
-    expect office().get("/stock").int_at("items.0.parts.0.due_as_lost.pieces") == 40
-
-    _ = job.count(pickup_id, [(job.tube, 60)])
-    expect job.stock(["returned", "out", "awaiting_count"]) == [60, 40, 0]
-    expect job.due_as_lost() == "40 for 2000.00"
-  })
-}
-
-test "a clearing makes nothing due as lost until it's counted" {
-  with_server(() => {
-    job = start_june_job(noticed: 0)
-    pickup_id = job.pick_up_last("2026-06-15", [(job.tube, 90)])
-    expect job.due_as_lost() == "0 for 0.00"
-    _ = job.count(pickup_id, [(job.tube, 90)])
-    expect job.due_as_lost() == "10 for 500.00"
-  })
-}
-
-test "an uncounted clearing has left nothing behind for a later write-off to take" {
-  with_server(() => {
-    job = start_june_job(noticed: 100)
-    pickup_id = job.pick_up_last("2026-06-15", [(job.tube, 90)])
-    _ = job.deliver("2026-06-20", [(job.tube, 50)])
-    expect job.write_off("2026-06-21", [(job.tube, 10)]).status() == 201
-    expect job.due_as_lost() == "10 for 500.00"
-    _ = job.count(pickup_id, [(job.tube, 90)])
-    expect job.due_as_lost() == "0 for 0.00"
-  })
-}
-
-test "what a clearing left behind drops off the lost list when a later load comes back" {
-  (is_written_off, clears_site, lost_and_due) =
-    each((false, false, [0, 0]), (true, false, [10, 0]), (false, true, [0, 10]))
-  with_server(() => {
-    job = start_june_job(noticed: 0)
-    job.clear("2026-06-15", [(job.tube, 90)])
-    if is_written_off { _ = job.write_off("2026-06-16", [(job.tube, 10)]) }
-
-    later = [(job.tube, 50)]
-    _ = job.deliver("2026-07-01", later)
-    if clears_site { job.clear("2026-07-10", later) } else { job.bring_back("2026-07-10", later) }
-    expect job.stock(["lost", "due_as_lost.pieces"]) == lost_and_due
   })
 }
 
