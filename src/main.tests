@@ -2,7 +2,7 @@
 import sql
 import server/scenarios
 import server/test_db
-import ./tests/helpers { office, start_june_job, ticket_body }
+import ./tests/helpers { office, start_june_job, ticket_body, with_token }
 
 with main
 
@@ -18,6 +18,19 @@ test "a date in the address is refused, and not ignored" {
     page = office().get("{job.site}/tickets?limit=1")
     expect page.status() == 200 and page.body == office().get("{job.site}/tickets").body
     expect office().post("{job.site}/deliveries?", lines).status() == 201
+  })
+}
+
+test "a write's query is refused before its token, and a misspelled field is refused too" {
+  with_server(() => {
+    job = start_june_job(noticed: 0)
+    (stranger, path) =
+      (with_token("nobody", "a token that belongs to nobody"), "{job.site}/invoices")
+    reply = stranger.post("{path}?x=1", "\{}")
+    expect reply.status() == 400 and reply.text_at("code") == "query_on_write"
+    expect stranger.post(path, "\{}").status() == 401
+    expect office().post(path, `{"thru": "2026-06-01"}`).status() == 400
+    expect office().get(path).int_at("items.size") == 0
   })
 }
 

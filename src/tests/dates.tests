@@ -1,6 +1,6 @@
 // Which dates each role may give a ticket.
 import ../main { with_server, with_server_in }
-import ./helpers { Job, add_person, office, start_job, ticket_body }
+import ./helpers { Job, add_person, office, start_job, start_june_job, ticket_body }
 
 with main
 
@@ -45,6 +45,19 @@ test "only the office backdates a notice" {
     body = ticket_body("2027-02-28", [(job.tube, 10)])
     expect job.contractor.post("{job.site}/notices", body).text_at("code") == "backdated"
     expect office().post("{job.site}/notices", body).status() == 201
+  })
+}
+
+test "a notice is refused for its date before its lines are looked at" {
+  with_server(() => {
+    job = start_june_job(noticed: 0)
+    path = "{job.site}/notices"
+    yesterday = job.contractor.post(path, ticket_body("2027-02-28", []))
+    expect yesterday.status() == 403 and yesterday.text_at("code") == "backdated"
+    today = job.contractor.post(path, ticket_body("2027-03-01", []))
+    expect today.status() == 422 and today.text_at("code") == "no_lines"
+    tomorrow = job.contractor.post(path, ticket_body("2027-03-02", [(job.tube, 1)]))
+    expect tomorrow.status() == 422 and tomorrow.text_at("code") == "future_date"
   })
 }
 

@@ -64,6 +64,38 @@ test "a delivery that's entered again keeps its prices if it names the voided on
   })
 }
 
+test "a delivery that's corrected twice still has its first prices" {
+  with_server(() => {
+    job = start_old_job()
+    all = [(job.tube, 10)]
+    var id = job.deliver("2026-06-01", all).int_at("id")
+    double_prices(job.tube)
+    for _ in 0..2 {
+      _ = job.void(id)
+      id = job.deliver_priced_from(id, "2026-06-01", all).int_at("id")
+    }
+
+    _ = job.write_off("2026-06-08", all)
+    expect job.bill("2026-06-30").json_at("total") == "540.00"
+  })
+}
+
+test "a delivery that's entered again goes after that day's others" {
+  with_server(() => {
+    job = start_old_job()
+    load = [(job.tube, 100)]
+    id = job.deliver("2026-06-01", load).int_at("id")
+    double_prices(job.tube)
+    _ = job.deliver("2026-06-01", load)
+    job.bring_back("2026-06-08", load)
+    expect job.bill("2026-06-28").json_at("total") == "2800.00"
+
+    _ = job.void(id)
+    _ = job.deliver_priced_from(id, "2026-06-01", load)
+    expect job.bill("2026-06-28").json_at("total") == "-800.00"
+  })
+}
+
 test "parts that weren't on the named delivery take today's prices, and it still stands" {
   with_server(() => {
     job = start_old_job()

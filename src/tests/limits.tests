@@ -22,6 +22,16 @@ test "the dearest site that's allowed can be billed for a century, and credited"
   })
 }
 
+test "a full site can't take a corrected delivery" {
+  with_server(() => {
+    job = start_job()
+    ids = List.filled_by(10, _ => job.deliver(none, [(job.tube, 1_000_000)]).int_at("id"))
+    expect job.void(ids[0]).status() == 200
+    reply = job.deliver_priced_from(ids[0], none, [(job.tube, 1)])
+    expect reply.status() == 409 and reply.text_at("code") == "site_full"
+  })
+}
+
 test "deliveries at once can't take a site past its quota" {
   with_server(() => {
     job = start_job()

@@ -34,6 +34,18 @@ test "a late notice needs its pieces on its own date, even if it frees some for 
   })
 }
 
+test "a notice can be given on pieces that are waiting for their count" {
+  with_server(() => {
+    job = start_june_job(noticed: 0)
+    all = [(job.tube, 100)]
+    pickup_id = job.pick_up("2026-06-10", all)
+    expect job.backdate_notice("2026-06-12", all).status() == 201
+    expect job.listed() == "not listed"
+    _ = job.count(pickup_id, all)
+    expect job.bill("2026-06-30").json_at("total") == "600.00"
+  })
+}
+
 test "two notices at once can't both have the same pieces" {
   with_server(() => {
     job = start_job()

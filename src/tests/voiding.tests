@@ -1,7 +1,7 @@
 // Putting a mistake right by voiding its ticket.
 import tasks
 import ../main { with_server }
-import ./helpers { office, start_job, summary }
+import ./helpers { office, start_job, start_june_job, start_old_job, summary }
 
 with main
 
@@ -47,5 +47,29 @@ test "a pickup that's voided as it's counted is either void or counted" {
     statuses =
       tasks.map_index(2, i => (if i == 0 { job.void(id) } else { job.count(id, []) }).status())
     expect statuses == [200, 404] or statuses == [409, 201]
+  })
+}
+
+test "a voided write-off is credited, and its pieces are back on rent" {
+  with_server(() => {
+    job = start_june_job(noticed: 0)
+    id = job.write_off("2026-06-08", [(job.tube, 10)]).int_at("id")
+    expect job.bill("2026-06-28").json_at("total") == "1620.00"
+    _ = job.void(id)
+    expect job.bill("2026-06-28").json_at("total") == "-420.00"
+    expect job.stock(["out", "lost"]) == [100, 0]
+  })
+}
+
+test "a voided delivery's returns move on to the next batch, and the rest are surplus" {
+  with_server(() => {
+    job = start_old_job()
+    id = job.deliver("2026-06-01", [(job.tube, 100)]).int_at("id")
+    _ = job.deliver("2026-06-08", [(job.tube, 100)])
+    job.bring_back("2026-06-15", [(job.tube, 120)])
+    expect job.bill("2026-06-15").json_at("total") == "1280.00"
+    _ = job.void(id)
+    expect job.bill("2026-06-15").json_at("total") == "-880.00"
+    expect job.stock(["delivered", "returned", "surplus"]) == [100, 100, 20]
   })
 }
