@@ -192,7 +192,7 @@ It's also proved, for every route, that:
 - Only the office backdates a withdrawal or a failed collection.
 
 Those four take the caller's role and the yard's date on trust. They cover tickets that are entered
-through `tickets.record`, which every route uses. They don't cover voiding a ticket, backdating a notice
+through `recording.record`, which every route uses. They don't cover voiding a ticket, backdating a notice
 or whose site it is, which are only tested.
 
 ### Checked by the database at each write

@@ -10,7 +10,7 @@ limits src/main.stet
   nobody may use db.unchecked
 
   // So each new ticket goes through `record`, whose callers prove that their role may enter it.
-  only src/tickets may use src/access.editable_tickets
+  only src/recording may use src/access.editable_tickets
 
   // A serializable write is run again if it conflicts with another site's, so a long one may never finish.
   nobody may use db.all_serializable, db.serializable

@@ -8,7 +8,8 @@ import server/verbs { Verbs }
 import ./access { Customer, Driver, Editing, Site }
 import ./calendar { WorkDate }
 import ./history
-import ./tickets { Draft, FullTicket, Kind, TicketLines }
+import ./recording { Draft }
+import ./tickets { FullTicket, Kind, TicketLines }
 
 pub fn add_routes(edit router: http.Router<Text>) {
   router.change("POST /sites/:site/withdrawals", withdraw)
@@ -26,10 +27,10 @@ fn report_not_ready(at: Editing<Driver>, edit tx: Tx, new: NewCancellation) -> C
 }
 
 fn cancel(edit tx: Tx, site: Site, kind: Kind, new: NewCancellation) -> Created<FullTicket> {
-  proved require tickets.may_record(site.role, kind)
+  proved require recording.may_record(site.role, kind)
 
   draft = Draft { kind, date: calendar.today_or_earlier(new.date), lines: new.lines }
-  recorded = tickets.record(edit tx, site, draft)
+  recorded = recording.record(edit tx, site, draft)
 
   // Later tickets don't matter, so the office can enter one for pieces that have since come back.
   // A refusal rolls the ticket back.

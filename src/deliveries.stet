@@ -8,7 +8,8 @@ import server/verbs { Verbs }
 import ./access { Driver, Editing, Site }
 import ./calendar { WorkDate }
 import ./money { Prices }
-import ./tickets { Draft, FullTicket, TicketLines }
+import ./recording { Draft }
+import ./tickets { FullTicket, TicketLines }
 
 pub fn add_routes(edit router: http.Router<Text>) {
   router.change("POST /sites/:site/deliveries", deliver)
@@ -23,7 +24,7 @@ data StoredBatch is Row { id: Int, site_id: Int, prices: Prices }
 fn deliver(at: Editing<Driver>, edit tx: Tx, new: NewDelivery) -> Created<FullTicket> {
   agreed = if new.prices_from is some(id) { prices_on(edit tx, at.site, id) } else { Map() }
   draft = Draft { kind: :delivery, date: calendar.today_or_earlier(new.date), lines: new.lines }
-  recorded = tickets.record(edit tx, at.site, draft)
+  recorded = recording.record(edit tx, at.site, draft)
 
   // Each line is a batch, which keeps its prices for as long as it's out.
   listed = tx.all<PricedLine>("""

@@ -7,7 +7,8 @@ import server/verbs { Verbs }
 import ./access { Editing, OfficeOnly }
 import ./calendar { Day, WorkDate }
 import ./history { PartStock }
-import ./tickets { Draft, FullTicket, TicketLines }
+import ./recording { Draft }
+import ./tickets { FullTicket, TicketLines }
 
 pub fn add_routes(edit router: http.Router<Text>) {
   router.change("POST /sites/:site/write-offs", write_off)
@@ -21,7 +22,7 @@ fn write_off(at: Editing<OfficeOnly>, edit tx: Tx, new: NewWriteOff) -> Created<
   // Its effect is measured on the whole history, so a backdated write-off can't take pieces that
   // were picked up later, counted or not. A refusal rolls the ticket back.
   before = history.load_on_site(edit tx, at.site)
-  recorded = tickets.record(edit tx, at.site, draft)
+  recorded = recording.record(edit tx, at.site, draft)
   after = history.load_on_site(edit tx, at.site)
   for line in new.lines {
     // That effect includes what it does to later tickets, so it's also held to what was out.

@@ -16,6 +16,7 @@ import ./database
 import ./parts
 import ./sites
 import ./tickets
+import ./recording
 import ./deliveries
 import ./pickups
 import ./reports
@@ -34,6 +35,7 @@ fn add_routes(edit router: http.Router<Text>) {
   parts.add_routes(edit router)
   sites.add_routes(edit router)
   tickets.add_routes(edit router)
+  recording.add_routes(edit router)
   deliveries.add_routes(edit router)
   pickups.add_routes(edit router)
 

@@ -7,7 +7,8 @@ import server/verbs { Verbs }
 import ./access { Customer, Editing }
 import ./calendar { Day, WorkDate }
 import ./history { PartStock }
-import ./tickets { Draft, FullTicket, TicketLines }
+import ./recording { Draft }
+import ./tickets { FullTicket, TicketLines }
 
 pub fn add_routes(edit router: http.Router<Text>) {
   router.change("POST /sites/:site/notices", give_notice)
@@ -27,7 +28,7 @@ fn give_notice(at: Editing<Customer>, edit tx: Tx, new: NewNotice) -> Created<Fu
   // pieces, or count those that it frees for one. Pieces count even if their notice is cancelled
   // later. A refusal rolls the ticket back.
   before = history.load(edit tx, at.site)
-  recorded = tickets.record(edit tx, at.site, Draft { kind: :notice, date, lines: new.lines })
+  recorded = recording.record(edit tx, at.site, Draft { kind: :notice, date, lines: new.lines })
   after = history.load(edit tx, at.site)
   for line in new.lines {
     covered = min(

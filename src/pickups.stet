@@ -10,7 +10,8 @@ import server/owned
 import server/verbs { Verbs }
 import ./access { Driver, Editing, Yard }
 import ./calendar { WorkDate }
-import ./tickets { Draft, FullTicket, Ticket, TicketLines }
+import ./recording { Draft }
+import ./tickets { FullTicket, Ticket, TicketLines }
 
 pub fn add_routes(edit router: http.Router<Text>) {
   router.change("POST /sites/:site/pickups", pick_up)
@@ -24,7 +25,7 @@ data NewPickup is Json { date: WorkDate? = none, lines: TicketLines, clears_site
 fn pick_up(at: Editing<Driver>, edit tx: Tx, new: NewPickup) -> Created<FullTicket> {
   date = calendar.today_or_earlier(new.date)
   draft = Draft { kind: :pickup, date, lines: new.lines, clears_site: new.clears_site }
-  Created(tickets.record(edit tx, at.site, draft))
+  Created(recording.record(edit tx, at.site, draft))
 }
 
 data NewCount is Json { lines: TicketLines }
@@ -37,7 +38,7 @@ fn count(at: Editing<Yard>, edit tx: Tx, id: Int, new: NewCount) -> Created<Full
   }
 
   draft = Draft { kind: :count, date: pickup.date, lines: new.lines, pickup_id: id }
-  Created(tickets.record(edit tx, at.site, draft))
+  Created(recording.record(edit tx, at.site, draft))
 }
 
 data Uncounted is Json, Row { id: Int, site_id: Int, date: Date }
