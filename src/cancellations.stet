@@ -34,7 +34,7 @@ fn cancel(edit tx: Tx, site: Site, kind: Kind, new: NewCancellation) -> Created<
 
   // Later tickets don't matter, so the office can enter one for pieces that have since come back.
   // A refusal rolls the ticket back.
-  before = history.load_on_site_before(edit tx, site, recorded.ticket.value)
+  before = history.load_before(edit tx, site, recorded.ticket.value).as_listed()
   for line in new.lines {
     part = before.first_where(each => each.part_id == line.part_id)
     under_notice = part?.stock.under_notice() else 0

@@ -89,7 +89,7 @@ fn sites_with_notices(employee: Employee) -> sql.Rows<SiteVersion> {
 // The history is read after the version, so an answer may be newer than it says, but never older.
 fn look_up(employee: Employee, site: SiteVersion) -> List<PartWaiting> {
   if Cache.recall(site) is some(waiting) { return waiting }
-  waiting = to_collect(db.snapshot(tx => history.load_on_site(edit tx, employee.site(site.id))))
+  waiting = to_collect(db.snapshot(tx => history.load(edit tx, employee.site(site.id)).as_listed()))
   Cache.remember(site, waiting)
   waiting
 }

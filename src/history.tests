@@ -1,5 +1,3 @@
-import ./stock { Change }
-
 type Soon = Int where 0 <= it <= 5
 type Few = Int where 1 <= it <= 4
 

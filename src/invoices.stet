@@ -70,7 +70,7 @@ fn issue(at: Editing<OfficeOnly>, edit tx: Tx, new: NewInvoice) -> Created<FullI
 }
 
 fn unbilled(edit tx: Tx, site: Site, through: WorkDate) -> List<Line> {
-  batches = history.load(edit tx, site).flat_map(part => copy part.stock.batches)
+  batches = history.load(edit tx, site).as_counted().flat_map(part => copy part.stock.batches)
   billed = tx.all<Line>("""
     select batch_id, charge, unit_price, sum(quantity)::bigint as quantity
     from {access.invoice_lines(site)} group by batch_id, charge, unit_price order by min(id)

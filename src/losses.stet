@@ -21,9 +21,9 @@ fn write_off(at: Editing<OfficeOnly>, edit tx: Tx, new: NewWriteOff) -> Created<
 
   // Its effect is measured on the whole history, so a backdated write-off can't take pieces that
   // were picked up later, counted or not. A refusal rolls the ticket back.
-  before = history.load_on_site(edit tx, at.site)
+  before = history.load(edit tx, at.site).as_listed()
   recorded = recording.record(edit tx, at.site, draft)
-  after = history.load_on_site(edit tx, at.site)
+  after = history.load(edit tx, at.site).as_listed()
   for line in new.lines {
     // That effect includes what it does to later tickets, so it's also held to what was out.
     newly_lost = left_on_site(before, line.part_id) - left_on_site(after, line.part_id)

@@ -27,9 +27,9 @@ fn give_notice(at: Editing<Customer>, edit tx: Tx, new: NewNotice) -> Created<Fu
   // Its effect is measured on the whole history, so a backdated notice can't take a later one's
   // pieces, or count those that it frees for one. Pieces count even if their notice is cancelled
   // later. A refusal rolls the ticket back.
-  before = history.load(edit tx, at.site)
+  before = history.load(edit tx, at.site).as_counted()
   recorded = recording.record(edit tx, at.site, Draft { kind: :notice, date, lines: new.lines })
-  after = history.load(edit tx, at.site)
+  after = history.load(edit tx, at.site).as_counted()
   for line in new.lines {
     covered = min(
       gain(before, after, line.part_id, _ => true),

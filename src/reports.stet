@@ -11,7 +11,7 @@ import ./access { AnyRole, At, Office, Site }
 import ./batch { Batch, Lot }
 import ./billing
 import ./calendar
-import ./history { PartStock }
+import ./history { Summary }
 import ./money { Prices }
 import ./parts
 import ./stock { Loss, Tally }
@@ -54,24 +54,25 @@ fn list_stock(office: Office, edit tx: Tx, paging: owned.Wanted<20>) -> Page<Sto
 }
 
 fn stock_view(edit tx: Tx, site: Site) -> StockView {
-  stocks = history.load_with_due(edit tx, site, calendar.day_of(calendar.today()))
-  names = parts.names(edit tx, stocks.map(((part, _)) => part.part_id))
-  views = stocks.map(((part, due)) => {
-    part_view(part, due, names.get(part.part_id) else panic("a part is never deleted"))
+  today = calendar.day_of(calendar.today())
+  summaries = history.load(edit tx, site).summaries(today)
+  names = parts.names(edit tx, summaries.map(part => part.part_id))
+  views = summaries.map(part => {
+    part_view(part, names.get(part.part_id) else panic("a part is never deleted"))
   })
 
   StockView { site_id: site.id, parts: views }
 }
 
-fn part_view(part: PartStock, due_as_lost: Loss, name: Str) -> PartView {
+fn part_view(part: Summary, name: Str) -> PartView {
   PartView {
     part_id: part.part_id,
     name,
-    tally: format.Flat(part.stock.tally()),
-    under_notice: part.stock.under_notice(),
-    awaiting_count: part.uncounted,
-    surplus: part.stock.surplus,
-    due_as_lost,
+    tally: format.Flat(part.tally),
+    under_notice: part.under_notice,
+    awaiting_count: part.awaiting_count,
+    surplus: part.surplus,
+    due_as_lost: part.due_as_lost,
   }
 }
 
@@ -90,7 +91,7 @@ data BatchView {
 data BatchList is Json { batches: List<BatchView> }
 
 fn list_batches(at: At<AnyRole>, edit tx: Tx) -> BatchList {
-  stocks = history.load(edit tx, at.site)
+  stocks = history.load(edit tx, at.site).as_counted()
   BatchList {
     batches: stocks.flat_map(
       part => part.stock.batches.map(each => batch_view(part.part_id, each))
