@@ -71,8 +71,8 @@ pub fn Batch.new(delivery: Delivery) -> Batch {
   Batch { delivery, lots: [Lot { pieces: delivery.pieces }] }
 }
 
-pub fn Batch.pieces_where(self, is_counted: fn(Lot) -> Bool) -> Int {
-  @lots.sum(lot => if is_counted(lot) { lot.pieces } else { 0 })
+pub fn Batch.pieces_where(self, matches: fn(Lot) -> Bool) -> Int {
+  @lots.sum(lot => if matches(lot) { lot.pieces } else { 0 })
 }
 
 pub fn Batch.out(self) -> Int { @pieces_where(lot => lot.fate is :out) }

@@ -35,6 +35,14 @@ data PartHistory {
 
 pub data PartStock { part_id: Int, stock: Stock }
 
+const empty_stock = stock.replay([], [])
+
+// A part that's on none of the tickets has an empty stock.
+pub fn stock_of(parts: [PartStock], part_id: Int) -> read Stock {
+  part = parts.first_where(each => each.part_id == part_id) else return empty_stock
+  part.stock
+}
+
 // Only the yard's count returns pieces.
 pub fn History.as_counted(self) -> List<PartStock> {
   @parts.map(part => PartStock { part_id: part.part_id, stock: @counted_stock(part) })
@@ -104,6 +112,13 @@ fn clearings_that_matter(clearings: [Event], deliveries: [Delivery]) -> List<Eve
 
 // All of the site's tickets that haven't been voided.
 pub fn load(edit tx: Tx, site: Site) -> History { history_of(read_records(edit tx, site)) }
+
+// All of them but that one.
+pub fn load_without(edit tx: Tx, site: Site, ticket: Ticket) -> History {
+  var records = read_records(edit tx, site)
+  records.retain(each => each.id != ticket.id)
+  history_of(records)
+}
 
 // Just those that come before that ticket's date and place in the day.
 pub fn load_before(edit tx: Tx, site: Site, ticket: Ticket) -> History {

@@ -20,10 +20,8 @@ import ./recording
 import ./deliveries
 import ./pickups
 import ./reports
-import ./notices
-import ./cancellations
+import ./hire_changes
 import ./collections
-import ./losses
 import ./invoices
 import ./guarantees
 
@@ -40,10 +38,8 @@ fn add_routes(edit router: http.Router<Text>) {
   pickups.add_routes(edit router)
 
   router.with(http.Options { cpu: history_time_limit }, group => {
-    notices.add_routes(edit group)
-    cancellations.add_routes(edit group)
+    hire_changes.add_routes(edit group)
     collections.add_routes(edit group)
-    losses.add_routes(edit group)
     reports.add_routes(edit group)
     invoices.add_routes(edit group)
   })

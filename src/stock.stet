@@ -225,8 +225,8 @@ spec fn same_deliveries(before: [Batch], after: [Batch]) -> Bool {
   before.size == after.size and every i in 0..after.size { after[i].delivery == before[i].delivery }
 }
 
-pub fn Stock.pieces_where(self, is_counted: fn(Lot) -> Bool) -> Int {
-  @batches.sum(each => each.pieces_where(is_counted))
+pub fn Stock.pieces_where(self, matches: fn(Lot) -> Bool) -> Int {
+  @batches.sum(each => each.pieces_where(matches))
 }
 
 pub fn Stock.under_notice(self) -> Int { @pieces_where(lot => lot.is_under_notice()) }
