@@ -189,11 +189,11 @@ It's also proved, for every route, that:
 - Only the office issues an invoice or enters a write-off.
 - A contractor can enter no ticket but a notice or a withdrawal (6).
 - Only the office enters a delivery or a pickup that's more than 28 days old (8).
-- Only the office backdates a withdrawal or a failed collection.
+- Only the office backdates a notice, a withdrawal or a failed collection.
 
 Those four take the caller's role and the yard's date on trust. They cover tickets that are entered
-through `recording.record`, which every route uses. They don't cover voiding a ticket, backdating a notice
-or whose site it is, which are only tested.
+through `recording.record`, which every route uses. They don't cover voiding a ticket or whose site it
+is, which are only tested.
 
 ### Checked by the database at each write
 - An invoice's total equals its lines. Neither is updated or deleted, and no line is added later. Nor
@@ -231,4 +231,4 @@ or whose site it is, which are only tested.
   limits.
 - **The rest.** Tests also cover the other refusals, such as of a rate of 0 or of a write with a query,
   and that the dates which are allowed are taken. They cover sign-in, who may read what, and who may void
-  a ticket, backdate a notice or send `prices_from`. Others try retries and crashes.
+  a ticket or send `prices_from`. Others try retries and crashes.

@@ -48,12 +48,6 @@ fn check_enough(lines: TicketLines, ending: Literal, available: fn(Int) -> Int) 
 // A contractor has finished with some pieces.
 fn give_notice(at: Editing<Customer>, edit tx: Tx, new: NewChange) -> Created<FullTicket> {
   draft = new.draft(:notice)
-
-  // A notice stops rent, so a contractor can't choose its date.
-  if draft.date < calendar.today() and not at.site.is_office() {
-    fail error.new(403, "Only the office can give a notice an earlier date.", code: "backdated")
-  }
-
   recorded = recording.record(edit tx, at.site, draft)
   without_it = history.load_without(edit tx, at.site, recorded.ticket.value).as_counted()
   with_it = history.load(edit tx, at.site).as_counted()

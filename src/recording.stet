@@ -7,6 +7,7 @@ import server/http
 import server/row
 import server/verbs { Verbs }
 import ./access { Editing, OfficeOnly, Role, Site }
+import ./backdating
 import ./calendar { WorkDate }
 import ./capacity
 import ./tickets { FullTicket, Kind, Ticket, TicketLine }
@@ -45,14 +46,14 @@ pub fn record(edit tx: Tx, site: Site, draft: Draft) -> FullTicket {
     }
   }
 
-  // Only the office cancels a notice as of an earlier day.
+  // Only the office gives or cancels a notice as of an earlier day.
   claim before access.editable_tickets(_) {
-    if draft.kind is :withdrawal | :failed_collection and site.role is not :office {
+    if draft.kind is :notice | :withdrawal | :failed_collection and site.role is not :office {
       last calendar.today returned today and draft.date.day_number() >= today.day_number()
     }
   }
 
-  check_age(site, draft)
+  backdating.check_date(site, draft.kind, draft.date)
   check_lines(edit tx, draft)
 
   ticket = row.required(tx.execute_one<Ticket>("""
@@ -67,29 +68,6 @@ pub fn record(edit tx: Tx, site: Site, draft: Draft) -> FullTicket {
   capacity.check_room(edit tx, site, draft.kind)
 
   FullTicket { ticket: format.Flat(ticket), lines: draft.lines }
-}
-
-const max_days_late = 28
-
-// A count has its pickup's date, so the yard may enter one however old that is.
-fn check_age(site: Site, draft: Draft) {
-  if site.is_office() { return }
-  days_late = calendar.day_of(calendar.today()) - calendar.day_of(draft.date)
-  if draft.kind is :withdrawal | :failed_collection and days_late > 0 {
-    fail error.new(
-      403,
-      "Only the office can cancel a notice as of an earlier date.",
-      code: "backdated",
-    )
-  }
-
-  if draft.kind is :delivery | :pickup and days_late > max_days_late {
-    fail error.new(
-      403,
-      "Only the office can enter a delivery or a pickup that's more than {max_days_late} days old.",
-      code: "backdated",
-    )
-  }
 }
 
 fn check_lines(edit tx: Tx, draft: Draft) {

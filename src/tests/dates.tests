@@ -87,3 +87,16 @@ test "a contractor or a driver cancels a notice only as of today" {
     expect job.stock(["under_notice"]) == [96]
   })
 }
+
+test "a refusal for a date says what only the office can do" {
+  with_server(() => {
+    job = start_job()
+    body = ticket_body("2027-01-01", [(job.tube, 1)])
+    expect job.driver.post("{job.site}/pickups", body).text_at("error")
+      == "Only the office can enter a delivery or a pickup that's more than 28 days old."
+    expect job.contractor.post("{job.site}/notices", body).text_at("error")
+      == "Only the office can give a notice an earlier date."
+    expect job.contractor.post("{job.site}/withdrawals", body).text_at("error")
+      == "Only the office can cancel a notice as of an earlier date."
+  })
+}
