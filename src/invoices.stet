@@ -15,6 +15,7 @@ import ./billing { Charge, Line }
 import ./calendar { WorkDate }
 import ./history
 import ./money { Money, Price }
+import ./parts
 
 pub fn add_routes(edit router: http.Router<Text>) {
   router.change("POST /sites/:site/invoices", issue)
@@ -29,9 +30,6 @@ data FullInvoice is Json { invoice: format.Flat<Invoice>, lines: List<LineView> 
 
 data NewInvoice is Json { through: WorkDate? = none }
 data StoredLine is Row { site_id: Int, invoice_number: Int, line: Line }
-
-// An invoice keeps the names that it was issued with, since a part can be renamed.
-data StoredPart is Row { site_id: Int, invoice_number: Int, part_id: Id<Parts>, name: Text }
 
 fn issue(at: Editing<OfficeOnly>, edit tx: Tx, new: NewInvoice) -> Created<FullInvoice> {
   site = at.site
@@ -54,19 +52,9 @@ fn issue(at: Editing<OfficeOnly>, edit tx: Tx, new: NewInvoice) -> Created<FullI
   stored = lines.map(line => StoredLine { site_id: site.id, invoice_number: number, line })
   _ = tx.insert_all(access.editable_invoice_lines(site), stored)
 
-  views = describe(edit tx, site, lines)
-  names = Map.of(views, view => (view.batch.value.part_id, view.batch.value.part))
-  _ = tx.insert_all(
-    access.editable_invoice_parts(site),
-    names.map((part_id, name) => StoredPart {
-      site_id: site.id,
-      invoice_number: number,
-      part_id,
-      name,
-    }),
-  )
-
-  Created(FullInvoice { invoice: format.Flat(invoice), lines: views })
+  traced = trace_to_deliveries(edit tx, site, lines)
+  names = store_present_names(edit tx, site, number, part_ids(traced))
+  Created(FullInvoice { invoice: format.Flat(invoice), lines: describe(traced, names) })
 }
 
 fn unbilled(edit tx: Tx, site: Site, through: WorkDate) -> List<Line> {
@@ -89,18 +77,9 @@ fn show_invoice(at: At<Customer>, edit tx: Tx, number: Int) -> FullInvoice {
   lines = tx.all<Line>(
     "select * from {access.invoice_lines(at.site)} where invoice_number = {number} order by id"
   )
-  stored = tx.all<StoredPart>(
-    "select * from {access.invoice_parts(at.site)} where invoice_number = {number}"
-  )
-  names = Map.of(stored, part => (part.part_id, copy part.name))
-
-  var views = describe(edit tx, at.site, lines)
-  for edit view in views {
-    edit label = view.batch.value
-    label.part = names.get(label.part_id) else panic("an invoice names each of its parts")
-  }
-
-  FullInvoice { invoice: format.Flat(invoice), lines: views }
+  traced = trace_to_deliveries(edit tx, at.site, lines)
+  names = stored_names(edit tx, at.site, number)
+  FullInvoice { invoice: format.Flat(invoice), lines: describe(traced, names) }
 }
 
 data Unbilled is Json { through: Date, total: Money, lines: List<LineView> }
@@ -109,35 +88,83 @@ data Unbilled is Json { through: Date, total: Money, lines: List<LineView> }
 fn show_unbilled(at: At<Customer>, edit tx: Tx) -> Unbilled {
   through = calendar.today()
   lines = unbilled(edit tx, at.site, through)
-  Unbilled { through, total: billing.sum(lines), lines: describe(edit tx, at.site, lines) }
+  traced = trace_to_deliveries(edit tx, at.site, lines)
+  names = parts.names(edit tx, part_ids(traced))
+  Unbilled { through, total: billing.sum(lines), lines: describe(traced, names) }
 }
 
-data BatchLabel is Json, Row { batch_id: Int, part_id: Id<Parts>, part: Text, delivered_on: Date }
+// ## Showing lines
+
+data Origin is Row { batch_id: Int, part_id: Int, delivered_on: Date }
+data TracedLine { line: Line, origin: Origin }
+
+fn trace_to_deliveries(edit tx: Tx, site: Site, lines: [Line]) -> List<TracedLine> {
+  found = tx.all<Origin>("""
+    select ticket_line.id as batch_id, ticket_line.part_id, ticket.date as delivered_on
+    from {access.ticket_lines(site)}
+    join {access.tickets(site)} on ticket.id = ticket_line.ticket_id
+    where ticket.kind = 'delivery'
+    """)
+  origins = Map.of(found, origin => (origin.batch_id, origin))
+
+  lines.map(line => TracedLine {
+    line,
+    origin: origins.get(line.item.batch_id) else panic("a batch is never deleted"),
+  })
+}
+
+fn part_ids(lines: [TracedLine]) -> List<Int> {
+  Set.of(lines.map(line => line.origin.part_id)).keys()
+}
 
 data LineView is Json {
-  batch: format.Flat<BatchLabel>,
+  batch_id: Int,
+  part_id: Id<Parts>,
+  part: Text,
+  delivered_on: Date,
   charge: Charge,
   quantity: Int,
   unit_price: Price,
   amount: Money,
 }
 
-// Gives each part its present name.
-fn describe(edit tx: Tx, site: Site, lines: [Line]) -> List<LineView> {
-  found = tx.all<BatchLabel>("""
-    select ticket_line.id as batch_id, part.id as part_id, part.name as part, ticket.date as delivered_on
-    from {access.ticket_lines(site)}
-    join {access.tickets(site)} on ticket.id = ticket_line.ticket_id
-    join {access.parts()} on part.id = ticket_line.part_id
-    where ticket.kind = 'delivery'
-    """)
-  labels = Map.of(found, label => (label.batch_id, copy label))
-
-  lines.map(line => LineView {
-    batch: format.Flat(labels.get(line.item.batch_id) else panic("a batch is never deleted")),
-    charge: line.item.charge,
-    quantity: line.quantity,
-    unit_price: line.item.unit_price,
-    amount: line.amount(),
+fn describe(lines: [TracedLine], names: Names) -> List<LineView> {
+  lines.map(traced => {
+    TracedLine { line, origin } = traced
+    LineView {
+      batch_id: origin.batch_id,
+      part_id: Id<Parts>(origin.part_id),
+      part: names.get(origin.part_id) else panic("each line's part has a name"),
+      delivered_on: origin.delivered_on,
+      charge: line.item.charge,
+      quantity: line.quantity,
+      unit_price: line.item.unit_price,
+      amount: line.amount(),
+    }
   })
 }
+
+// ## The names that an invoice was issued with
+
+// Each is under its part's id. A part can be renamed, so an invoice keeps its own copy of them.
+type Names = Map<Int, Text>
+
+data StoredName is Row { part_id: Int, name: Text }
+
+fn store_present_names(edit tx: Tx, site: Site, number: Int, ids: [Int]) -> Names {
+  proved require site.role is :office
+
+  by_part(tx.execute_all<StoredName>("""
+    insert into {access.editable_invoice_parts(site)} (site_id, invoice_number, part_id, name)
+    select {site.id}, {number}, id, name from {access.parts()} where id = any({ids})
+    returning *
+    """))
+}
+
+fn stored_names(edit tx: Tx, site: Site, number: Int) -> Names {
+  by_part(
+    tx.all<StoredName>("select * from {access.invoice_parts(site)} where invoice_number = {number}")
+  )
+}
+
+fn by_part(stored: [StoredName]) -> Names { Map.of(stored, each => (each.part_id, copy each.name)) }
