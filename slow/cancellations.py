@@ -1,10 +1,8 @@
 #!/usr/bin/env python3
 """Takes a site to its ceiling with notices and withdrawals that each reach all of its batches, and
-then lists and bills it. Each of those would replay the history, so psql enters them."""
-import os
-import subprocess
-
-from service import cheapest, days_ago, serve, ticket
+then lists and bills it. That's the slowest history to replay that we know of. Each of those tickets
+would replay it, so psql enters them."""
+from service import cheapest, days_ago, psql, serve, ticket
 
 LOADS, ROUNDS = 4_990, 2_500
 
@@ -13,7 +11,7 @@ with serve() as server:
     parts = [server.add_part(f"Part {n}") for n in range(10)]
 
     # Each load has one piece of each part.
-    subprocess.run(["psql", "-q", os.environ["DATABASE_URL"], "-c", f"""
+    psql(f"""
         insert into ticket (site_id, kind, date, recorded_by)
         select 1, case when n < 0 then 'delivery' when n % 2 = 0 then 'notice' else 'withdrawal' end,
           '{days_ago(9)}', 1
@@ -21,7 +19,7 @@ with serve() as server:
         insert into ticket_line (site_id, ticket_id, part_id, pieces)
         select 1, ticket.id, part.id, case when kind = 'delivery' then 1 else {LOADS} end from ticket, part;
         insert into batch select id, 1, 1, 4, 12, 50 from ticket_line where pieces = 1
-        """], check=True)
+        """)
 
     everything = ticket(0, [(part, LOADS) for part in parts])
     server.timed(f"{site}/notices", everything)

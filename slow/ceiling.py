@@ -1,7 +1,6 @@
 #!/usr/bin/env python3
-"""Takes two sites to their ceiling, with the histories that take longest to replay, and then winds
-them up and bills them."""
-from service import cheapest, days_ago, serve, ticket
+"""Takes two sites to their ceiling with pickups and counts, and then winds them up and bills them."""
+from service import cheapest, days_ago, serve, ticket, undated
 
 RETURNS = 4_900
 
@@ -26,11 +25,7 @@ with serve() as server:
     # A few large batches come back one piece at a time.
     site, _ = server.add_site()
     few, age = parts[:19], RETURNS + 1
-    server.ok(f"{site}/deliveries", ticket(age, [(part, RETURNS + 1) for part in few]))
-    for days_out in range(1, RETURNS + 1):
-        pickup = server.ok(f"{site}/pickups", ticket(age - days_out, [(few[0], 1)]))["id"]
-        server.ok(f"{site}/pickups/{pickup}/count", {"lines": ticket(0, [(part, 1) for part in few])["lines"]})
-
+    server.hire_piecemeal(site, few, days=age)
     wind_up(server, site, few, len(few) * sum(cheapest(days) for days in range(1, age + 1)))
 
     # A site that's full of deliveries is cleared again and again.
@@ -44,7 +39,7 @@ with serve() as server:
         lines = [(part, left[part] if is_last else 200) for part in parts[turn % 50 * 10:][:10]]
         left.update({part: left[part] - pieces for part, pieces in lines})
         pickup = server.ok(f"{site}/pickups", {**ticket(1, []), "clears_site": True})["id"]
-        server.ok(f"{site}/pickups/{pickup}/count", {"lines": ticket(0, lines)["lines"]})
+        server.ok(f"{site}/pickups/{pickup}/count", undated(lines))
 
     wind_up(server, site, parts, (10_000_000 - 500) * cheapest(37) + 500 * cheapest(38))
     server.timed("/stock")

@@ -1,11 +1,9 @@
 #!/usr/bin/env python3
 """Puts 2,000 finished jobs ahead of the one site that has something to collect. psql enters them,
 so the server meets them as it would after a restart."""
-import os
-import subprocess
 import time
 
-from service import days_ago, serve, ticket
+from service import days_ago, psql, serve, ticket
 
 JOBS, PARTS, STAGES = 2_000, 10, 4
 
@@ -14,7 +12,7 @@ with serve() as server:
     parts = [server.add_part(f"Part {n}") for n in range(PARTS)]
 
     # In each stage of a job, 100 of each part go out and get notice, 95 come back and 5 are lost.
-    subprocess.run(["psql", "-q", os.environ["DATABASE_URL"], "-c", f"""
+    psql(f"""
         insert into site (name, contractor_id) select 'Finished', 2 from generate_series(2, {JOBS});
         insert into ticket (id, site_id, kind, date, recorded_by, pickup_id)
         select site.id * 100 + n, site.id,
@@ -26,7 +24,7 @@ with serve() as server:
         select site_id, ticket.id, part.id, (array[100, 100, 95, 95, 5])[ticket.id % 5 + 1] from ticket, part;
         insert into batch select id, site_id, 1, 4, 12, 50 from ticket_line where ticket_id % 5 = 0;
         analyze ticket_line, batch
-        """], check=True)
+        """)
 
     site, _ = server.add_site()
     server.ok(f"{site}/deliveries", ticket(9, [(parts[0], 100)]))

@@ -1,10 +1,7 @@
 #!/usr/bin/env python3
 """Takes a site to its ceiling with counts that each take a piece with notice and one without, and
 then winds it up. Each notice would replay the history twice, so psql enters them."""
-import os
-import subprocess
-
-from service import cheapest, days_ago, serve, ticket
+from service import cheapest, days_ago, psql, serve, ticket
 
 ROUNDS = 3_300
 
@@ -14,7 +11,7 @@ with serve() as server:
     server.ok(f"{site}/deliveries", ticket(ROUNDS + 1, [(part, 2 * ROUNDS + 1) for part in parts]))
 
     # Each day has a notice on one piece of each part, a pickup, and a count of two.
-    subprocess.run(["psql", "-q", os.environ["DATABASE_URL"], "-c", f"""
+    psql(f"""
         insert into ticket (id, site_id, kind, date, recorded_by, pickup_id)
         select 1000 + n, 1, (array['notice', 'pickup', 'count'])[n % 3 + 1],
           date '{days_ago(ROUNDS)}' + n / 3, 1, case when n % 3 = 2 then 999 + n end
@@ -22,7 +19,7 @@ with serve() as server:
         insert into ticket_line (site_id, ticket_id, part_id, pieces)
         select 1, ticket.id, part.id, case when kind = 'count' then 2 else 1 end
         from ticket, part where kind in ('notice', 'count')
-        """], check=True)
+        """)
 
     last = ticket(0, [(part, 1) for part in parts])
     server.timed(f"{site}/notices", last)

@@ -3,12 +3,10 @@
 server. Every write succeeds at the first try."""
 import contextlib
 import itertools
-import os
-import subprocess
 import threading
 from concurrent.futures import ThreadPoolExecutor
 
-from service import cheapest, days_ago, serve, ticket
+from service import cheapest, days_ago, psql, serve, ticket
 
 LOADS = 80
 
@@ -26,9 +24,7 @@ with serve(0) as first, serve(1) as second:
         first.ok(f"{large}/deliveries", ticket(age, [(part, 200) for part in parts]))
 
     # As autovacuum soon would. Postgres then scans the tables that are small, such as the invoices.
-    subprocess.run(["psql", "-q", os.environ["DATABASE_URL"], "-c", """
-        analyze site, ticket, ticket_line, batch, invoice, invoice_line, invoice_part
-        """], check=True)
+    psql("analyze site, ticket, ticket_line, batch, invoice, invoice_line, invoice_part")
 
     turns = zip(itertools.cycle(small), itertools.cycle([first, second]))
 

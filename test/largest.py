@@ -1,6 +1,6 @@
 #!/usr/bin/env python3
 """Fills a site to its quota of lines, and calls each route that reads all of them."""
-from service import cheapest, days_ago, serve, ticket
+from service import cheapest, days_ago, serve, ticket, undated
 
 with serve() as server:
     timed = server.timed
@@ -12,9 +12,9 @@ with serve() as server:
 
     timed(f"{site}/deliveries", {**load, "prices_from": last})
 
-    one = ticket(0, [(parts[0], 1)])
+    one = undated([(parts[0], 1)])
     assert server.call(f"{site}/deliveries", one)[1]["code"] == "site_full"
-    assert server.call(f"{site}/notices", {"lines": one["lines"]}, contractor)[1]["code"] == "site_full"
+    assert server.call(f"{site}/notices", one, contractor)[1]["code"] == "site_full"
 
     # After 37 days each batch has a month, a week and two days.
     invoice = timed(f"{site}/invoices", {"through": days_ago(99 - 36)})

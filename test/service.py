@@ -18,8 +18,18 @@ def days_ago(days):
     return str(TODAY - datetime.timedelta(days=days))
 
 
+def undated(lines):
+    """The body of a count, or of any other ticket for today. Each line is a part and its pieces."""
+    return {"lines": [{"part_id": part, "pieces": pieces} for part, pieces in lines]}
+
+
 def ticket(days, lines):
-    return {"date": days_ago(days), "lines": [{"part_id": p, "pieces": n} for p, n in lines]}
+    return {"date": days_ago(days), **undated(lines)}
+
+
+def psql(statements):
+    """Runs SQL straight on the database, as one transaction."""
+    subprocess.run(["psql", "-q", os.environ["DATABASE_URL"], "-c", statements], check=True)
 
 
 def cheapest(days, best=[0]):
@@ -69,9 +79,16 @@ class Server:
         return f"/sites/{site}", self.ok(f"/accounts/{account}/token", {})["token"]
 
     def bring_back(self, site, days, lines):
-        body = ticket(days, lines)
-        pickup = self.ok(f"{site}/pickups", body)["id"]
-        self.ok(f"{site}/pickups/{pickup}/count", {"lines": body["lines"]})
+        pickup = self.ok(f"{site}/pickups", ticket(days, lines))["id"]
+        self.ok(f"{site}/pickups/{pickup}/count", undated(lines))
+
+    def hire_piecemeal(self, site, parts, days):
+        """Delivers `days` pieces of each part that many days ago, and brings one of each back on every
+        day up to yesterday, so one is still out. To save lines, the driver lists just the first part."""
+        self.ok(f"{site}/deliveries", ticket(days, [(part, days) for part in parts]))
+        for age in range(days - 1, 0, -1):
+            pickup = self.ok(f"{site}/pickups", ticket(age, [(parts[0], 1)]))["id"]
+            self.ok(f"{site}/pickups/{pickup}/count", undated((part, 1) for part in parts))
 
 
 @contextlib.contextmanager

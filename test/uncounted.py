@@ -1,11 +1,9 @@
 #!/usr/bin/env python3
 """Takes a site that's full of deliveries to its ceiling with clearings that the yard hasn't counted.
 The stock and a write-off take each of those as listed. psql enters them, which is quicker."""
-import os
-import subprocess
 import time
 
-from service import cheapest, days_ago, serve, ticket
+from service import cheapest, days_ago, psql, serve, ticket
 
 CLEARINGS = 9_800
 
@@ -18,13 +16,13 @@ with serve() as server:
     server.ok(f"{site}/notices", ticket(30, [(part, 100) for part in parts]))
 
     # Each lists one piece of five parts, so 98 of each part are at the yard.
-    subprocess.run(["psql", "-q", os.environ["DATABASE_URL"], "-c", f"""
+    psql(f"""
         with added as (
           insert into ticket (site_id, kind, date, recorded_by, clears_site)
           select 1, 'pickup', '{days_ago(1)}', 1, true from generate_series(1, {CLEARINGS}) returning id)
         insert into ticket_line (site_id, ticket_id, part_id, pieces)
         select 1, added.id, part.id, 1 from added join part on (part.id - 1) / 5 = added.id % 100
-        """], check=True)
+        """)
 
     def due_as_lost():
         return [part["due_as_lost"]["pieces"] for part in server.timed(f"{site}/stock")["parts"]]

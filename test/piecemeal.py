@@ -1,19 +1,14 @@
 #!/usr/bin/env python3
-"""Fills a site to its quota of tickets, with the history that takes longest to replay: a few large
-batches that come back one piece at a time."""
-from service import cheapest, serve, ticket
+"""Fills a site to its quota of tickets, with a few large batches that come back one piece at a time."""
+from service import cheapest, serve, ticket, undated
 
 with serve() as server:
     site, _ = server.add_site()
     parts = [server.add_part(f"Part {n}") for n in range(19)]
-    server.ok(f"{site}/deliveries", ticket(2500, [(part, 2500) for part in parts]))
+    server.hire_piecemeal(site, parts, days=2500)
+    pickup = server.ok(f"{site}/pickups", ticket(0, [(parts[0], 1)]))["id"]  # The 5,000th ticket.
 
-    one_of_each = {"lines": ticket(0, [(part, 1) for part in parts])["lines"]}
-    for days_out in range(1, 2501):
-        pickup = server.ok(f"{site}/pickups", ticket(2500 - days_out, [(parts[0], 1)]))["id"]
-        if days_out < 2500:
-            server.ok(f"{site}/pickups/{pickup}/count", one_of_each)
-
+    one_of_each = undated((part, 1) for part in parts)
     assert server.call(f"{site}/deliveries", one_of_each)[1]["code"] == "site_full"
     server.timed(f"{site}/notices", one_of_each)
     server.ok(f"{site}/pickups/{pickup}/count", one_of_each)
