@@ -1,13 +1,14 @@
 #!/usr/bin/env python3
-"""Two copies of the server take returns and issue invoices for one site, all at once. The invoices
-still add up to what a search through every mix of periods says is owed."""
+"""Races callers on two copies of the server that share a database. They bill a site while its pieces
+come back, contend for what only one can have, and cancel notices while the collection list is read."""
 from concurrent.futures import ThreadPoolExecutor
 
 from service import cheapest, days_ago, serve, ticket
 
-with serve(0) as first, serve(1) as second:
+
+def bill_while_pieces_come_back(first, second, tube):
+    """The invoices still add up to what a search through every mix of periods says is owed."""
     site, _ = first.add_site()
-    tube = first.add_part("Tube")
     loads = [90, 80, 75]  # Days ago, with 50 pieces in each.
     returns = list(range(60, 0, -2))  # Days ago, with 5 pieces in each.
     for days in loads:
@@ -33,7 +34,10 @@ with serve(0) as first, serve(1) as second:
     assert sum(each["total"] for each in invoices) == owed, (invoices, owed)
     assert first.ok(f"{site}/unbilled")["lines"] == []
 
-    # Eight callers want the same pieces, or the last of a site's quota, and just one gets them.
+
+def contend_for_the_last(first, second, tube):
+    """Eight callers want the last of a site's quota, the same pieces or the same invoice, and just one
+    gets it."""
     def only_one(path, body, refusal):
         with ThreadPoolExecutor(8) as pool:
             replies = list(pool.map(lambda server: server.call(path, body), [first, second] * 4))
@@ -55,7 +59,11 @@ with serve(0) as first, serve(1) as second:
 
         only_one(f"{contested}/invoices", {"through": days_ago(0)}, "nothing_to_bill")
 
-    # Each copy remembers what's to be collected, and has to see what the other has entered.
+
+def cancel_while_the_list_is_read(first, second, tube):
+    """Each copy remembers what's to be collected, and has to see what the other has entered."""
+    site, _ = first.add_site()
+
     def listed():
         lists = [server.ok("/collections")["items"] for server in (first, second)]
         return [sum(item["parts"][0]["pieces"] for item in items) for items in lists]
@@ -76,3 +84,10 @@ with serve(0) as first, serve(1) as second:
     assert len(entered) == 3 and listed() == [1, 1]
     second.ok(f"{site}/tickets/{entered[0]}/void", {})
     assert listed() == [4, 4]
+
+
+with serve(0) as first, serve(1) as second:
+    tube = first.add_part("Tube")
+    bill_while_pieces_come_back(first, second, tube)
+    contend_for_the_last(first, second, tube)
+    cancel_while_the_list_is_read(first, second, tube)
