@@ -35,6 +35,8 @@ README.md explains the terms, and has the routes and the known limits.
   next invoice credits it back to the notice date. With no notice, it stops on the pickup's date.
 - A lost piece costs its replacement price, and rent up to the write-off, even if it was under notice.
   If it comes back, that price is credited, and its rent stops at its notice, or else at the write-off.
+- A write-off that's billed while a pickup waits for its count may get an older batch's prices than the
+  stock showed. The count puts that right, and the next invoice has the difference.
 - An invoice can't end before the site's last one did, and isn't issued if it would have no lines.
   Invoices are numbered within each site, and none is issued on a schedule.
 - There's one currency, and there's no tax and no record of payments. A price is in whole cents, and is
@@ -47,15 +49,13 @@ README.md explains the terms, and has the routes and the known limits.
   takes its pickup's date and place, and a clearing says nothing about loads that came on its own day.
 - A ticket that's entered late or voided is treated as if the record had always been so. So voiding a
   delivery moves its returns, notices and write-offs on to the part's other batches, unless those
-  tickets are voided too. A ticket that's left with too few pieces takes those that there are.
+  tickets are voided too.
 - A pickup can't be voided until its count has been.
 - A delivery's ticket doesn't record which other one it named in `prices_from`.
 - A write's query is refused before its token or role is judged. A `?` with nothing after it is no query.
 
 ### Which pieces a ticket takes
-- A notice covers the oldest pieces that are out and not yet under notice.
-- A withdrawal or a failed collection takes pieces that are out and under notice: the latest notice
-  first, and within it the newest delivery first. They're in use again, so a new notice can cover them.
+- A notice covers the oldest pieces that are out and not under notice, which may have had one cancelled.
 - A count takes pieces in this order, each oldest first: those that are out and under notice, those
   that were under notice and have been written off, those that are out with no notice, and other
   written-off pieces. If its pickup clears the site, it takes all that are out and then all that were
@@ -72,13 +72,8 @@ README.md explains the terms, and has the routes and the known limits.
 - A withdrawal or a failed collection is refused unless it has its pieces at its date and place in the
   day, taking each uncounted pickup as counted just as listed. Later tickets don't matter.
 
-### What's due as lost, and what's to be collected
-- A piece is due as lost when it's still out 28 days after a notice that stands, or after a clearing.
-  This takes each uncounted pickup as counted just as listed, except that a clearing leaves nothing
-  behind until it really is counted.
-- The billing waits for the yard's count. So a write-off may be billed at an older batch's prices than
-  the report showed. The count puts that right, and the next invoice has the difference.
-- A piece is to be collected if it's out and under notice, even if it's overdue, again taking uncounted
+### What's to be collected
+- A piece is to be collected if it's out and under notice, even if it's overdue, taking uncounted
   pickups as listed. One that a clearing left behind isn't, unless its notice is dated after the site's
   last clearing, counted or not. A notice on the clearing's own day isn't after it.
 

@@ -16,13 +16,13 @@ Each thing that happens on a site is recorded as a **ticket**, which has a date,
    that the pieces aren't ready and records a **failed collection**.
 3. A driver records a **pickup**. It's a **clearing** if the driver says that nothing is left on the site.
 4. The yard **counts** what really came back. Only that count returns any pieces.
-5. Pieces that should have come back, and haven't, are listed as **due as lost**. They're billed as lost
-   once the office **writes them off**.
+5. Pieces that are still out 28 days after their notice, or that a clearing left behind, are listed as
+   **due as lost**. They're only billed as lost once the office **writes them off**.
 
 The office can issue an **invoice** at any point. It bills the difference between what the site owes to
 date and what it has been billed. So earlier charges are credited when a longer rate becomes cheaper, a
 notice takes effect or a mistake is put right. To put a mistake right, the office **voids** its ticket,
-which then has no effect, and enters another. NOTES.md has the billing rules in detail.
+which then has no effect, and enters another. NOTES.md has the finer rules.
 
 ## Billing a first job
 You need `stet`, Postgres 14 or later, curl 7.82 or later and openssl. Paste this into a shell in the
@@ -170,7 +170,7 @@ change which pieces the others took. A piece that's waiting for the yard's count
   if it's still out 28 days after its notice, or a clearing left it behind.
 - **Due as lost.** The number and value are those of the overdue pieces, and writing that number off
   today loses just those. While a pickup waits for its count, that's of the history in which it was
-  counted as listed. Making that history is only tested.
+  counted as listed, except that a clearing leaves nothing behind. Making that history is only tested.
 - **Rent (4).** A piece's rent is the price of a mix of periods that covers its time out, and no other
   mix that covers it is cheaper. That an invoice's lines name those periods is only tested.
 - **Invoices (5).** A new invoice's lines and those billed before add up to exactly the rent up to its
@@ -214,8 +214,8 @@ is, which are only tested.
 - **Pickups that wait for their count (10).** Another drawn test has the yard agree with each driver, and
   checks that the same write-offs are taken before and after. The same amount is due as lost too, unless
   the pickup cleared the site.
-- **Renaming (5, 9).** The same test shows that a new name changes no count, no amount and no
-  issued invoice, and appears everywhere else. Others check that only the office renames a part, and
+- **Renaming (5, 9).** The first drawn test shows that a new name changes no count, no amount and
+  no issued invoice, and appears everywhere else. Others check that only the office renames a part, and
   that the invoices from before an upgrade keep their names.
 - **The collection list.** Tests check its pages, and that it's never out of date, though each copy of the
   server keeps every site's answer in memory. Behind 2,000 finished jobs of 20 tickets each, the first

@@ -1,5 +1,5 @@
-// A slow, plain model of NOTES.md, for tests to compare the program with. It follows each piece by
-// itself, and uses the program's types but none of its code.
+// A slow, plain model of the rules in NOTES.md and README.md, for tests to compare the program
+// with. It follows each piece by itself, and uses the program's types but none of its code.
 import ./batch { Fate }
 import ./calendar { Day }
 import ./money { Money, Prices }
