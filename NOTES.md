@@ -55,7 +55,8 @@ README.md explains the terms, and has the routes and the known limits.
 - A write's query is refused before its token or role is judged. A `?` with nothing after it is no query.
 
 ### Which pieces a ticket takes
-- A notice covers the oldest pieces that are out and not under notice, which may have had one cancelled.
+- A notice covers the oldest pieces that are out and not under notice, even if an earlier notice on them
+  was cancelled.
 - A count takes pieces in this order, each oldest first: those that are out and under notice, those
   that were under notice and have been written off, those that are out with no notice, and other
   written-off pieces. If its pickup clears the site, it takes all that are out and then all that were
